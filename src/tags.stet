@@ -5,6 +5,9 @@ pub const max_errors = 3
 // How many letters of each tag may be wrong.
 pub type Errors = Int where 0 <= it <= max_errors
 
+// Every tag in a run has the same length. The shortest is longer than the most errors allowed.
+pub type TagLength = Int where 4 <= it <= 32
+
 // A sample's two tags, or the two that were seen on a read.
 pub data Pair { first: List<u8>, second: List<u8> } where first.size == second.size
 

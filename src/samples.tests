@@ -1,0 +1,44 @@
+import ./fixtures { pair }
+
+fn sample(name: Name, first: Str, second: Str, errors: Errors) -> Sample {
+  Sample { name, tags: pair(first, second), errors }
+}
+
+fn Registry.owner(self, first: Str, second: Str) -> Text {
+  found = @find(pair(first, second)) else return "nobody"
+  found.name
+}
+
+test "a read goes to the sample that its tags are near" {
+  var registry = Registry(4)
+  registry.register(sample("oak", "AAAA", "CCCC", 1))
+  registry.register(sample("elm", "AAAA", "CGGG", 1))
+  expect registry.owner("AAAN", "CCCG") == "oak"
+  expect registry.owner("AAAA", "CCGG") == "elm"
+  expect registry.owner("AATT", "CCCC") == "nobody"
+}
+
+test "a sample that could be confused is refused, with tags that show why" {
+  var registry = Registry(4)
+  registry.register(sample("oak", "AAAA", "CCCC", 1))
+  expect registry.register(sample("elm", "AATT", "CCCC", 1)) fails :confusable("oak", seen)
+    and seen == pair("AAAT", "CCCC")
+  registry.register(sample("elm", "AATT", "CCCC", 0))
+}
+
+test "a sample's errors can be raised if there's room, and are never lowered" {
+  var registry = Registry(4)
+  registry.register(sample("oak", "AAAA", "CCCC", 0))
+  registry.register(sample("elm", "AATT", "CCCC", 0))
+  registry.register(sample("oak", "AAAA", "CCCC", 1))
+  registry.register(sample("oak", "AAAA", "CCCC", 0))
+  expect registry.register(sample("oak", "AAAA", "CCCC", 2)) fails :confusable("elm", _)
+  expect registry.samples.map(each => each.errors) == [1, 0]
+}
+
+test "a name keeps its tags, and tags have the run's length" {
+  var registry = Registry(4)
+  registry.register(sample("oak", "AAAA", "CCCC", 0))
+  expect registry.register(sample("oak", "GGGG", "TTTT", 0)) fails :other_tags(_)
+  expect registry.register(sample("elm", "GGGGG", "TTTTT", 0)) fails :tag_length(4)
+}
