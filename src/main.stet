@@ -1,4 +1,4 @@
-// broker --listen HOST:PORT
+// broker --listen HOST:PORT [--tag-length N]
 //
 // Sorts a sequencer's reads among laboratories by their tags. README.md has the protocol.
 
@@ -7,16 +7,18 @@ import net
 import tasks
 import server/listener
 import ./state { Broker }
+import ./tags { TagLength }
 import ./talk
 
 data Options is cli.Cli {
-  listen: net.Address,  // where the machine and the laboratories connect
+  listen: net.Address,        // where the machine and the laboratories connect
+  tag_length: TagLength = 8,  // how many letters each tag has, from 4 to 32
 }
 
 // The exit code is 2 for a bad option, and 1 for any other failure.
 fn main() {
-  Options { listen: address } = cli.read<Options>("broker")
-  with Broker = state.new() {
+  Options { listen: address, tag_length } = cli.read<Options>("broker")
+  with Broker = state.new(tag_length) {
     has_listened = listener.serve(
       address.host,
       address.port,

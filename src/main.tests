@@ -6,7 +6,7 @@ import server/scenarios { checkpoint, close, send_sigterm, wait, write_bytes }
 with scenarios
 
 fn with_server(scenario: fn()) {
-  scenarios.run(main, settings: ["--listen", "127.0.0.1:8090"], scenario)
+  scenarios.run(main, settings: ["--listen", "127.0.0.1:8090", "--tag-length", "4"], scenario)
 }
 
 // Sends text on the named connection, which stays open, and returns what arrives within a second.
@@ -15,6 +15,12 @@ fn send(connection: Str, text: Str) -> Text {
 }
 
 fn receive(connection: Str) -> Text { send(connection, "") }
+
+// Publishes a read with each of these runs of letters, and the same score for every letter.
+fn publish(runs: [Str]) {
+  lines = runs.map(letters => "READ r {letters} {"I".repeat(letters.size)}\n")
+  expect send("machine", lines.join("")) == ""
+}
 
 // Returns one of the counts that STATS gives.
 fn stat(name: Str) -> Int {
@@ -27,8 +33,12 @@ fn stat(name: Str) -> Int {
 
 test "every read is counted, and none gets a reply" {
   with_server(() => {
-    expect send("machine", "READ r1 ACGT IIII\nREAD r2 ACGT III\nREAD\n") == ""
-    expect send("machine", "STATS\n") == "OK received=3 unknown=1 malformed=2\n"
+    _ = send("lab", "SUBSCRIBE oak AAAA CCCC 1\n")
+    publish(["AAAAGCCCC", "AAANGCCCT", "AATTGCCCC", "AAAACCCC", "AAAAUCCCC"])
+    expect send("machine", "READ r AAAAGCCCC IIIIIIII\nREAD\n") == ""
+    expect send("machine", "STATS\n")
+      == "OK received=7 assigned=2 unassigned=5 unknown=1 short=1 malformed=3\n"
+    expect send("machine", "SAMPLES\n") == "OK 1\nSAMPLE oak AAAA CCCC errors=1 reads=2\n"
   })
 }
 
@@ -55,6 +65,52 @@ test "machines that publish at once are all counted" {
   with_server(() => {
     _ = simulate(only: [], () => tasks.map_index(3, i => send("machine-{i}", "READ r A I\n")))
     expect stat("received") == 3
+  })
+}
+
+// ## Subscribing
+
+test "a subscription that could be confused is refused, and changes nothing" {
+  with_server(() => {
+    expect send("ann", "SUBSCRIBE oak AAAA CCCC 1\n") == "OK\n"
+    expect send("bo", "SUBSCRIBE elm AATT CCCC 1\n") == "ERR confusable oak AAAT CCCC\n"
+    expect send("bo", "SUBSCRIBE oak GGGG TTTT 1\n") == "ERR other_tags AAAA CCCC\n"
+    expect send("bo", "SAMPLES\n") == "OK 1\nSAMPLE oak AAAA CCCC errors=1 reads=0\n"
+    expect send("bo", "SUBSCRIBE elm AATT CCCC 0\n") == "OK\n"
+  })
+}
+
+test "of several confusable subscriptions at once, exactly one is accepted" {
+  with_server(() => {
+    firsts = ["AAAA", "AAAC", "AAAG"]
+    replies = simulate(only: [], () => tasks.map_index(3, i => {
+      send("lab-{i}", "SUBSCRIBE sample-{i} {firsts[i]} CCCC 1\n")
+    }))
+
+    expect replies.count(reply => reply == "OK\n") == 1
+    expect replies.count(reply => reply.starts_with("ERR confusable ")) == 2
+  })
+}
+
+test "a badly written command is refused, and the connection stays open" {
+  with_server(() => {
+    for (line, reason) in [
+      ("SUBSCRIBE oak AAAA CCCC", "bad_arguments"),
+      ("STATS now", "bad_arguments"),
+      ("SUBSCRIBE {"x".repeat(65)} AAAA CCCC 0", "bad_name"),
+      ("SUBSCRIBE o\x1bk AAAA CCCC 0", "bad_name"),
+      ("SUBSCRIBE oak AAAN CCCC 0", "bad_tags"),
+      ("SUBSCRIBE oak AAAA cccc 0", "bad_tags"),
+      ("SUBSCRIBE oak AAAA CCCCC 0", "bad_tags"),
+      ("SUBSCRIBE oak AAAAA CCCCC 0", "tag_length 4"),
+      ("SUBSCRIBE oak AAAA CCCC 4", "bad_errors"),
+      ("SUBSCRIBE oak AAAA CCCC -1", "bad_errors"),
+      ("SUBSCRIBE oak AAAA CCCC 99999999999999999999", "bad_errors"),
+    ] {
+      expect send("lab", "{line}\n") == "ERR {reason}\n"
+    }
+
+    expect send("lab", "SAMPLES\r\n") == "OK 0\n"
   })
 }
 

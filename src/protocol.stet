@@ -1,20 +1,75 @@
 // Turns lines into requests, and answers into lines. README.md describes each of them.
 import ./reads { Read }
+import ./refusal { Refusal }
+import ./samples { Name, Sample }
+import ./state { State }
+import ./tags { Errors, Pair }
 import ./tally { Tally }
 
-pub type Request =
-  | publish(Read?)  // This holds none if the read is malformed.
-  | stats
+// ## Requests
 
-// Returns none if the line isn't a command.
-pub fn parse(line: [u8]) -> Request? {
-  if is_read(line) { return :publish(reads.parse(line.cut(' ').1 else "")) }
-  if line == "STATS" { :stats } else { none }
-}
+pub type Command = subscribe(Sample) | stats | samples
 
 // The start of a line is enough to tell.
 pub fn is_read(line: [u8]) -> Bool { line.starts_with("READ ") or line == "READ" }
 
+// Returns none if the read is malformed.
+pub fn parse_read(line: [u8]) -> Read? { reads.parse(try line.strip_prefix("READ ")) }
+
+// Returns none if the line doesn't begin with a command's name.
+pub fn parse_command(line: [u8]) -> Command? fails Refusal {
+  match (try line.utf8()).words().list() {
+    ["SUBSCRIBE", name, first, second, errors] => :subscribe(Sample {
+      name: Name.of(name) else fail :bad_name,
+      tags: parse_tags(first, second),
+      errors: parse_errors(errors) else fail :bad_errors,
+    })
+    ["STATS"] => :stats
+    ["SAMPLES"] => :samples
+    ["SUBSCRIBE" | "STATS" | "SAMPLES", ..] => fail :bad_arguments
+    else => none
+  }
+}
+
+fn parse_tags(first: Str, second: Str) -> Pair fails Refusal {
+  if first.size != second.size or not is_tag(first) or not is_tag(second) { fail :bad_tags }
+  Pair { first: copy first.bytes, second: copy second.bytes }
+}
+
+// A sample's tag has no N, so an N on a read is always an error.
+fn is_tag(word: Str) -> Bool { word.bytes.all(byte => byte is 'A' | 'C' | 'G' | 'T') }
+
+fn parse_errors(word: Str) -> Errors? { Errors.of(try word.parse_digits(10)) }
+
+// ## Replies
+
+pub fn refusal_reply(refusal: Refusal) -> Text {
+  match refusal {
+    :bad_arguments => "ERR bad_arguments\n"
+    :bad_name => "ERR bad_name\n"
+    :bad_tags => "ERR bad_tags\n"
+    :bad_errors => "ERR bad_errors\n"
+    :tag_length(expected) => "ERR tag_length {expected}\n"
+    :other_tags(registered) => "ERR other_tags {registered.text()}\n"
+    :confusable(other, seen) => "ERR confusable {other} {seen.text()}\n"
+    :too_many_samples => "ERR too_many_samples\n"
+  }
+}
+
 pub fn stats_reply(tally: Tally) -> Text {
-  "OK received={tally.received} unknown={tally.unknown} malformed={tally.malformed}\n"
+  "OK received={tally.received} assigned={tally.assigned} unassigned={tally.unassigned()}"
+    + " unknown={tally.unknown} short={tally.short} malformed={tally.malformed}\n"
+}
+
+pub fn samples_reply(state: State) -> Text {
+  listing(state.registry.samples.map(sample => {
+    "SAMPLE {sample.name} {sample.tags.text()} errors={sample.errors}"
+      + " reads={state.read_count(sample.name)}"
+  }))
+}
+
+fn listing(lines: [Text]) -> Text {
+  var reply = "OK {lines.size}\n"
+  for line in lines { reply.add("{line}\n") }
+  reply
 }

@@ -1,4 +1,6 @@
-// A read: a run of letters from the sequencer, each with its own confidence score.
+// A read: a run of letters from the sequencer, each with its own confidence score. It begins with
+// one tag and ends with the other.
+import ./tags { Pair, TagLength }
 
 const max_id_size = 256
 
@@ -13,6 +15,20 @@ pub fn parse(text: [u8]) -> Read? {
   if id.size > max_id_size or not is_word(id) or not is_word(scores) { return none }
   if letters.size != scores.size or not letters.all(is_letter) { return none }
   Read { id, letters, scores }
+}
+
+// Returns none if the read is too short to have any letters between two tags.
+pub fn Read.tags(self, tag_length: TagLength) -> Pair? {
+  claim (result is none) == (@letters.size <= 2 * tag_length)
+  claim if result is some(seen) {
+    seen.first == @letters[..tag_length] and seen.second == @letters[@letters.size - tag_length..]
+  }
+
+  if @letters.size <= 2 * tag_length { return none }
+  Pair {
+    first: copy @letters.first_items(tag_length),
+    second: copy @letters.last_items(tag_length),
+  }
 }
 
 fn is_letter(byte: u8) -> Bool { byte is 'A' | 'C' | 'G' | 'T' | 'N' }

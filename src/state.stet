@@ -1,18 +1,50 @@
 // The state that all connections share. A change runs on a draft, so if it fails or panics, the
 // state stays as it was and the other connections carry on.
-import shared_state { SharedState }
+import shared_state { SharedState, Table, Visitor }
 import ./reads { Read }
+import ./samples { Name, Registry, Sample, belongs }
+import ./tags { TagLength }
 import ./tally { Tally }
 
 pub shared port Broker = SharedState<State>
 
-pub type State { pub readonly tally: Tally = Tally() }
+pub type State {
+  pub readonly registry: Frozen<Registry>,  // Frozen, so that a read doesn't have to copy it.
+  pub readonly tally: Tally = Tally(),
+  read_counts: Table<Name, Size> = Table(),
+}
 
-pub fn new() -> SharedState<State> { shared_state.new(State {}) }
+pub fn State.new(tag_length: TagLength) -> State {
+  State { registry: Frozen.of(Registry(tag_length)) }
+}
+
+fn State.visit_tables(edit self, edit visitor: Visitor) { @read_counts.visit(edit visitor) }
+
+pub fn new(tag_length: TagLength) -> SharedState<State> {
+  shared_state.new(State(tag_length), State.visit_tables)
+}
 
 // Takes one read from the machine, or none for one that was malformed.
 pub fn State.publish(edit self, parsed: Read?) {
   claim @tally.received == old @tally.received + 1
+  claim @tally.assigned == old @tally.assigned + Int(has_sample(@registry.value, parsed))
 
-  @tally.count(if parsed is none { :malformed } else { :unknown })
+  whole = parsed else return @tally.count(:malformed)
+  seen = whole.tags(@registry.tag_length) else return @tally.count(:short)
+  sample = @registry.value.find(seen) else return @tally.count(:unknown)
+  @tally.count(:assigned)
+  @read_counts.get_or_insert(sample.name, 0) += 1
 }
+
+spec fn has_sample(registry: Registry, parsed: Read?) -> Bool {
+  parsed is some(whole)
+    and whole.tags(registry.tag_length) is some(seen)
+    and any sample in registry.samples { belongs(seen, sample) }
+}
+
+pub fn State.subscribe(edit self, wanted: Sample) {
+  @registry.edit_value(registry => registry.register(wanted))
+}
+
+// How many reads the sample has had since it was registered.
+pub fn State.read_count(self, name: Name) -> Size { @read_counts.get(name) else 0 }

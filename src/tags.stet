@@ -11,6 +11,8 @@ pub type TagLength = Int where 4 <= it <= 32
 // A sample's two tags, or the two that were seen on a read.
 pub data Pair { first: List<u8>, second: List<u8> } where first.size == second.size
 
+pub fn Pair.text(self) -> Text { "{@first.utf8_lossy()} {@second.utf8_lossy()}" }
+
 // The number of places at which two tags of the same length differ.
 pub spec fn differences(a: [u8], b: [u8]) -> Int {
   claim 0 <= result <= a.size

@@ -3,7 +3,7 @@ import net
 import shared_state
 import tasks
 import server/listener
-import ./protocol
+import ./protocol { Command }
 import ./reads { Read }
 import ./state { Broker }
 
@@ -24,16 +24,32 @@ pub fn handle_connection(edit connection: listener.Connection) {
       continue
     }
 
-    // The client may be speaking some other protocol, so its later lines mustn't run as commands.
-    request = protocol.parse(line) else return connection.send("BYE not_a_command\n")
+    if protocol.is_read(line) {
+      publish(protocol.parse_read(line))
+    } else {
+      // The client may be speaking some other protocol, so its later lines mustn't run as commands.
+      reply = respond(line) else return connection.send("BYE not_a_command\n")
+      connection.send(reply)
+    }
 
     // A machine may pause for hours, even partway through a line. TCP keepalive drops a dead one.
     connection.idle_timeout = forever
-    match request {
-      :publish(parsed) => publish(parsed)
-      :stats =>
-        connection.send(shared_state.read(Broker, state => protocol.stats_reply(state.tally)))
+  }
+}
+
+// Returns none if the line isn't a command.
+fn respond(line: [u8]) -> Text? {
+  run(try protocol.parse_command(line)) catch refusal { protocol.refusal_reply(refusal) }
+}
+
+fn run(command: Command) -> Text {
+  match command {
+    :subscribe(wanted) => {
+      shared_state.change(Broker, (state, _) => state.subscribe(wanted))
+      "OK\n"
     }
+    :stats => shared_state.read(Broker, state => protocol.stats_reply(state.tally))
+    :samples => shared_state.read(Broker, state => protocol.samples_reply(state))
   }
 }
 
