@@ -38,7 +38,8 @@ test "every read is counted, and none gets a reply" {
     expect send("machine", "READ r AAAAGCCCC IIIIIIII\nREAD\n") == ""
     expect send("machine", "STATS\n")
       == "OK received=7 assigned=2 unassigned=5 unknown=1 short=1 malformed=3\n"
-    expect send("machine", "SAMPLES\n") == "OK 1\nSAMPLE oak AAAA CCCC errors=1 reads=2\n"
+    expect send("machine", "SAMPLES\n")
+      == "OK 1\nSAMPLE oak AAAA CCCC errors=1 reads=2 subscribers=1\n"
   })
 }
 
@@ -75,7 +76,7 @@ test "a subscription that could be confused is refused, and changes nothing" {
     expect send("ann", "SUBSCRIBE oak AAAA CCCC 1\n") == "OK\n"
     expect send("bo", "SUBSCRIBE elm AATT CCCC 1\n") == "ERR confusable oak AAAT CCCC\n"
     expect send("bo", "SUBSCRIBE oak GGGG TTTT 1\n") == "ERR other_tags AAAA CCCC\n"
-    expect send("bo", "SAMPLES\n") == "OK 1\nSAMPLE oak AAAA CCCC errors=1 reads=0\n"
+    expect send("bo", "SAMPLES\n") == "OK 1\nSAMPLE oak AAAA CCCC errors=1 reads=0 subscribers=1\n"
     expect send("bo", "SUBSCRIBE elm AATT CCCC 0\n") == "OK\n"
   })
 }
@@ -111,6 +112,68 @@ test "a badly written command is refused, and the connection stays open" {
     }
 
     expect send("lab", "SAMPLES\r\n") == "OK 0\n"
+  })
+}
+
+// ## Delivering
+
+test "a read is trimmed, and copied to its own sample's subscribers" {
+  with_server(() => {
+    for lab in ["ann", "bo"] { _ = send(lab, "SUBSCRIBE oak AAAA CCCC 1\n") }
+    _ = send("cy", "SUBSCRIBE elm GGGG TTTT 1\n")
+    _ = send("machine", "READ r1 AAAAGNTCCCA 0123456789:\nREAD r2 GGNGATTTT abcdefghi\n")
+    for lab in ["ann", "bo"] { expect receive(lab) == "READ oak r1 0 1 GNT 456\n" }
+    expect receive("cy") == "READ elm r2 1 0 A e\n"
+  })
+}
+
+test "each subscriber gets only the reads that are within its own errors" {
+  with_server(() => {
+    _ = send("loose", "SUBSCRIBE oak AAAA CCCC 1\n")
+    _ = send("strict", "SUBSCRIBE oak AAAA CCCC 0\n")
+    publish(["AAATGCCCC", "AAAATCCCC"])
+    expect receive("loose") == "READ oak r 1 0 G I\nREAD oak r 0 0 T I\n"
+    expect receive("strict") == "READ oak r 0 0 T I\n"
+
+    // Subscribing again changes the errors, and doesn't double the reads.
+    _ = send("loose", "SUBSCRIBE oak AAAA CCCC 0\n")
+    publish(["AAATGCCCC", "AAAATCCCC"])
+    expect receive("loose") == "READ oak r 0 0 T I\n"
+  })
+}
+
+test "replies and reads come in the order that things happened" {
+  with_server(() => {
+    line = "READ r AAAAGCCCC IIIIIIIII\n"
+    expect send("both", "{line}SUBSCRIBE oak AAAA CCCC 0\n{line}STATS now\n{line}")
+      == "OK\nREAD oak r 0 0 G I\nERR bad_arguments\nREAD oak r 0 0 G I\n"
+  })
+}
+
+test "a sample keeps its tags and its reads after its subscribers have left" {
+  with_server(() => {
+    _ = send("ann", "SUBSCRIBE oak AAAA CCCC 1\n")
+    close("ann")
+    publish(["AAAAGCCCC"])
+    expect send("bo", "SUBSCRIBE elm AAAT CCCC 1\n").starts_with("ERR confusable oak ")
+    expect send("bo", "SAMPLES\n") == "OK 1\nSAMPLE oak AAAA CCCC errors=1 reads=1 subscribers=0\n"
+  })
+}
+
+test "when machines publish at once, every subscriber gets the same reads in the same order" {
+  with_server(() => {
+    for lab in ["ann", "bo"] { _ = send(lab, "SUBSCRIBE oak AAAA CCCC 0\n") }
+    _ = simulate(only: [], () => tasks.map_index(3, i => {
+      send("machine-{i}", "READ {i}a AAAAGCCCC IIIIIIIII\nREAD {i}b AAAAGCCCC IIIIIIIII\n")
+    }))
+
+    received = receive("ann")
+    expect receive("bo") == received
+    ids = received.lines().filter_map(line => line.words().get(2))
+    expect ids.size == 6
+    for i in 0..3 {
+      expect ids.filter(id => id.starts_with("{i}")) == ["{i}a", "{i}b"]
+    }
   })
 }
 

@@ -65,6 +65,7 @@ pub fn samples_reply(state: State) -> Text {
   listing(state.registry.samples.map(sample => {
     "SAMPLE {sample.name} {sample.tags.text()} errors={sample.errors}"
       + " reads={state.read_count(sample.name)}"
+      + " subscribers={state.labs.subscriber_count(sample.name)}"
   }))
 }
 

@@ -31,6 +31,19 @@ pub fn Read.tags(self, tag_length: TagLength) -> Pair? {
   }
 }
 
+// Removes the tag from each end.
+pub fn Read.trim(self, tag_length: Size) -> Read {
+  require @letters.size >= 2 * tag_length
+  claim result.id == @id and result.letters.size == @letters.size - 2 * tag_length
+  claim every at in 0..result.letters.size {
+    result.letters[at] == @letters[tag_length + at]
+      and result.scores[at] == @scores[tag_length + at]
+  }
+
+  end = @letters.size - tag_length
+  Read { id: @id, letters: @letters[tag_length..end], scores: @scores[tag_length..end] }
+}
+
 fn is_letter(byte: u8) -> Bool { byte is 'A' | 'C' | 'G' | 'T' | 'N' }
 
 fn is_word(text: [u8]) -> Bool { not text.is_empty() and text.all(byte => byte is '!'..='~') }

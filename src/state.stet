@@ -1,6 +1,8 @@
 // The state that all connections share. A change runs on a draft, so if it fails or panics, the
 // state stays as it was and the other connections carry on.
-import shared_state { SharedState, Table, Visitor }
+import shared_state { SharedState, Table, Tx, Visitor }
+import ./delivery { Delivery }
+import ./labs { LabId, Labs }
 import ./reads { Read }
 import ./samples { Name, Registry, Sample, belongs }
 import ./tags { TagLength }
@@ -11,6 +13,7 @@ pub shared port Broker = SharedState<State>
 pub type State {
   pub readonly registry: Frozen<Registry>,  // Frozen, so that a read doesn't have to copy it.
   pub readonly tally: Tally = Tally(),
+  pub labs: Labs = Labs(),
   read_counts: Table<Name, Size> = Table(),
 }
 
@@ -18,14 +21,17 @@ pub fn State.new(tag_length: TagLength) -> State {
   State { registry: Frozen.of(Registry(tag_length)) }
 }
 
-fn State.visit_tables(edit self, edit visitor: Visitor) { @read_counts.visit(edit visitor) }
+fn State.visit_tables(edit self, edit visitor: Visitor) {
+  @labs.visit_tables(edit visitor)
+  @read_counts.visit(edit visitor)
+}
 
 pub fn new(tag_length: TagLength) -> SharedState<State> {
   shared_state.new(State(tag_length), State.visit_tables)
 }
 
 // Takes one read from the machine, or none for one that was malformed.
-pub fn State.publish(edit self, parsed: Read?) {
+pub fn State.publish(edit self, edit tx: Tx, parsed: Read?) {
   claim @tally.received == old @tally.received + 1
   claim @tally.assigned == old @tally.assigned + Int(has_sample(@registry.value, parsed))
 
@@ -34,6 +40,7 @@ pub fn State.publish(edit self, parsed: Read?) {
   sample = @registry.value.find(seen) else return @tally.count(:unknown)
   @tally.count(:assigned)
   @read_counts.get_or_insert(sample.name, 0) += 1
+  @labs.deliver(edit tx, sample.name, Delivery(whole, seen, sample))
 }
 
 spec fn has_sample(registry: Registry, parsed: Read?) -> Bool {
@@ -42,8 +49,9 @@ spec fn has_sample(registry: Registry, parsed: Read?) -> Bool {
     and any sample in registry.samples { belongs(seen, sample) }
 }
 
-pub fn State.subscribe(edit self, wanted: Sample) {
+pub fn State.subscribe(edit self, lab: LabId, wanted: Sample) {
   @registry.edit_value(registry => registry.register(wanted))
+  @labs.subscribe(lab, wanted.name, wanted.errors)
 }
 
 // How many reads the sample has had since it was registered.

@@ -1,8 +1,9 @@
-// Handles one connection: it reads each line, carries it out, and sends the reply.
+// Handles one connection: it carries out each line, and sends the replies and the client's reads.
 import net
 import shared_state
 import tasks
 import server/listener
+import ./labs { LabId }
 import ./protocol { Command }
 import ./reads { Read }
 import ./state { Broker }
@@ -16,36 +17,72 @@ pub const options: listener.Options = listener.Options {
   limits: tasks.Limits { cpu: :per_slice(10s), memory: 16 * max_line_size },
 }
 
+// However the connection ends, even in a panic, its Member is dropped, and that runs the cleanup.
+unique type Member { lab: LabId } cleanup leave(lab)
+
+fn leave(lab: LabId) {
+  shared_state.change(Broker, (state, _) => state.labs.leave(lab))
+}
+
 pub fn handle_connection(edit connection: listener.Connection) {
+  member = Member { lab: shared_state.change(Broker, (state, _) => state.labs.join()) }
   loop {
-    connection.mark_idle()  // A shutdown doesn't wait for a connection that is between requests.
-    line = connection.read_line(max_line_size) catch :too_long {
-      skip_long_read(edit connection)
+    send_waiting_reads(edit connection, member.lab)
+    line = next_line(edit connection, member.lab) else continue
+
+    // A machine may pause for hours, even partway through a line, and a laboratory may only listen.
+    // TCP keepalive drops a dead one.
+    connection.idle_timeout = forever
+    if protocol.is_read(line) {
+      publish(protocol.parse_read(line))
       continue
     }
 
-    if protocol.is_read(line) {
-      publish(protocol.parse_read(line))
-    } else {
-      // The client may be speaking some other protocol, so its later lines mustn't run as commands.
-      reply = respond(line) else return connection.send("BYE not_a_command\n")
-      connection.send(reply)
-    }
+    // A reply comes after the reads that were published before its command, and before the rest.
+    reply = respond(member.lab, line)
+    send_waiting_reads(edit connection, member.lab)
 
-    // A machine may pause for hours, even partway through a line. TCP keepalive drops a dead one.
-    connection.idle_timeout = forever
+    // After a line that isn't a command, the client may be speaking some other protocol.
+    connection.send(reply else return connection.send("BYE not_a_command\n"))
+  }
+}
+
+// Returns none if there's no line to carry out yet, and there may be reads to send.
+fn next_line(edit connection: listener.Connection, lab: LabId) -> List<u8>? {
+  connection.mark_idle()  // A shutdown doesn't wait for a connection that is between requests.
+  connection.read_line_or(
+    max_line_size,
+    labs.notify_for(lab),
+    () => waiting_reads(lab) > 0,
+  ) catch :too_long {
+    skip_long_read(edit connection)
+    none
+  }
+}
+
+fn waiting_reads(lab: LabId) -> Size {
+  shared_state.read(Broker, state => state.labs.waiting_reads(lab))
+}
+
+// Sends the reads that are waiting now. Those that arrive meanwhile are left for the next call.
+fn send_waiting_reads(edit connection: listener.Connection, lab: LabId) {
+  var left = waiting_reads(lab)
+  while left > 0 {
+    batch = shared_state.change(Broker, (state, _) => state.labs.take_batch(lab, left))
+    connection.send(batch.bytes)
+    left -= batch.reads
   }
 }
 
 // Returns none if the line isn't a command.
-fn respond(line: [u8]) -> Text? {
-  run(try protocol.parse_command(line)) catch refusal { protocol.refusal_reply(refusal) }
+fn respond(lab: LabId, line: [u8]) -> Text? {
+  run(lab, try protocol.parse_command(line)) catch refusal { protocol.refusal_reply(refusal) }
 }
 
-fn run(command: Command) -> Text {
+fn run(lab: LabId, command: Command) -> Text {
   match command {
     :subscribe(wanted) => {
-      shared_state.change(Broker, (state, _) => state.subscribe(wanted))
+      shared_state.change(Broker, (state, _) => state.subscribe(lab, wanted))
       "OK\n"
     }
     :stats => shared_state.read(Broker, state => protocol.stats_reply(state.tally))
@@ -55,7 +92,7 @@ fn run(command: Command) -> Text {
 
 // A read gets no reply, even if it's malformed, so a machine that never listens is never held up.
 fn publish(parsed: Read?) {
-  shared_state.change(Broker, (state, _) => state.publish(parsed))
+  shared_state.change(Broker, (state, tx) => state.publish(edit tx, parsed))
 }
 
 // One oversized read mustn't cost the machine its connection. Any other long line does.
