@@ -6,14 +6,31 @@ import ./delivery { Delivery }
 import ./samples { Name }
 import ./tags { Errors }
 
+// How far a laboratory may fall behind.
+pub const max_waiting_reads = 100_000
+pub const max_waiting_bytes = 16 << 20
+
 const batch_size = 64 << 10
 const outbox_changed = tasks.Notify.new()
 
 pub type LabId = distinct Int
 
-type Outbox { lines: Queue<Frozen<List<u8>>> = Queue() }
+type Outbox { lines: Queue<Frozen<List<u8>>> = Queue(), bytes: Size = 0, is_cut_off: Bool = false }
 
 fn Outbox.visit_tables(edit self, edit visitor: Visitor) { @lines.visit(edit visitor) }
+
+// Once one read hasn't fitted, no later one is accepted, so what's sent never has a gap.
+fn Outbox.add(edit self, line: Frozen<List<u8>>) {
+  claim if old @is_cut_off { identical(self, old self) }
+
+  if @lines.size() >= max_waiting_reads or @bytes + line.value.size > max_waiting_bytes {
+    @is_cut_off = true
+  }
+
+  if @is_cut_off { return }
+  @bytes += line.value.size
+  @lines.push_back(line)
+}
 
 pub type Labs {
   last_id: Int = 0,
@@ -65,12 +82,19 @@ pub fn notify_for(lab: LabId) -> tasks.Notify { outbox_changed.derive(Int(lab)) 
 pub fn Labs.deliver(edit self, edit tx: Tx, name: Name, delivery: Delivery) {
   for lab, allowed in @subscribers.get(name) else return {
     if delivery.errors > allowed { continue }
-    @outboxes.at_to_edit(lab).lines.push_back(delivery.line)
+    @outboxes.at_to_edit(lab).add(delivery.line)
     tx.wake_all(notify_for(lab))
   }
 }
 
-pub fn Labs.waiting_reads(self, lab: LabId) -> Size { @outboxes.at(lab).lines.size() }
+pub data Backlog { reads: Size, is_cut_off: Bool }
+
+pub fn Backlog.is_empty(self) -> Bool { @reads == 0 and not @is_cut_off }
+
+pub fn Labs.backlog(self, lab: LabId) -> Backlog {
+  outbox = @outboxes.at(lab)
+  Backlog { reads: outbox.lines.size(), is_cut_off: outbox.is_cut_off }
+}
 
 pub data Batch { reads: Size = 0, bytes: List<u8> = [] }
 
@@ -84,5 +108,6 @@ pub fn Labs.take_batch(edit self, lab: LabId, max_reads: Size) -> Batch {
     batch.reads += 1
   }
 
+  outbox.bytes -= batch.bytes.size
   batch
 }

@@ -1,7 +1,7 @@
 // These tests run the real main on a simulated network and clock, so a wait takes no time and a
 // race can be repeated.
 import tasks
-import server/scenarios { checkpoint, close, send_sigterm, wait, write_bytes }
+import server/scenarios { checkpoint, close, send_sigterm, wait, write_bytes, write_bytes_until }
 
 with scenarios
 
@@ -174,6 +174,51 @@ test "when machines publish at once, every subscriber gets the same reads in the
     for i in 0..3 {
       expect ids.filter(id => id.starts_with("{i}")) == ["{i}a", "{i}b"]
     }
+  })
+}
+
+// ## Falling behind
+
+// Publishes reads of oak with these ids. About 33 of them fill a laboratory's outbox.
+fn publish_large(from: Int, to: Int, after_each: fn()) {
+  rest = "AAAA{"G".repeat(250_000)}CCCC {"I".repeat(250_008)}"
+  for id in from..to {
+    expect send("machine", "READ {id} {rest}\n") == ""
+    after_each()
+  }
+}
+
+// Reads until the connection closes, and returns each read's id, and any other line whole.
+fn ids_until_closed(lab: Str) -> List<Text> {
+  reply = write_bytes_until(lab, "", 10s, _ => false)
+  expect reply.is_closed()
+  reply.bytes().utf8_lossy().lines().map(line => Text(line.words().get(2) else line))
+}
+
+test "a laboratory that falls too far behind is cut off without a gap, and holds nobody up" {
+  set_time_limit(120s)
+  with_server(() => {
+    for lab in ["slow", "quick"] { _ = send(lab, "SUBSCRIBE oak AAAA CCCC 0\n") }
+    publish_large(0, 36, () => { expect receive("quick").lines().size == 1 })
+
+    // This one would fit, but reads before it didn't.
+    publish(["AAAAGCCCC"])
+    expect receive("quick") == "READ oak r 0 0 G I\n"
+
+    // The first was already being sent when the outbox began to fill.
+    expect ids_until_closed("slow") == List.filled_by(34, id => "{id}") + ["BYE too_slow"]
+    expect send("monitor", "SAMPLES\n").ends_with(" reads=37 subscribers=1\n")
+  })
+}
+
+test "a laboratory that's behind at a shutdown still gets the reads that were waiting" {
+  with_server(() => {
+    _ = send("lab", "SUBSCRIBE oak AAAA CCCC 0\n")
+    publish_large(0, 3, () => {})
+    tasks.all(send_sigterm, () => {
+      wait(1s)
+      expect ids_until_closed("lab") == ["0", "1", "2", "BYE shutdown"]
+    })
   })
 }
 

@@ -3,7 +3,7 @@ import net
 import shared_state
 import tasks
 import server/listener
-import ./labs { LabId }
+import ./labs { Backlog, LabId }
 import ./protocol { Command }
 import ./reads { Read }
 import ./state { Broker }
@@ -13,7 +13,8 @@ const max_line_size = 1 << 20
 pub const options: listener.Options = listener.Options {
   shutdown_timeout: 4s,
   files_per_connection: 0,
-  memory_per_connection: 4 * max_line_size,
+  // A waiting read takes about 100 bytes besides its line.
+  memory_per_connection: 4 * max_line_size + labs.max_waiting_bytes + 100 * labs.max_waiting_reads,
   limits: tasks.Limits { cpu: :per_slice(10s), memory: 16 * max_line_size },
 }
 
@@ -24,11 +25,20 @@ fn leave(lab: LabId) {
   shared_state.change(Broker, (state, _) => state.labs.leave(lab))
 }
 
+// A reason of the broker's own to end a connection. The client gets "BYE" and the case's name.
+type Farewell = not_a_command | too_slow
+
 pub fn handle_connection(edit connection: listener.Connection) {
   member = Member { lab: shared_state.change(Broker, (state, _) => state.labs.join()) }
+  converse(edit connection, member.lab) catch Farewell(reason) {
+    connection.send("BYE {reason.name}\n")
+  }
+}
+
+fn converse(edit connection: listener.Connection, lab: LabId) {
   loop {
-    send_waiting_reads(edit connection, member.lab)
-    line = next_line(edit connection, member.lab) else continue
+    send_backlog(edit connection, lab)
+    line = next_line(edit connection, lab) else continue
 
     // A machine may pause for hours, even partway through a line, and a laboratory may only listen.
     // TCP keepalive drops a dead one.
@@ -39,11 +49,11 @@ pub fn handle_connection(edit connection: listener.Connection) {
     }
 
     // A reply comes after the reads that were published before its command, and before the rest.
-    reply = respond(member.lab, line)
-    send_waiting_reads(edit connection, member.lab)
+    reply = respond(lab, line)
+    send_backlog(edit connection, lab)
 
     // After a line that isn't a command, the client may be speaking some other protocol.
-    connection.send(reply else return connection.send("BYE not_a_command\n"))
+    connection.send(reply else fail Farewell.not_a_command)
   }
 }
 
@@ -53,25 +63,36 @@ fn next_line(edit connection: listener.Connection, lab: LabId) -> List<u8>? {
   connection.read_line_or(
     max_line_size,
     labs.notify_for(lab),
-    () => waiting_reads(lab) > 0,
-  ) catch :too_long {
-    skip_long_read(edit connection)
-    none
+    () => not backlog_of(lab).is_empty(),
+  ) catch reason {
+    match reason {
+      :too_long => {
+        skip_long_read(edit connection)
+        none
+      }
+      :draining => {
+        send_backlog(edit connection, lab)
+        connection.mark_idle()  // Without this, the connection is reset and gets no goodbye.
+        fail reason
+      }
+      else => fail reason
+    }
   }
 }
 
-fn waiting_reads(lab: LabId) -> Size {
-  shared_state.read(Broker, state => state.labs.waiting_reads(lab))
-}
+fn backlog_of(lab: LabId) -> Backlog { shared_state.read(Broker, state => state.labs.backlog(lab)) }
 
 // Sends the reads that are waiting now. Those that arrive meanwhile are left for the next call.
-fn send_waiting_reads(edit connection: listener.Connection, lab: LabId) {
-  var left = waiting_reads(lab)
+fn send_backlog(edit connection: listener.Connection, lab: LabId) {
+  backlog = backlog_of(lab)
+  var left = backlog.reads
   while left > 0 {
     batch = shared_state.change(Broker, (state, _) => state.labs.take_batch(lab, left))
     connection.send(batch.bytes)
     left -= batch.reads
   }
+
+  if backlog.is_cut_off { fail Farewell.too_slow }
 }
 
 // Returns none if the line isn't a command.
