@@ -3,6 +3,7 @@
 import shared_state { Queue, Table, Tx, Visitor }
 import tasks
 import ./delivery { Delivery }
+import ./refusal { Refusal }
 import ./samples { Name }
 import ./tags { Errors }
 
@@ -56,7 +57,7 @@ pub fn Labs.join(edit self) -> LabId {
 pub fn Labs.leave(edit self, lab: LabId) {
   @outboxes.remove(lab)
   for name in @subscribers.keys_where((_, allowances) => allowances.has(lab)) {
-    @unsubscribe(lab, name)
+    @remove_subscriber(lab, name)
   }
 }
 
@@ -65,7 +66,12 @@ pub fn Labs.subscribe(edit self, lab: LabId, name: Name, errors: Errors) {
   @subscribers.get_or_insert(name, Map())[lab] = errors
 }
 
-fn Labs.unsubscribe(edit self, lab: LabId, name: Name) {
+pub fn Labs.unsubscribe(edit self, lab: LabId, name: Name) {
+  if @subscribers.get(name)?.has(lab) != true { fail Refusal.not_subscribed }
+  @remove_subscriber(lab, name)
+}
+
+fn Labs.remove_subscriber(edit self, lab: LabId, name: Name) {
   edit allowances = @subscribers.at_to_edit(name)
   allowances.swap_remove(lab)
   if allowances.is_empty() { @subscribers.remove(name) }

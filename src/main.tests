@@ -177,6 +177,44 @@ test "when machines publish at once, every subscriber gets the same reads in the
   })
 }
 
+// ## Leaving
+
+test "unsubscribing stops that sample's reads to that laboratory, and no others" {
+  with_server(() => {
+    _ = send("ann", "SUBSCRIBE oak AAAA CCCC 0\nSUBSCRIBE elm GGGG TTTT 0\n")
+    _ = send("bo", "SUBSCRIBE oak AAAA CCCC 0\n")
+    expect send("ann", "UNSUBSCRIBE oak\nUNSUBSCRIBE oak\n") == "OK\nERR not_subscribed\n"
+    expect send("ann", "UNSUBSCRIBE ash\n") == "ERR not_subscribed\n"
+    publish(["AAAAGCCCC", "GGGGATTTT"])
+    expect receive("ann") == "READ elm r 0 0 A I\n"
+    expect receive("bo") == "READ oak r 0 0 G I\n"
+  })
+}
+
+test "a sample with no subscribers can be removed, which frees its name and its tags" {
+  with_server(() => {
+    _ = send("ann", "SUBSCRIBE oak AAAA CCCC 1\n")
+    publish(["AAAAGCCCC"])
+    expect send("bo", "REMOVE oak\n") == "ERR has_subscribers\n"
+    close("ann")
+    wait(1s)
+    expect send("bo", "REMOVE oak\nREMOVE oak\n") == "OK\nERR no_such_sample\n"
+    expect send("bo", "SUBSCRIBE oak AAAT CCCC 0\nSAMPLES\n")
+      == "OK\nOK 1\nSAMPLE oak AAAT CCCC errors=0 reads=0 subscribers=1\n"
+    expect stat("assigned") == 1
+  })
+}
+
+test "a removal that races with a subscription never takes the subscriber's sample" {
+  with_server(() => {
+    _ = send("ann", "SUBSCRIBE oak AAAA CCCC 0\nUNSUBSCRIBE oak\n")
+    lines = ["REMOVE oak\n", "SUBSCRIBE oak AAAA CCCC 0\n"]
+    _ = simulate(only: [], () => tasks.map_index(2, i => send("lab-{i}", lines[i])))
+    publish(["AAAAGCCCC"])
+    expect receive("lab-1") == "READ oak r 0 0 G I\n"
+  })
+}
+
 // ## Falling behind
 
 // Publishes reads of oak with these ids. About 33 of them fill a laboratory's outbox.

@@ -8,7 +8,7 @@ import ./tally { Tally }
 
 // ## Requests
 
-pub type Command = subscribe(Sample) | stats | samples
+pub type Command = subscribe(Sample) | unsubscribe(Name) | remove(Name) | stats | samples
 
 // The start of a line is enough to tell.
 pub fn is_read(line: [u8]) -> Bool { line.starts_with("READ ") or line == "READ" }
@@ -20,16 +20,20 @@ pub fn parse_read(line: [u8]) -> Read? { reads.parse(try line.strip_prefix("READ
 pub fn parse_command(line: [u8]) -> Command? fails Refusal {
   match (try line.utf8()).words().list() {
     ["SUBSCRIBE", name, first, second, errors] => :subscribe(Sample {
-      name: Name.of(name) else fail :bad_name,
+      name: parse_name(name),
       tags: parse_tags(first, second),
       errors: parse_errors(errors) else fail :bad_errors,
     })
+    ["UNSUBSCRIBE", name] => :unsubscribe(parse_name(name))
+    ["REMOVE", name] => :remove(parse_name(name))
     ["STATS"] => :stats
     ["SAMPLES"] => :samples
-    ["SUBSCRIBE" | "STATS" | "SAMPLES", ..] => fail :bad_arguments
+    ["SUBSCRIBE" | "UNSUBSCRIBE" | "REMOVE" | "STATS" | "SAMPLES", ..] => fail :bad_arguments
     else => none
   }
 }
+
+fn parse_name(word: Str) -> Name { Name.of(word) else fail Refusal.bad_name }
 
 fn parse_tags(first: Str, second: Str) -> Pair fails Refusal {
   if first.size != second.size or not is_tag(first) or not is_tag(second) { fail :bad_tags }
@@ -53,6 +57,9 @@ pub fn refusal_reply(refusal: Refusal) -> Text {
     :other_tags(registered) => "ERR other_tags {registered.text()}\n"
     :confusable(other, seen) => "ERR confusable {other} {seen.text()}\n"
     :too_many_samples => "ERR too_many_samples\n"
+    :not_subscribed => "ERR not_subscribed\n"
+    :no_such_sample => "ERR no_such_sample\n"
+    :has_subscribers => "ERR has_subscribers\n"
   }
 }
 

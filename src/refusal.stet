@@ -11,3 +11,6 @@ pub type Refusal =
   | other_tags(registered: Pair)         // A sample has that name already, with these tags.
   | confusable(other: Name, seen: Pair)  // A read with these tags would match the other sample too.
   | too_many_samples
+  | not_subscribed
+  | no_such_sample
+  | has_subscribers

@@ -68,6 +68,16 @@ pub fn Registry.register(edit self, wanted: Sample) fails Refusal {
   if position is some(at) { @samples[at] = wanted } else { @samples.push(wanted) }
 }
 
+// Frees a sample's name and tags.
+pub fn Registry.remove(edit self, name: Name) fails Refusal {
+  claim succeeds == any sample in old @samples { sample.name == name }
+  claim every sample in @samples { sample.name != name and (old @samples).has(sample) }
+  claim every sample in old @samples { sample.name == name or @samples.has(sample) }
+
+  at = @samples.find_where(sample => sample.name == name) else fail :no_such_sample
+  _ = @samples.remove(at)
+}
+
 fn Registry.check_apart(self, wanted: Sample) fails Refusal {
   claim succeeds
     == every other in @samples { other.name == wanted.name or are_apart(wanted, other) }

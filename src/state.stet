@@ -4,6 +4,7 @@ import shared_state { SharedState, Table, Tx, Visitor }
 import ./delivery { Delivery }
 import ./labs { LabId, Labs }
 import ./reads { Read }
+import ./refusal { Refusal }
 import ./samples { Name, Registry, Sample, belongs }
 import ./tags { TagLength }
 import ./tally { Tally }
@@ -52,6 +53,14 @@ spec fn has_sample(registry: Registry, parsed: Read?) -> Bool {
 pub fn State.subscribe(edit self, lab: LabId, wanted: Sample) {
   @registry.edit_value(registry => registry.register(wanted))
   @labs.subscribe(lab, wanted.name, wanted.errors)
+}
+
+// The sample's reads stay in the tally.
+pub fn State.remove_sample(edit self, name: Name) {
+  // Its subscribers would otherwise get the reads of the next sample to have that name.
+  if @labs.subscriber_count(name) > 0 { fail Refusal.has_subscribers }
+  @registry.edit_value(registry => registry.remove(name))
+  @read_counts.remove(name)
 }
 
 // How many reads the sample has had since it was registered.

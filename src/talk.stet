@@ -6,7 +6,8 @@ import server/listener
 import ./labs { Backlog, LabId }
 import ./protocol { Command }
 import ./reads { Read }
-import ./state { Broker }
+import ./refusal { Refusal }
+import ./state { Broker, State }
 
 const max_line_size = 1 << 20
 
@@ -102,13 +103,17 @@ fn respond(lab: LabId, line: [u8]) -> Text? {
 
 fn run(lab: LabId, command: Command) -> Text {
   match command {
-    :subscribe(wanted) => {
-      shared_state.change(Broker, (state, _) => state.subscribe(lab, wanted))
-      "OK\n"
-    }
+    :subscribe(wanted) => apply(state => state.subscribe(lab, wanted))
+    :unsubscribe(name) => apply(state => state.labs.unsubscribe(lab, name))
+    :remove(name) => apply(state => state.remove_sample(name))
     :stats => shared_state.read(Broker, state => protocol.stats_reply(state.tally))
     :samples => shared_state.read(Broker, state => protocol.samples_reply(state))
   }
+}
+
+fn apply(change: pure fn(edit State) fails Refusal) -> Text {
+  shared_state.change(Broker, (state, _) => change(edit state))
+  "OK\n"
 }
 
 // A read gets no reply, even if it's malformed, so a machine that never listens is never held up.
