@@ -1,4 +1,5 @@
 // The samples in this run. No read can match two of them.
+import ./index { Index }
 import ./refusal { Refusal }
 import ./tags { Errors, Pair, TagLength, is_within }
 
@@ -16,7 +17,11 @@ pub spec fn are_apart(a: Sample, b: Sample) -> Bool {
   every seen: Pair { not (belongs(seen, a) and belongs(seen, b)) }
 }
 
-pub type Registry { pub readonly tag_length: TagLength, pub readonly samples: List<Sample> = [] }
+pub type Registry {
+  pub readonly tag_length: TagLength,
+  pub readonly samples: List<Sample> = [],
+  index: Index = Index(),
+}
   // Whatever a read's tags are, it belongs to at most one sample.
   claim every i in 0..@samples.size {
     every j in 0..@samples.size { i == j or are_apart(@samples[i], @samples[j]) }
@@ -27,6 +32,7 @@ pub type Registry { pub readonly tag_length: TagLength, pub readonly samples: Li
   }
 
   claim every sample in @samples { sample.tags.first.size == @tag_length }
+  claim every at, sample in @samples { @index.covers(at, sample.tags, sample.errors) }
 
 pub fn Registry.new(tag_length: TagLength) -> Registry { Registry { tag_length } }
 
@@ -37,7 +43,13 @@ pub fn Registry.find(self, seen: Pair) -> read Sample? {
     every sample in @samples { not belongs(seen, sample) }
   }
 
-  @samples.first_where(sample => seen.matches(sample.tags, sample.errors))
+  for errors in 0..=tags.max_errors {
+    for at in @index.candidates(seen, errors) {
+      if seen.matches(@samples[at].tags, @samples[at].errors) { return @samples[at] }
+    }
+  }
+
+  none
 }
 
 // Adds a sample, or raises the errors that it allows. It never lowers them, since other subscribers
@@ -65,6 +77,7 @@ pub fn Registry.register(edit self, wanted: Sample) fails Refusal {
   }
 
   @check_apart(wanted)
+  @index.add(position else @samples.size, wanted.tags, wanted.errors)
   if position is some(at) { @samples[at] = wanted } else { @samples.push(wanted) }
 }
 
@@ -76,6 +89,15 @@ pub fn Registry.remove(edit self, name: Name) fails Refusal {
 
   at = @samples.find_where(sample => sample.name == name) else fail :no_such_sample
   _ = @samples.remove(at)
+  @index = index_of(@samples)
+}
+
+fn index_of(samples: [Sample]) -> Index {
+  claim every at, sample in samples { result.covers(at, sample.tags, sample.errors) }
+
+  var built = Index()
+  for at, sample in samples { built.add(at, sample.tags, sample.errors) }
+  built
 }
 
 fn Registry.check_apart(self, wanted: Sample) fails Refusal {

@@ -42,3 +42,31 @@ test "a name keeps its tags, and tags have the run's length" {
   expect registry.register(sample("oak", "GGGG", "TTTT", 0)) fails :other_tags(_)
   expect registry.register(sample("elm", "GGGGG", "TTTTT", 0)) fails :tag_length(4)
 }
+
+// Tags of five letters don't cut into equal pieces.
+test "the index finds a sample wherever its errors fall" {
+  errors = each(0..=3)
+  var registry = Registry(5)
+  registry.register(sample("oak", "ACGTA", "TGCAT", errors))
+  for first in 0..32 {
+    for second in 0..32 {
+      is_near = u8(first).count_ones() <= errors and u8(second).count_ones() <= errors
+      expect registry.owner(smudged("ACGTA", first), smudged("TGCAT", second))
+        == if is_near { "oak" } else { "nobody" }
+    }
+  }
+}
+
+// Puts an N at each place whose bit is set.
+fn smudged(tag: Str, bits: Int) -> Text {
+  List.filled_by(tag.size, at => if ((bits >> at) & 1) == 1 { 'N' } else { tag[at] }).utf8_lossy()
+}
+
+test "the other samples are still found after a removal" {
+  var registry = Registry(4)
+  registry.register(sample("oak", "AAAA", "CCCC", 1))
+  registry.register(sample("elm", "GGGG", "TTTT", 1))
+  registry.remove("oak")
+  expect registry.owner("AAAA", "CCCC") == "nobody"
+  expect registry.owner("GGGA", "TTTT") == "elm"
+}
