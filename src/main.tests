@@ -98,6 +98,8 @@ test "a badly written command is refused, and the connection stays open" {
     for (line, reason) in [
       ("SUBSCRIBE oak AAAA CCCC", "bad_arguments"),
       ("STATS now", "bad_arguments"),
+      ("UNKNOWN 0", "bad_limit"),
+      ("UNKNOWN 1001", "bad_limit"),
       ("SUBSCRIBE {"x".repeat(65)} AAAA CCCC 0", "bad_name"),
       ("SUBSCRIBE o\x1bk AAAA CCCC 0", "bad_name"),
       ("SUBSCRIBE oak AAAN CCCC 0", "bad_tags"),
@@ -212,6 +214,22 @@ test "a removal that races with a subscription never takes the subscriber's samp
     _ = simulate(only: [], () => tasks.map_index(2, i => send("lab-{i}", lines[i])))
     publish(["AAAAGCCCC"])
     expect receive("lab-1") == "READ oak r 0 0 G I\n"
+  })
+}
+
+// ## Unknown tags
+
+test "unknown tags are listed, the commonest first" {
+  with_server(() => {
+    expect send("lab", "SUBSCRIBE oak AAAA CCCC 0\nUNKNOWN\n") == "OK\nOK 0\n"
+    publish(["TATAGTATA", "NNNNGNNNN", "AAAAGCCCC", "GAGAGGAGA", "NNNNTTNNNN", "ACACACAC"])
+    expect send("monitor", "UNKNOWN\n").lines() == [
+      "OK 3",
+      "UNKNOWN NNNN NNNN reads=2 at_most=2",
+      "UNKNOWN GAGA GAGA reads=1 at_most=1",
+      "UNKNOWN TATA TATA reads=1 at_most=1",
+    ]
+    expect send("monitor", "UNKNOWN 1\n") == "OK 1\nUNKNOWN NNNN NNNN reads=2 at_most=2\n"
   })
 }
 

@@ -8,7 +8,17 @@ import ./tally { Tally }
 
 // ## Requests
 
-pub type Command = subscribe(Sample) | unsubscribe(Name) | remove(Name) | stats | samples
+// How many unknown pairs of tags to list.
+pub type Limit = Int where 1 <= it <= 1_000
+const default_limit = 20
+
+pub type Command =
+  | subscribe(Sample)
+  | unsubscribe(Name)
+  | remove(Name)
+  | stats
+  | samples
+  | unknown(Limit)
 
 // The start of a line is enough to tell.
 pub fn is_read(line: [u8]) -> Bool { line.starts_with("READ ") or line == "READ" }
@@ -28,7 +38,10 @@ pub fn parse_command(line: [u8]) -> Command? fails Refusal {
     ["REMOVE", name] => :remove(parse_name(name))
     ["STATS"] => :stats
     ["SAMPLES"] => :samples
-    ["SUBSCRIBE" | "UNSUBSCRIBE" | "REMOVE" | "STATS" | "SAMPLES", ..] => fail :bad_arguments
+    ["UNKNOWN"] => :unknown(default_limit)
+    ["UNKNOWN", limit] => :unknown(parse_limit(limit) else fail :bad_limit)
+    ["SUBSCRIBE" | "UNSUBSCRIBE" | "REMOVE" | "STATS" | "SAMPLES" | "UNKNOWN", ..] =>
+      fail :bad_arguments
     else => none
   }
 }
@@ -45,6 +58,8 @@ fn is_tag(word: Str) -> Bool { word.bytes.all(byte => byte is 'A' | 'C' | 'G' | 
 
 fn parse_errors(word: Str) -> Errors? { Errors.of(try word.parse_digits(10)) }
 
+fn parse_limit(word: Str) -> Limit? { Limit.of(try word.parse_digits(10)) }
+
 // ## Replies
 
 pub fn refusal_reply(refusal: Refusal) -> Text {
@@ -53,6 +68,7 @@ pub fn refusal_reply(refusal: Refusal) -> Text {
     :bad_name => "ERR bad_name\n"
     :bad_tags => "ERR bad_tags\n"
     :bad_errors => "ERR bad_errors\n"
+    :bad_limit => "ERR bad_limit\n"
     :tag_length(expected) => "ERR tag_length {expected}\n"
     :other_tags(registered) => "ERR other_tags {registered.text()}\n"
     :confusable(other, seen) => "ERR confusable {other} {seen.text()}\n"
@@ -73,6 +89,12 @@ pub fn samples_reply(state: State) -> Text {
     "SAMPLE {sample.name} {sample.tags.text()} errors={sample.errors}"
       + " reads={state.read_count(sample.name)}"
       + " subscribers={state.labs.subscriber_count(sample.name)}"
+  }))
+}
+
+pub fn unknown_reply(state: State, limit: Limit) -> Text {
+  listing(state.unknowns.commonest(limit).map(unknown => {
+    "UNKNOWN {unknown.tags.text()} reads={unknown.count.reads} at_most={unknown.count.at_most()}"
   }))
 }
 

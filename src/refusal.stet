@@ -7,6 +7,7 @@ pub type Refusal =
   | bad_name
   | bad_tags  // They differ in length, or have a letter other than A, C, G or T.
   | bad_errors
+  | bad_limit
   | tag_length(expected: Size)           // The tags aren't as long as this run's.
   | other_tags(registered: Pair)         // A sample has that name already, with these tags.
   | confusable(other: Name, seen: Pair)  // A read with these tags would match the other sample too.

@@ -8,12 +8,14 @@ import ./refusal { Refusal }
 import ./samples { Name, Registry, Sample, belongs }
 import ./tags { TagLength }
 import ./tally { Tally }
+import ./unknowns { Unknowns }
 
 pub shared port Broker = SharedState<State>
 
 pub type State {
   pub readonly registry: Frozen<Registry>,  // Frozen, so that a read doesn't have to copy it.
   pub readonly tally: Tally = Tally(),
+  pub readonly unknowns: Unknowns = Unknowns(),
   pub labs: Labs = Labs(),
   read_counts: Table<Name, Size> = Table(),
 }
@@ -23,6 +25,7 @@ pub fn State.new(tag_length: TagLength) -> State {
 }
 
 fn State.visit_tables(edit self, edit visitor: Visitor) {
+  @unknowns.visit_tables(edit visitor)
   @labs.visit_tables(edit visitor)
   @read_counts.visit(edit visitor)
 }
@@ -38,7 +41,11 @@ pub fn State.publish(edit self, edit tx: Tx, parsed: Read?) {
 
   whole = parsed else return @tally.count(:malformed)
   seen = whole.tags(@registry.tag_length) else return @tally.count(:short)
-  sample = @registry.value.find(seen) else return @tally.count(:unknown)
+  sample = @registry.value.find(seen) else {
+    @unknowns.add(seen)
+    return @tally.count(:unknown)
+  }
+
   @tally.count(:assigned)
   @read_counts.get_or_insert(sample.name, 0) += 1
   @labs.deliver(edit tx, sample.name, Delivery(whole, seen, sample))

@@ -108,6 +108,7 @@ fn run(lab: LabId, command: Command) -> Text {
     :remove(name) => apply(state => state.remove_sample(name))
     :stats => shared_state.read(Broker, state => protocol.stats_reply(state.tally))
     :samples => shared_state.read(Broker, state => protocol.samples_reply(state))
+    :unknown(limit) => shared_state.read(Broker, state => protocol.unknown_reply(state, limit))
   }
 }
 
