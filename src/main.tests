@@ -225,11 +225,27 @@ test "unknown tags are listed, the commonest first" {
     publish(["TATAGTATA", "NNNNGNNNN", "AAAAGCCCC", "GAGAGGAGA", "NNNNTTNNNN", "ACACACAC"])
     expect send("monitor", "UNKNOWN\n").lines() == [
       "OK 3",
-      "UNKNOWN NNNN NNNN reads=2 at_most=2",
-      "UNKNOWN GAGA GAGA reads=1 at_most=1",
-      "UNKNOWN TATA TATA reads=1 at_most=1",
+      "UNKNOWN NNNN NNNN reads=2 at_most=2 unexplained",
+      "UNKNOWN GAGA GAGA reads=1 at_most=1 unexplained",
+      "UNKNOWN TATA TATA reads=1 at_most=1 unexplained",
     ]
-    expect send("monitor", "UNKNOWN 1\n") == "OK 1\nUNKNOWN NNNN NNNN reads=2 at_most=2\n"
+    expect send("monitor", "UNKNOWN 1\n")
+      == "OK 1\nUNKNOWN NNNN NNNN reads=2 at_most=2 unexplained\n"
+  })
+}
+
+test "reversed and mispaired tags are reported, and their reads go to nobody" {
+  with_server(() => {
+    _ = send("lab", "SUBSCRIBE oak AAAC CCAG 0\nSUBSCRIBE elm GAGT TCTA 0\n")
+    publish(["AAACGCTGG", "AAACGCTGG", "AAACGTCTA", "TTTTGTTTT"])
+    expect send("lab", "SUBSCRIBE ash TTTT TTTT 0\nUNKNOWN\n").lines() == [
+      "OK",
+      "OK 3",
+      "UNKNOWN AAAC CTGG reads=2 at_most=2 second_reverse_complement oak",
+      "UNKNOWN AAAC TCTA reads=1 at_most=1 mispaired oak elm",
+      "UNKNOWN TTTT TTTT reads=1 at_most=1 registered_late ash",
+    ]
+    expect stat("assigned") == 0
   })
 }
 

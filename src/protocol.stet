@@ -1,4 +1,5 @@
 // Turns lines into requests, and answers into lines. README.md describes each of them.
+import ./hints { Hint }
 import ./reads { Read }
 import ./refusal { Refusal }
 import ./samples { Name, Sample }
@@ -95,7 +96,16 @@ pub fn samples_reply(state: State) -> Text {
 pub fn unknown_reply(state: State, limit: Limit) -> Text {
   listing(state.unknowns.commonest(limit).map(unknown => {
     "UNKNOWN {unknown.tags.text()} reads={unknown.count.reads} at_most={unknown.count.at_most()}"
+      + " {hint_text(hints.explain(state.registry.value, unknown.tags))}"
   }))
+}
+
+fn hint_text(hint: Hint?) -> Text {
+  match hint else return "unexplained" {
+    :registered_late(name) => "registered_late {name}"
+    :reversed(reversal, name) => "{reversal.name} {name}"
+    :mispaired(first, second) => "mispaired {first} {second}"
+  }
 }
 
 fn listing(lines: [Text]) -> Text {
