@@ -2,6 +2,7 @@
 // race can be repeated.
 import tasks
 import server/scenarios { checkpoint, close, send_sigterm, wait, write_bytes, write_bytes_until }
+import ./model { Lab, Model, Step }
 
 with scenarios
 
@@ -321,5 +322,29 @@ test "a shutdown doesn't wait for an idle client" {
     expect since.exit_codes() == [0]
     expect checkpoint().at - since.at < 1000
     expect receive("machine") == "BYE shutdown\n"
+  })
+}
+
+// ## Against a model
+
+type Steps = List<Step> where it.size <= 16
+
+test "the broker agrees with a plain model" (steps: Steps) {
+  set_time_limit(120s)
+  with_server(() => {
+    var plain = Model()
+    for lab in Lab.all { expect send(lab.name, "SAMPLES\n") == "OK 0\n" }
+    for step in steps {
+      if plain.take_step(step) is some(exchange) {
+        expect send(exchange.lab.name, "{exchange.line}\n").starts_with(exchange.reply)
+      } else if step is :disconnect(lab) {
+        close(lab.name)
+        expect send(lab.name, "STATS\n").starts_with("OK ")
+      }
+
+      round = plain.publish_round()
+      expect send("machine", "{round.published}STATS\nSAMPLES\n") == plain.report()
+      for lab in Lab.all { expect receive(lab.name) == round.delivered[Int(lab)] }
+    }
   })
 }
