@@ -32,7 +32,7 @@ pub fn explain(registry: Registry, seen: Pair) -> Hint? {
 
   if registry.find(seen) is some(sample) { return :registered_late(sample.name) }
   var guesses = Reversal.all.filter_map(reversal => guess_reversed(registry, seen, reversal))
-  if guess_mispaired(registry.samples, seen) is some(guess) { guesses.push(guess) }
+  if guess_mispaired(registry, seen) is some(guess) { guesses.push(guess) }
   guesses.min_by(guess => guess.errors)?.hint
 }
 
@@ -42,20 +42,24 @@ fn guess_reversed(registry: Registry, seen: Pair, reversal: Reversal) -> Guess? 
   Guess { hint: :reversed(reversal, sample.name), errors: total_errors(turned, sample, sample) }
 }
 
-fn guess_mispaired(samples: [Sample], seen: Pair) -> Guess? {
-  first = try nearest(samples, sample => tags.distance(seen.first, sample.tags.first))
-  second = try nearest(samples, sample => tags.distance(seen.second, sample.tags.second))
+fn guess_mispaired(registry: Registry, seen: Pair) -> Guess? {
+  first = try nearest(registry, sample => tags.distance(seen.first, sample.tags.first))
+  second = try nearest(registry, sample => tags.distance(seen.second, sample.tags.second))
   Guess { hint: :mispaired(first.name, second.name), errors: total_errors(seen, first, second) }
 }
 
 // Of the samples that allow that many errors, returns the earliest with the fewest.
-fn nearest(samples: [Sample], errors_of: fn(Sample) -> Size) -> read Sample? {
-  best = try samples.min_by(sample => {
+fn nearest(registry: Registry, errors_of: fn(Sample) -> Size) -> Sample? {
+  var best: Sample? = none, fewest = tags.max_errors + 1
+  for _, sample in registry.samples {
     errors = errors_of(sample)
-    (errors > sample.errors, errors)
-  })
+    if errors <= sample.errors and errors < fewest {
+      best = sample
+      fewest = errors
+    }
+  }
 
-  if errors_of(best) <= best.errors { best } else { none }
+  best
 }
 
 fn total_errors(seen: Pair, first: Sample, second: Sample) -> Int {

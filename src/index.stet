@@ -4,71 +4,90 @@
 // allows n errors is filed under each combination of a piece of its first tag and a piece of its
 // second. That's at most 16 keys, where listing every pair within 3 errors would take millions.
 import fnv
+import ./samples { Name }
 import ./tags { Errors, Pair, differences, is_within }
 
-// Each key has the positions of some samples in the registry.
-pub type Index { positions: Map<u64, List<Size>> = Map() }
+const bucket_count = 8_191
 
-pub fn Index.new() -> Index { Index {} }
+data Entry { key: u64, name: Name }
 
-// Whether the sample at `position` is filed under all the keys for these tags and errors.
-pub spec fn Index.covers(self, position: Int, wanted: Pair, errors: Errors) -> Bool {
+// A change to the registry is made on a copy, which shares the buckets that it doesn't touch.
+pub type Index { buckets: List<Frozen<List<Entry>>> } where buckets.size == bucket_count
+
+pub fn Index.new() -> Index {
+  Index { buckets: List.filled(bucket_count, Frozen.of(List<Entry>())) }
+}
+
+fn bucket_of(key: u64) -> Size { Size(key % bucket_count) }
+
+spec fn Index.has(self, key: u64, name: Name) -> Bool {
+  any entry in @buckets[bucket_of(key)].value { entry.key == key and entry.name == name }
+}
+
+// Whether the sample is filed under all the keys for these tags and errors.
+pub spec fn Index.covers(self, name: Name, wanted: Pair, errors: Errors) -> Bool {
   every i in 0..=errors {
-    every j in 0..=errors { @has(key(wanted, errors, i, j), position) }
+    every j in 0..=errors { @has(key(wanted, errors, i, j), name) }
   }
 }
 
-spec fn Index.has(self, key: u64, position: Int) -> Bool {
-  @positions.get(key) is some(filed) and any each in filed { each == position }
-}
-
-// Whether this has all that `earlier` had.
-pub spec fn Index.keeps(self, earlier: Index) -> Bool {
+// Whether this has all that `earlier` had for the sample.
+pub spec fn Index.keeps(self, earlier: Index, name: Name) -> Bool {
   every key: u64 {
-    every position: Int {
-      if earlier.has(key, position) { @has(key, position) }
-    }
+    if earlier.has(key, name) { @has(key, name) }
   }
 }
 
-pub fn Index.add(edit self, position: Size, wanted: Pair, errors: Errors) {
-  claim @covers(position, wanted, errors) and @keeps(old self)
+pub fn Index.add(edit self, name: Name, wanted: Pair, errors: Errors) {
+  claim @covers(name, wanted, errors)
+  claim every other: Name { @keeps(old self, other) }
 
   for i in 0..errors + 1 {
-    invariant @keeps(old self)
+    invariant every other: Name { @keeps(old self, other) }
     invariant every a in 0..i {
-      every b in 0..=errors { @has(key(wanted, errors, a, b), position) }
+      every b in 0..=errors { @has(key(wanted, errors, a, b), name) }
     }
 
     spec before = self
     for j in 0..errors + 1 {
-      invariant @keeps(before)
-      invariant every b in 0..j { @has(key(wanted, errors, i, b), position) }
+      invariant every other: Name { @keeps(before, other) }
+      invariant every b in 0..j { @has(key(wanted, errors, i, b), name) }
 
-      @file(key(wanted, errors, i, j), position)
+      @file(key(wanted, errors, i, j), name)
     }
   }
 }
 
-fn Index.file(edit self, key: u64, position: Size) {
-  claim @has(key, position) and @keeps(old self)
+fn Index.file(edit self, key: u64, name: Name) {
+  claim @has(key, name)
+  claim every other: Name { @keeps(old self, other) }
 
-  @positions.get_or_insert(key, []).push(position)
+  @buckets[bucket_of(key)].edit_value(entries => entries.push(Entry { key, name }))
+}
+
+pub fn Index.remove(edit self, name: Name) {
+  claim every other: Name { other == name or @keeps(old self, other) }
+
+  for at in 0..bucket_count {
+    invariant every other: Name { other == name or @keeps(old self, other) }
+
+    if @buckets[at].value.any(entry => entry.name == name) {
+      @buckets[at].edit_value(entries => entries.retain(entry => entry.name != name))
+    }
+  }
 }
 
 // Returns every sample that allows exactly `errors` and matches `seen`, and usually few others.
-pub fn Index.candidates(self, seen: Pair, errors: Errors) -> List<Size> {
-  claim every position: Size {
+pub fn Index.candidates(self, seen: Pair, errors: Errors) -> List<Name> {
+  claim every name: Name {
     every wanted: Pair {
-      if @covers(position, wanted, errors) and is_within(seen, wanted, errors) {
-        result.has(position)
-      }
+      if @covers(name, wanted, errors) and is_within(seen, wanted, errors) { result.has(name) }
     }
   } by {
     shares_a_key(seen, wanted, errors)
   }
 
-  var found = List<Size>()
+  var found = List<Name>()
   for i in 0..errors + 1 {
     invariant every a in 0..i {
       every b in 0..=errors { @all_in(key(seen, errors, a, b), found) }
@@ -76,19 +95,28 @@ pub fn Index.candidates(self, seen: Pair, errors: Errors) -> List<Size> {
 
     spec before = found
     for j in 0..errors + 1 {
-      invariant every position in before { found.has(position) }
+      invariant every name in before { found.has(name) }
       invariant every b in 0..j { @all_in(key(seen, errors, i, b), found) }
 
-      if @positions.get(key(seen, errors, i, j)) is some(filed) { found.extend(filed) }
+      @look_up(key(seen, errors, i, j), edit found)
     }
   }
 
   found
 }
 
-spec fn Index.all_in(self, key: u64, found: [Size]) -> Bool {
-  every position: Size {
-    if @has(key, position) { found.has(position) }
+fn Index.look_up(self, key: u64, edit found: List<Name>) {
+  claim @all_in(key, found)
+  claim every name in old found { found.has(name) }
+
+  for entry in @buckets[bucket_of(key)].value {
+    if entry.key == key { found.push(entry.name) }
+  }
+}
+
+spec fn Index.all_in(self, key: u64, found: [Name]) -> Bool {
+  every name: Name {
+    if @has(key, name) { found.has(name) }
   }
 }
 

@@ -86,7 +86,7 @@ pub fn stats_reply(tally: Tally) -> Text {
 }
 
 pub fn samples_reply(state: State) -> Text {
-  listing(state.registry.samples.map(sample => {
+  listing(state.registry.samples.map((_, sample) => {
     "SAMPLE {sample.name} {sample.tags.text()} errors={sample.errors}"
       + " reads={state.read_count(sample.name)}"
       + " subscribers={state.labs.subscriber_count(sample.name)}"

@@ -33,7 +33,7 @@ test "a sample's errors can be raised if there's room, and are never lowered" {
   registry.register(sample("oak", "AAAA", "CCCC", 1))
   registry.register(sample("oak", "AAAA", "CCCC", 0))
   expect registry.register(sample("oak", "AAAA", "CCCC", 2)) fails :confusable("elm", _)
-  expect registry.samples.map(each => each.errors) == [1, 0]
+  expect registry.samples.map((_, each) => each.errors) == [1, 0]
 }
 
 test "a name keeps its tags, and tags have the run's length" {

@@ -54,7 +54,7 @@ pub fn State.publish(edit self, edit tx: Tx, parsed: Read?) {
 spec fn has_sample(registry: Registry, parsed: Read?) -> Bool {
   parsed is some(whole)
     and whole.tags(registry.tag_length) is some(seen)
-    and any sample in registry.samples { belongs(seen, sample) }
+    and any _, sample in registry.samples { belongs(seen, sample) }
 }
 
 pub fn State.subscribe(edit self, lab: LabId, wanted: Sample) {
