@@ -61,11 +61,7 @@ fn converse(edit connection: listener.Connection, lab: LabId) {
 // Returns none if there's no line to carry out yet, and there may be reads to send.
 fn next_line(edit connection: listener.Connection, lab: LabId) -> List<u8>? {
   connection.mark_idle()  // A shutdown doesn't wait for a connection that is between requests.
-  connection.read_line_or(
-    max_line_size,
-    labs.notify_for(lab),
-    () => not backlog_of(lab).is_empty(),
-  ) catch reason {
+  read_line_or_backlog(edit connection, lab) catch reason {
     match reason {
       :too_long => {
         skip_long_read(edit connection)
@@ -79,6 +75,13 @@ fn next_line(edit connection: listener.Connection, lab: LabId) -> List<u8>? {
       else => fail reason
     }
   }
+}
+
+fn read_line_or_backlog(edit connection: listener.Connection, lab: LabId) -> List<u8>? {
+  // In a burst, read_line gives other tasks a turn each millisecond, where read_line_or would give
+  // one for each line. So a subscriber gets many reads in one write.
+  if connection.buffered().has('\n') { return connection.read_line(max_line_size) }
+  connection.read_line_or(max_line_size, labs.notify_for(lab), () => not backlog_of(lab).is_empty())
 }
 
 fn backlog_of(lab: LabId) -> Backlog { shared_state.read(Broker, state => state.labs.backlog(lab)) }
