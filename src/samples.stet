@@ -53,6 +53,12 @@ pub fn Registry.find(self, seen: Pair) -> read Sample? {
   none
 }
 
+// Whether the sample is registered with these tags, and at least this many errors.
+pub fn Registry.includes(self, wanted: Sample) -> Bool {
+  registered = @samples.get(wanted.name) else return false
+  registered.tags == wanted.tags and wanted.errors <= registered.errors
+}
+
 // Adds a sample, or raises the errors that it allows. It never lowers them, since other subscribers
 // may rely on them.
 pub fn Registry.register(edit self, wanted: Sample) fails Refusal {
@@ -68,10 +74,10 @@ pub fn Registry.register(edit self, wanted: Sample) fails Refusal {
     other == wanted.name or @samples.get(other) == (old @samples).get(other)
   }
 
+  if @includes(wanted) { return }
   if wanted.tags.first.size != @tag_length { fail :tag_length(@tag_length) }
   if @samples.get(wanted.name) is some(registered) {
     if registered.tags != wanted.tags { fail :other_tags(registered.tags) }
-    if wanted.errors <= registered.errors { return }
   } else if @samples.size >= max_samples {
     fail :too_many_samples
   }

@@ -58,7 +58,11 @@ spec fn has_sample(registry: Registry, parsed: Read?) -> Bool {
 }
 
 pub fn State.subscribe(edit self, lab: LabId, wanted: Sample) {
-  @registry.edit_value(registry => registry.register(wanted))
+  // An edit copies the registry, which most subscribers after a sample's first don't need.
+  if not @registry.value.includes(wanted) {
+    @registry.edit_value(registry => registry.register(wanted))
+  }
+
   @labs.subscribe(lab, wanted.name, wanted.errors)
 }
 
