@@ -54,11 +54,11 @@ pub fn Labs.join(edit self) -> LabId {
   LabId(@last_id)
 }
 
-pub fn Labs.leave(edit self, lab: LabId) {
-  @outboxes.remove(lab)
-  for name in @subscribers.keys_where((_, allowances) => allowances.has(lab)) {
-    @remove_subscriber(lab, name)
-  }
+// Unsubscribe the laboratory from all its samples first.
+pub fn Labs.leave(edit self, lab: LabId) { @outboxes.remove(lab) }
+
+pub fn Labs.samples_of(self, lab: LabId) -> List<Name> {
+  @subscribers.keys_where((_, allowances) => allowances.has(lab))
 }
 
 // Subscribing again changes the errors that this laboratory allows.
@@ -71,7 +71,7 @@ pub fn Labs.unsubscribe(edit self, lab: LabId, name: Name) {
   @remove_subscriber(lab, name)
 }
 
-fn Labs.remove_subscriber(edit self, lab: LabId, name: Name) {
+pub fn Labs.remove_subscriber(edit self, lab: LabId, name: Name) {
   edit allowances = @subscribers.at_to_edit(name)
   allowances.swap_remove(lab)
   if allowances.is_empty() { @subscribers.remove(name) }

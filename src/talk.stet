@@ -23,6 +23,12 @@ pub const options: listener.Options = listener.Options {
 unique type Member { lab: LabId } cleanup leave(lab)
 
 fn leave(lab: LabId) {
+  // A change copies each row that it edits, so one change for thousands of well-subscribed samples
+  // would pass the connection's memory limit.
+  for name in shared_state.read(Broker, state => state.labs.samples_of(lab)) {
+    shared_state.change(Broker, (state, _) => state.labs.remove_subscriber(lab, name))
+  }
+
   shared_state.change(Broker, (state, _) => state.labs.leave(lab))
 }
 

@@ -1,0 +1,55 @@
+// What the scripts share. Each is given the built program's path in PROGRAM, and a free port in
+// PORT.
+import exec
+import net
+import random
+import settings
+import server/listener
+
+fn broker_port() -> net.Port { settings.port("PORT") else panic("PORT isn't set") }
+
+// Starts the broker, runs `scene`, and checks that the broker then stops cleanly.
+pub fn with_broker<E>(tag_length: Int, scene: fn() fails E) {
+  program = Env.get("PROGRAM") else panic("PROGRAM isn't set")
+  arguments: List<Text> = ["--listen", "127.0.0.1:{broker_port()}", "--tag-length", "{tag_length}"]
+  :started(server) = exec.start(exec.any_program(program, arguments), exec.Start {
+    output: :pipe,
+    error: :inherit,
+  }) else panic("the broker didn't start")
+
+  if Exec.stream(server, :output)?.next() is none { panic("the broker didn't start") }
+
+  scene()
+  if exec.stop(server, :term, 10s) is not :exited(0) { panic("the broker didn't stop cleanly") }
+}
+
+pub unique type Client { socket: net.Conn, connection: listener.Connection }
+
+pub fn Client.new() -> Client {
+  socket = net.connect("127.0.0.1", broker_port())
+  connection = listener.wrap_outgoing(socket.id(), 120s)
+  Client { socket, connection }
+}
+
+pub fn Client.send(edit self, text: Str) {
+  @connection.send(text)
+  @connection.flush()
+}
+
+pub fn Client.next_line(edit self) -> Text { @connection.read_line(2 << 20).utf8_lossy() }
+
+pub fn Client.expect_line(edit self, wanted: Str) {
+  line = @next_line()
+  if line != wanted {
+    panic("expected {wanted.first_bytes(200)}, got {line.first_bytes(200)}")
+  }
+}
+
+pub fn Client.ask(edit self, command: Str, wanted: Str) {
+  @send("{command}\n")
+  @expect_line(wanted)
+}
+
+pub fn random_letters(edit rng: random.Rng, size: Size) -> Text {
+  List.filled_by(size, _ => "ACGT"[rng.below(4)]).utf8_lossy()
+}

@@ -1,0 +1,65 @@
+// Takes the built broker to its limits: the longest tags, the most errors, the most samples and the
+// longest line, with many laboratories that each subscribe to every sample.
+import random
+import tasks
+import ./client { Client, random_letters, with_broker }
+
+const sample_count = 10_000
+const lab_count = 60
+
+fn main() {
+  var rng = random.new(1)
+  tags =
+    List.filled_by(sample_count, _ => (random_letters(edit rng, 32), random_letters(edit rng, 32)))
+  with_broker(32, () => {
+    var labs = List<Client>()
+    for _ in 0..lab_count { labs.push(subscribe_to_all(tags)) }
+
+    var machine = Client()
+    machine.ask("SUBSCRIBE extra {"A".repeat(32)} {"C".repeat(32)} 0", "ERR too_many_samples")
+
+    // The first line is exactly 1 MiB long, and the second is a byte over.
+    (first, second) = tags[sample_count - 1]
+    size = (1 << 19) - 4 - 64
+    rest = "{first}{"G".repeat(size)}{second} {"I".repeat(size + 64)}"
+    machine.send("READ a {rest}\nREAD bb {rest}\n")
+    machine.ask("STATS", "OK received=2 assigned=1 unassigned=1 unknown=0 short=0 malformed=1")
+    for edit lab in labs {
+      lab.expect_line("READ s{sample_count - 1} a 0 0 {"G".repeat(size)} {"I".repeat(size)}")
+    }
+
+    list_most_unknowns(edit machine, tags)
+    labs.clear()
+    remove_once_free(edit machine, "s0")
+  })
+}
+
+fn subscribe_to_all(tags: [(Text, Text)]) -> Client {
+  var lab = Client(), lines = ""
+  for number, (first, second) in tags { lines.add("SUBSCRIBE s{number} {first} {second} 3\n") }
+  lab.send(lines)
+  for _ in tags { lab.expect_line("OK") }
+  lab
+}
+
+fn list_most_unknowns(edit machine: Client, tags: [(Text, Text)]) {
+  for at in 1..sample_count {
+    machine.send("READ r {tags[at - 1].0}G{tags[at].1} {"I".repeat(65)}\n")
+  }
+
+  machine.ask("UNKNOWN 1000", "OK 1000")
+  for _ in 0..1000 {
+    if not machine.next_line().contains(" reads=1 at_most=1 mispaired ") { panic("wrong hint") }
+  }
+}
+
+// This only succeeds once every laboratory's subscriptions have been cleaned up.
+fn remove_once_free(edit machine: Client, name: Str) {
+  for _ in 0..300 {
+    machine.send("REMOVE {name}\n")
+    if machine.next_line() == "OK" { return }
+    _ = tasks.sleep(100ms)
+  }
+
+  panic("{name} still has subscribers")
+}
