@@ -16,3 +16,18 @@
 5. Trimming removes the two tags and nothing else, and every remaining letter keeps its own score.
 6. A slow laboratory never holds up the machine or another laboratory.
 7. A common unknown pair of tags is never missed, and its count is never overstated.
+
+## Other rules
+- A sample allows the most errors that any subscription to it has been granted, until it's removed. That decides which reads count as assigned, and which other samples are refused.
+- Subscribing to a sample again on the same connection replaces that connection's errors. It still gets each read once.
+- A read that matches a sample is assigned even if no subscriber is there to take it. It isn't kept.
+- Removing a sample forgets its own count, but its reads stay in the totals.
+- A `READ` line that's too long counts as malformed, and the connection carries on. A last line with no newline isn't received at all.
+- Reads with the same id are separate reads.
+- Names and ids are printable ASCII with no spaces. Commands and letters are upper case, and a sample's tags have no N.
+- A line that isn't a command, even a blank one, ends the connection.
+- A new connection has 60 seconds to send a line, and may then be silent for as long as it likes. One that reads nothing for 60 seconds while output is waiting is dropped.
+- Closing just the sending side of a connection ends it, so a laboratory has to keep both sides open.
+- At a shutdown, a laboratory has about three seconds to take the reads that were waiting for it. Reads that the broker takes in after that laboratory's goodbye aren't sent to it.
+- `SAMPLES` lists samples in the order they were registered. `UNKNOWN` breaks ties alphabetically.
+- Hints go by the samples that are registered now, and allow each sample's own errors. The one that needs the fewest wrong letters is given. A tie goes to a reversal before a mispairing, and a tag that several samples share is put down to the earliest.

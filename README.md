@@ -1,6 +1,82 @@
 # Sequencer reads by barcode
 
-A broker that sorts a sequencer's live output among laboratories by the tags on each read.
+A broker that sorts a sequencer's live output among laboratories. Each read begins with one tag and ends with another, and the pair says which sample it's from. The broker finds the sample in spite of a few wrong letters, trims the tags, and copies the read to that sample's subscribers. It refuses a subscription whose tags could be confused with another sample's.
 
     stet build
-    tmp/main --listen 127.0.0.1:7000
+    tmp/main --listen 127.0.0.1:7000 --tag-length 8
+
+Tags have 4 to 32 letters, and 8 by default. Nothing is saved. There's no sign-in, so listen only where you trust everyone who can connect.
+
+## Try it
+In bash, with the broker running:
+
+    exec 3<>/dev/tcp/127.0.0.1/7000
+    cat >&3 <<'END'
+    SUBSCRIBE oak ACGTACGA TTGGCCAC 1
+    SUBSCRIBE elm ACGTACCT TTGGCCAC 1
+    READ r1 ACGTACGNGATTACATTGGCCAC IIIIIII#ABCDEFGIIIIIIII
+    READ r2 ACGTACGAGATTACAGTGGCCAA IIIIIIIIABCDEFGIIIIIIII
+    STATS
+    UNKNOWN
+    END
+    head -n 6 <&3
+
+That prints:
+
+    OK
+    ERR confusable oak ACGTACGT TTGGCCAC
+    READ oak r1 1 0 GATTACA ABCDEFG
+    OK received=2 assigned=1 unassigned=1 unknown=1 short=0 malformed=0
+    OK 1
+    UNKNOWN ACGTACGA GTGGCCAA reads=1 at_most=1 second_reverse_complement oak
+
+## The protocol
+Everything is a line of text, over TCP. Any client may send any of these.
+
+| Send | What happens |
+|-|-|
+| `READ id letters scores` | Publishes a read. The letters are A, C, G, T or N, and each has a score, which is one printable character as in FASTQ. It never gets a reply, so send `STATS` to confirm that your reads were taken. |
+| `SUBSCRIBE sample first second errors` | Subscribes this connection, and registers the sample if it's new. `errors` is how many letters of each tag may be wrong, from 0 to 3. |
+| `UNSUBSCRIBE sample` | Stops that sample's reads. So does closing the connection. The sample stays registered. |
+| `REMOVE sample` | Frees the name and tags of a sample that has no subscribers. |
+| `STATS` | Counts the reads. An unassigned one is `unknown` (its tags match no sample), `short` (it has no letters between its tags) or `malformed`. |
+| `SAMPLES` | Replies `OK n`, and then n lines of `SAMPLE name first second errors=… reads=… subscribers=…`. |
+| `UNKNOWN [n]` | Replies `OK n`, and then the commonest unknown pairs as `UNKNOWN first second reads=… at_most=… hint`. It lists up to 20, or up to 1,000 if asked. |
+
+A subscriber is sent `READ sample id first_errors second_errors letters scores` for each read that's within the errors it allowed. A reply comes after the reads that were published before its command, and before the rest.
+
+A refused command gets `ERR` and a reason, and changes nothing:
+- `confusable other first second`: a read with those tags would match both your sample and `other`. To be told apart, two samples need one tag that differs in more letters than their errors added together.
+- `other_tags first second`: the name is registered with those tags.
+- `tag_length n`, `too_many_samples`, `not_subscribed`, `no_such_sample` and `has_subscribers`.
+- `bad_arguments`, `bad_name`, `bad_tags`, `bad_errors` and `bad_limit`.
+
+When the broker ends a connection, it sends `BYE` and one of `too_slow`, `not_a_command`, `too_long`, `idle`, `full` and `shutdown`, if the client is still reading.
+
+### Hints about unknown tags
+| Hint | The tags look like |
+|-|-|
+| `first_reversed S`, `second_reversed S`, `both_reversed S` | sample S's, written backward |
+| `first_reverse_complement S`, `second_reverse_complement S`, `both_reverse_complement S` | S's, backward and with A exchanged for T, and C for G |
+| `swapped S` | S's, in each other's places |
+| `read_backward S`, `other_strand S` | S's, if the whole read were reversed, or reverse complemented |
+| `mispaired S T` | S's first tag and T's second |
+| `registered_late S` | S's, but the reads came before S was registered to match them |
+| `unexplained` | none of those |
+
+The broker keeps count of 10,000 unknown pairs at a time. A pair's true count is between `reads` and `at_most`, and any pair that makes up more than one in 10,000 of the unknown reads is among those kept.
+
+### Limits
+A run has up to 10,000 samples. A line has up to 1 MiB, a read's id 256 characters, and a sample's name 64. A laboratory that falls 100,000 reads or 16 MiB behind gets the reads that were waiting, and then `BYE too_slow`.
+
+With 384 samples and reads of about 160 letters, it sorted about 200,000 reads a second on one core, in under 10 MB. With 10,000 samples, tags of 32 letters and 3 errors, it sorted 60,000, and registering them all took 15 seconds.
+
+## What's proved
+- Whatever a read's tags are, they match at most one registered sample.
+- A registration with tags of the right length is accepted exactly when no possible read could match both it and another sample, its name isn't taken by other tags, and there's room. A refusal leaves the samples as they were, and registering or removing one sample leaves the others alone.
+- The index never misses: a well-formed read with letters between its tags is counted as assigned exactly when its tags match a registered sample.
+- Each read that's handed to the sorter is counted once, and assigned and unassigned reads add up exactly to those received.
+- Trimming takes off just the two tags. The line that's made for subscribers ends with the remaining letters, and the scores from those same places.
+
+## What's only tested
+Parsing lines and wording replies, copying each read to the right subscribers once and in order, cutting off slow ones, each sample's own count, the counts of unknown tags and their hints, and shutting down. One test compares the whole broker with a plain model, and the scripts in test/ put a noisy run and the largest sizes through the built program.
