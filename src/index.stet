@@ -43,14 +43,11 @@ pub fn Index.add(edit self, name: Name, wanted: Pair, errors: Errors) {
   claim every other: Name { @keeps(old self, other) }
 
   for i in 0..errors + 1 {
-    invariant every other: Name { @keeps(old self, other) }
     invariant every a in 0..i {
       every b in 0..=errors { @has(key(wanted, errors, a, b), name) }
     }
 
-    spec before = self
     for j in 0..errors + 1 {
-      invariant every other: Name { @keeps(before, other) }
       invariant every b in 0..j { @has(key(wanted, errors, i, b), name) }
 
       @file(key(wanted, errors, i, j), name)
@@ -69,8 +66,6 @@ pub fn Index.remove(edit self, name: Name) {
   claim every other: Name { other == name or @keeps(old self, other) }
 
   for at in 0..bucket_count {
-    invariant every other: Name { other == name or @keeps(old self, other) }
-
     if @buckets[at].value.any(entry => entry.name == name) {
       @buckets[at].edit_value(entries => entries.retain(entry => entry.name != name))
     }
@@ -93,9 +88,7 @@ pub fn Index.candidates(self, seen: Pair, errors: Errors) -> List<Name> {
       every b in 0..=errors { @all_in(key(seen, errors, a, b), found) }
     }
 
-    spec before = found
     for j in 0..errors + 1 {
-      invariant every name in before { found.has(name) }
       invariant every b in 0..j { @all_in(key(seen, errors, i, b), found) }
 
       @look_up(key(seen, errors, i, j), edit found)

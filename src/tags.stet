@@ -34,8 +34,6 @@ pub fn distance(a: [u8], b: [u8]) -> Size {
 
   var count = 0
   for at in 0..a.size {
-    invariant count == differences(a[..at], b[..at])
-
     if a[at] != b[at] { count += 1 }
   }
 
@@ -66,6 +64,7 @@ pub fn confusion(a: Pair, a_errors: Errors, b: Pair, b_errors: Errors) -> Pair? 
     prove every seen: Pair {
       not (is_within(seen, a, a_errors) and is_within(seen, b, b_errors))
     } by {
+      // Tags that are near both samples' would put those near each other.
       no_shortcut(a.first, seen.first, b.first)
       no_shortcut(a.second, seen.second, b.second)
     }
@@ -90,7 +89,6 @@ fn step_toward(from: [u8], to: [u8], steps: Errors) -> List<u8> {
   for at in 0..from.size {
     invariant tag.size == at and changed == min(differences(from[..at], to[..at]), steps)
     invariant differences(tag, from[..at]) == changed
-    invariant differences(tag, to[..at]) == differences(from[..at], to[..at]) - changed
 
     if from[at] != to[at] and changed < steps {
       tag.push(to[at])
