@@ -52,6 +52,16 @@ test "a read that's too long is counted as malformed, and the machine carries on
   })
 }
 
+test "a machine may pause after a first read that's too long" {
+  with_server(() => {
+    long = "A".repeat(600_000)
+    expect send("machine", "READ r1 {long} {long}\n") == ""
+    wait(61s)
+    expect send("machine", "READ r2 A I\n") == ""
+    expect stat("received") == 2
+  })
+}
+
 test "a machine may pause in the middle of a line, but an unfinished line isn't a read" {
   with_server(() => {
     _ = send("machine", "READ r1 A I\nREAD r2 AC")

@@ -46,10 +46,7 @@ fn converse(edit connection: listener.Connection, lab: LabId) {
   loop {
     send_backlog(edit connection, lab)
     line = next_line(edit connection, lab) else continue
-
-    // A machine may pause for hours, even partway through a line, and a laboratory may only listen.
-    // TCP keepalive drops a dead one.
-    connection.idle_timeout = forever
+    allow_silence(edit connection)
     if protocol.is_read(line) {
       publish(protocol.parse_read(line))
       continue
@@ -63,6 +60,10 @@ fn converse(edit connection: listener.Connection, lab: LabId) {
     connection.send(reply else fail Farewell.not_a_command)
   }
 }
+
+// Once it has sent a line, a machine may pause for hours, even partway through the next, and a
+// laboratory may only listen. TCP keepalive drops a dead one.
+fn allow_silence(edit connection: listener.Connection) { connection.idle_timeout = forever }
 
 // Returns none if there's no line to carry out yet, and there may be reads to send.
 fn next_line(edit connection: listener.Connection, lab: LabId) -> List<u8>? {
@@ -135,6 +136,7 @@ fn publish(parsed: Read?) {
 fn skip_long_read(edit connection: listener.Connection) {
   if not protocol.is_read(connection.buffered()) { fail listener.EndReason.too_long }
   connection.skip_line()
+  allow_silence(edit connection)
   publish(none)
 }
 
