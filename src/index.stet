@@ -15,6 +15,8 @@ data Entry { key: u64, name: Name }
 pub type Index { buckets: List<Frozen<List<Entry>>> } where buckets.size == bucket_count
 
 pub fn Index.new() -> Index {
+  claim every name: Name { not result.mentions(name) }
+
   Index { buckets: List.filled(bucket_count, Frozen.of(List<Entry>())) }
 }
 
@@ -31,6 +33,11 @@ pub spec fn Index.covers(self, name: Name, wanted: Pair, errors: Errors) -> Bool
   }
 }
 
+// Whether the sample is filed under any key at all.
+pub spec fn Index.mentions(self, name: Name) -> Bool {
+  any key: u64 { @has(key, name) }
+}
+
 // Whether this has all that `earlier` had for the sample.
 pub spec fn Index.keeps(self, earlier: Index, name: Name) -> Bool {
   every key: u64 {
@@ -41,6 +48,9 @@ pub spec fn Index.keeps(self, earlier: Index, name: Name) -> Bool {
 pub fn Index.add(edit self, name: Name, wanted: Pair, errors: Errors) {
   claim @covers(name, wanted, errors)
   claim every other: Name { @keeps(old self, other) }
+  claim every other: Name {
+    other == name or @mentions(other) == (old self).mentions(other)
+  }
 
   for i in 0..errors + 1 {
     invariant every a in 0..i {
@@ -58,14 +68,23 @@ pub fn Index.add(edit self, name: Name, wanted: Pair, errors: Errors) {
 fn Index.file(edit self, key: u64, name: Name) {
   claim @has(key, name)
   claim every other: Name { @keeps(old self, other) }
+  claim every other: Name {
+    other == name or @mentions(other) == (old self).mentions(other)
+  }
 
   @buckets[bucket_of(key)].edit_value(entries => entries.push(Entry { key, name }))
 }
 
 pub fn Index.remove(edit self, name: Name) {
   claim every other: Name { other == name or @keeps(old self, other) }
+  claim every other: Name { (old self).keeps(self, other) }
+  claim not @mentions(name)
 
   for at in 0..bucket_count {
+    invariant every done in 0..at {
+      every entry in @buckets[done].value { entry.name != name }
+    }
+
     if @buckets[at].value.any(entry => entry.name == name) {
       @buckets[at].edit_value(entries => entries.retain(entry => entry.name != name))
     }
@@ -74,6 +93,7 @@ pub fn Index.remove(edit self, name: Name) {
 
 // Returns every sample that allows exactly `errors` and matches `seen`, and usually few others.
 pub fn Index.candidates(self, seen: Pair, errors: Errors) -> List<Name> {
+  claim every name in result { @mentions(name) }
   claim every name: Name {
     every wanted: Pair {
       if @covers(name, wanted, errors) and is_within(seen, wanted, errors) { result.has(name) }
@@ -101,6 +121,7 @@ pub fn Index.candidates(self, seen: Pair, errors: Errors) -> List<Name> {
 fn Index.look_up(self, key: u64, edit found: List<Name>) {
   claim @all_in(key, found)
   claim every name in old found { found.has(name) }
+  claim every name in found { (old found).has(name) or @has(key, name) }
 
   for entry in @buckets[bucket_of(key)].value {
     if entry.key == key { found.push(entry.name) }

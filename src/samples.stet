@@ -31,11 +31,15 @@ pub type Registry {
     sample.name == name and sample.tags.first.size == @tag_length
   }
   claim every name, sample in @samples { @index.covers(name, sample.tags, sample.errors) }
+  claim every name: Name {
+    if @index.mentions(name) { @samples.has(name) }
+  }
 
 pub fn Registry.new(tag_length: TagLength) -> Registry { Registry { tag_length } }
 
 // Returns the sample that a read with these tags belongs to.
 pub fn Registry.find(self, seen: Pair) -> read Sample? {
+  claim never panics
   claim if result is some(found) { @samples.get(found.name) == found and belongs(seen, found) }
   claim if result is none {
     every _, sample in @samples { not belongs(seen, sample) }
