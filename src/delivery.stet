@@ -1,5 +1,5 @@
 // What a sample's subscribers are sent for one of its reads.
-import ./reads { Read }
+import ./reads { Read, is_well_formed }
 import ./samples { Sample }
 import ./tags { Pair, differences, is_within }
 
@@ -8,9 +8,23 @@ pub data Delivery {
   line: Frozen<List<u8>>,  // All the subscribers share one copy.
 }
 
+// "READ sample id first_errors second_errors letters scores", as README.md gives it.
+pub spec fn line_for(whole: Read, sample: Sample) -> [u8] {
+  start = min(sample.tags.first.size, whole.letters.size)
+  end = max(whole.letters.size - sample.tags.second.size, start)
+  first_errors = signed_decimal(differences(whole.letters[..start], sample.tags.first))
+  second_errors = signed_decimal(differences(whole.letters[end..], sample.tags.second))
+  heading = "READ ".bytes + sample.name.bytes + [' '] + whole.id
+  errors = [' '] + first_errors + [' '] + second_errors
+  heading + errors + [' '] + whole.letters[start..end] + [' '] + whole.scores[start..end] + ['\n']
+}
+
 // `seen` is the tags on `whole`.
 pub fn Delivery.new(whole: Read, seen: Pair, sample: Sample) -> Delivery {
   require seen.first.size == sample.tags.first.size, whole.letters.size >= 2 * seen.first.size
+  proved require seen.first == whole.letters[..seen.first.size]
+  proved require seen.second == whole.letters[whole.letters.size - seen.second.size..]
+  claim result.line.value == line_for(whole, sample)
   claim every allowed: Int {
     (result.errors <= allowed) == is_within(seen, sample.tags, allowed)
   }
@@ -21,6 +35,11 @@ pub fn Delivery.new(whole: Read, seen: Pair, sample: Sample) -> Delivery {
   claim result.line.value.ends_with(
     [' '] + whole.letters[start..end] + [' '] + whole.scores[start..end] + ['\n']
   )
+
+  // Nothing in a read can end the line early, and pass for another sample's read or for a reply.
+  claim if is_well_formed(whole.id, whole.letters, whole.scores) {
+    not result.line.value[..result.line.value.size - 1].has('\n')
+  }
 
   first_errors = tags.distance(seen.first, sample.tags.first)
   second_errors = tags.distance(seen.second, sample.tags.second)

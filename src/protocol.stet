@@ -1,6 +1,6 @@
 // Turns lines into requests, and answers into lines. README.md describes each of them.
 import ./hints { Hint }
-import ./reads { Read }
+import ./reads { Read, is_well_formed, written }
 import ./refusal { Refusal }
 import ./samples { Name, Sample }
 import ./state { State }
@@ -22,10 +22,36 @@ pub type Command =
   | unknown(Limit)
 
 // The start of a line is enough to tell.
-pub fn is_read(line: [u8]) -> Bool { line.starts_with("READ ") or line == "READ" }
+pub fn is_read(line: [u8]) -> Bool {
+  // A read is never taken for a command.
+  claim if parse_read(line) is not none { result }
+
+  line.starts_with("READ ") or line == "READ"
+}
 
 // Returns none if the read is malformed.
-pub fn parse_read(line: [u8]) -> Read? { reads.parse(try line.strip_prefix("READ ")) }
+pub fn parse_read(line: [u8]) -> Read? {
+  claim if result is some(whole) {
+    line == "READ ".bytes + written(whole.id, whole.letters, whole.scores)
+      and is_well_formed(whole.id, whole.letters, whole.scores)
+  }
+
+  claim every id: List<u8> {
+    every letters: List<u8> {
+      every scores: List<u8> {
+        if is_well_formed(id, letters, scores)
+            and line == "READ ".bytes + written(id, letters, scores) {
+          result is some(whole)
+            and whole.id == id
+            and whole.letters == letters
+            and whole.scores == scores
+        }
+      }
+    }
+  }
+
+  reads.parse(try line.strip_prefix("READ "))
+}
 
 // Returns none if the line doesn't begin with a command's name.
 pub fn parse_command(line: [u8]) -> Command? fails Refusal {

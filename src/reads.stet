@@ -7,8 +7,43 @@ const max_id_size = 256
 // A score is one printable character, as in a FASTQ file.
 pub data Read { id: [u8], letters: [u8], scores: [u8] } where letters.size == scores.size
 
+// Whether these are the parts of a well-formed read, as README.md and NOTES.md describe them.
+pub spec fn is_well_formed(id: [u8], letters: [u8], scores: [u8]) -> Bool {
+  1 <= id.size <= 256
+    and 1 <= letters.size == scores.size
+    and every byte in id { '!' <= byte <= '~' }
+    and every byte in letters { byte is 'A' | 'C' | 'G' | 'T' | 'N' }
+    and every byte in scores { '!' <= byte <= '~' }
+}
+
+pub spec fn written(id: [u8], letters: [u8], scores: [u8]) -> [u8] {
+  id + [' '] + letters + [' '] + scores
+}
+
 // Parses "ID LETTERS SCORES". N is a letter that the machine couldn't make out.
 pub fn parse(text: [u8]) -> Read? {
+  claim never panics
+
+  // The read is the one that was written, with nothing left out or added.
+  claim if result is some(whole) {
+    text == written(whole.id, whole.letters, whole.scores)
+      and is_well_formed(whole.id, whole.letters, whole.scores)
+  }
+
+  // No well-formed read is refused.
+  claim every id: List<u8> {
+    every letters: List<u8> {
+      every scores: List<u8> {
+        if is_well_formed(id, letters, scores) and text == written(id, letters, scores) {
+          result is some(whole)
+            and whole.id == id
+            and whole.letters == letters
+            and whole.scores == scores
+        }
+      }
+    }
+  }
+
   (id, after_id) = text.cut(' ')
   (letters, after_letters) = (try after_id).cut(' ')
   scores = try after_letters
