@@ -3,7 +3,8 @@ import net
 import shared_state
 import tasks
 import server/listener
-import ./labs { Backlog, LabId }
+import ./labs { LabId }
+import ./outbox { Backlog, max_waiting_bytes, max_waiting_reads }
 import ./protocol { Command }
 import ./reads { Read }
 import ./refusal { Refusal }
@@ -15,7 +16,7 @@ pub const options: listener.Options = listener.Options {
   shutdown_timeout: 4s,
   files_per_connection: 0,
   // A waiting read takes about 100 bytes besides its line.
-  memory_per_connection: 4 * max_line_size + labs.max_waiting_bytes + 100 * labs.max_waiting_reads,
+  memory_per_connection: 4 * max_line_size + max_waiting_bytes + 100 * max_waiting_reads,
   limits: tasks.Limits { cpu: :per_slice(10s), memory: 16 * max_line_size },
 }
 
