@@ -17,10 +17,65 @@ pub type Labs {
   outboxes: Table<LabId, Outbox> = Table(),
   subscribers: Table<Name, Map<LabId, Errors>> = Table(),  // A sample with none has no row.
 }
+  // Every subscriber is connected.
+  claim every name: Name {
+    every lab: LabId {
+      if @subscribers.get(name) is some(allowances) and allowances.has(lab) { @outboxes.has(lab) }
+    }
+  }
 
-pub fn Labs.new() -> Labs { Labs {} }
+  claim every lab: LabId {
+    if @outboxes.has(lab) { Int(lab) <= @last_id }
+  }
+
+// The errors that the laboratory allows in the sample's reads, or none if it isn't subscribed.
+pub spec fn Labs.allowance(self, lab: LabId, name: Name) -> Errors? {
+  (try @subscribers.get(name)).get(lab)
+}
+
+// This is none if the laboratory isn't connected.
+pub spec fn Labs.outbox(self, lab: LabId) -> Outbox? { @outboxes.get(lab) }
+
+// Whether the laboratory has the same reads as it had, or else is still not connected.
+pub spec fn Labs.keeps_outbox(self, earlier: Labs, lab: LabId) -> Bool {
+  was = earlier.outbox(lab) else return @outbox(lab) is none
+  @outbox(lab) is some(now) and now.is_like(was)
+}
+
+pub spec fn Labs.keeps_outboxes(self, earlier: Labs) -> Bool {
+  every lab: LabId { @keeps_outbox(earlier, lab) }
+}
+
+pub spec fn Labs.keeps_subscriptions(self, earlier: Labs) -> Bool {
+  every lab: LabId {
+    every name: Name { @allowance(lab, name) == earlier.allowance(lab, name) }
+  }
+}
+
+// Whether no subscription but this one has changed.
+pub spec fn Labs.keeps_others(self, earlier: Labs, lab: LabId, name: Name) -> Bool {
+  every other_lab: LabId {
+    every other_name: Name {
+      (other_lab == lab and other_name == name)
+        or @allowance(other_lab, other_name) == earlier.allowance(other_lab, other_name)
+    }
+  }
+}
+
+// Whether this line, and nothing else, was added to the laboratory's outbox.
+pub spec fn Labs.has_added(self, earlier: Labs, lab: LabId, line: [u8]) -> Bool {
+  earlier.outbox(lab) is some(was) and @outbox(lab) is some(now) and now.is_after_adding(was, line)
+}
+
+pub fn Labs.new() -> Labs {
+  claim every lab: LabId { result.outbox(lab) is none }
+
+  Labs {}
+}
 
 pub fn Labs.visit_tables(edit self, edit visitor: Visitor) {
+  claim @keeps_outboxes(old self) and @keeps_subscriptions(old self)
+
   @outboxes.visit_with_rows(edit visitor, Outbox.visit_tables)
   @subscribers.visit(edit visitor)
 }
@@ -28,35 +83,66 @@ pub fn Labs.visit_tables(edit self, edit visitor: Visitor) {
 // ## Coming and going
 
 pub fn Labs.join(edit self) -> LabId {
+  // A newcomer never gets the id, the subscriptions or the reads of a connected laboratory.
+  claim (old self).outbox(result) is none
+  claim @outbox(result) is some(outbox) and outbox.offered.is_empty()
+  claim every name: Name { @allowance(result, name) is none }
+  claim every other: LabId { other == result or @keeps_outbox(old self, other) }
+  claim @keeps_subscriptions(old self)
+
   @last_id += 1
   @outboxes.put(LabId(@last_id), Outbox())
   LabId(@last_id)
 }
 
-// Unsubscribe the laboratory from all its samples first.
-pub fn Labs.leave(edit self, lab: LabId) { @outboxes.remove(lab) }
+pub fn Labs.leave(edit self, lab: LabId) {
+  require @samples_of(lab).is_empty()
+  claim @outbox(lab) is none
+  claim every other: LabId { other == lab or @keeps_outbox(old self, other) }
+  claim @keeps_subscriptions(old self)
+
+  @outboxes.remove(lab)
+}
 
 pub fn Labs.samples_of(self, lab: LabId) -> List<Name> {
+  claim every name in result { @allowance(lab, name) is not none }
+  claim every name: Name { @allowance(lab, name) is none or result.has(name) }
+
   @subscribers.keys_where((_, allowances) => allowances.has(lab))
 }
 
 // Subscribing again changes the errors that this laboratory allows.
 pub fn Labs.subscribe(edit self, lab: LabId, name: Name, errors: Errors) {
+  require @outboxes.has(lab)
+  claim @allowance(lab, name) == errors
+  claim @keeps_others(old self, lab, name) and @keeps_outboxes(old self)
+
   @subscribers.get_or_insert(name, Map())[lab] = errors
 }
 
 pub fn Labs.unsubscribe(edit self, lab: LabId, name: Name) {
+  claim succeeds == ((old self).allowance(lab, name) is not none)
+  claim @allowance(lab, name) is none
+  claim @keeps_others(old self, lab, name) and @keeps_outboxes(old self)
+
   if @subscribers.get(name)?.has(lab) != true { fail Refusal.not_subscribed }
   @remove_subscriber(lab, name)
 }
 
 pub fn Labs.remove_subscriber(edit self, lab: LabId, name: Name) {
+  claim @allowance(lab, name) is none
+  claim @keeps_others(old self, lab, name) and @keeps_outboxes(old self)
+
   edit allowances = @subscribers.at_to_edit(name)
   allowances.swap_remove(lab)
   if allowances.is_empty() { @subscribers.remove(name) }
 }
 
-pub fn Labs.subscriber_count(self, name: Name) -> Size { @subscribers.get(name)?.size else 0 }
+pub fn Labs.subscriber_count(self, name: Name) -> Size {
+  claim (result > 0) == any lab: LabId { @allowance(lab, name) is not none }
+
+  @subscribers.get(name)?.size else 0
+}
 
 // ## Outboxes
 
@@ -65,15 +151,44 @@ pub fn notify_for(lab: LabId) -> tasks.Notify { outbox_changed.derive(Int(lab)) 
 
 // Copies a read to each of the sample's subscribers that allows as many errors as it has.
 pub fn Labs.deliver(edit self, edit tx: Tx, name: Name, delivery: Delivery) {
-  for lab, allowed in @subscribers.get(name) else return {
+  claim every lab: LabId {
+    if (old self).wants(lab, name, delivery.errors) {
+      @has_added(old self, lab, delivery.line.value)
+    } else {
+      @keeps_outbox(old self, lab)
+    }
+  }
+
+  claim @keeps_subscriptions(old self)
+
+  allowances = @subscribers.get(name) else return
+  for lab, allowed in allowances {
+    invariant every each: LabId {
+      if (old self).wants(each, name, delivery.errors) and not _rest.has(each) {
+        @has_added(old self, each, delivery.line.value)
+      } else {
+        @keeps_outbox(old self, each)
+      }
+    }
+
     if delivery.errors > allowed { continue }
     @outboxes.at_to_edit(lab).add(delivery.line)
     tx.wake_all(notify_for(lab))
   }
 }
 
+pub spec fn Labs.wants(self, lab: LabId, name: Name, errors: Int) -> Bool {
+  @allowance(lab, name) is some(allowed) and errors <= allowed
+}
+
 pub fn Labs.backlog(self, lab: LabId) -> Backlog { @outboxes.at(lab).backlog() }
 
 pub fn Labs.take_batch(edit self, lab: LabId, max_reads: Size) -> Batch {
+  claim (old self).outbox(lab) is some(was)
+    and @outbox(lab) is some(now)
+    and now.is_after_taking(was, result)
+  claim every other: LabId { other == lab or @keeps_outbox(old self, other) }
+  claim @keeps_subscriptions(old self)
+
   @outboxes.at_to_edit(lab).take_batch(max_reads)
 }
