@@ -67,6 +67,11 @@ pub spec fn Labs.has_added(self, earlier: Labs, lab: LabId, line: [u8]) -> Bool 
   earlier.outbox(lab) is some(was) and @outbox(lab) is some(now) and now.is_after_adding(was, line)
 }
 
+// Whether this batch, and nothing else, was taken from the front of the laboratory's outbox.
+pub spec fn Labs.has_taken(self, earlier: Labs, lab: LabId, batch: Batch) -> Bool {
+  earlier.outbox(lab) is some(was) and @outbox(lab) is some(now) and now.is_after_taking(was, batch)
+}
+
 pub fn Labs.new() -> Labs {
   claim every lab: LabId { result.outbox(lab) is none }
 
@@ -126,13 +131,6 @@ pub fn Labs.unsubscribe(edit self, lab: LabId, name: Name) {
   claim @keeps_others(old self, lab, name) and @keeps_outboxes(old self)
 
   if @subscribers.get(name)?.has(lab) != true { fail Refusal.not_subscribed }
-  @remove_subscriber(lab, name)
-}
-
-pub fn Labs.remove_subscriber(edit self, lab: LabId, name: Name) {
-  claim @allowance(lab, name) is none
-  claim @keeps_others(old self, lab, name) and @keeps_outboxes(old self)
-
   edit allowances = @subscribers.at_to_edit(name)
   allowances.swap_remove(lab)
   if allowances.is_empty() { @subscribers.remove(name) }
@@ -177,16 +175,14 @@ pub fn Labs.deliver(edit self, edit tx: Tx, name: Name, delivery: Delivery) {
   }
 }
 
-pub spec fn Labs.wants(self, lab: LabId, name: Name, errors: Int) -> Bool {
+spec fn Labs.wants(self, lab: LabId, name: Name, errors: Int) -> Bool {
   @allowance(lab, name) is some(allowed) and errors <= allowed
 }
 
 pub fn Labs.backlog(self, lab: LabId) -> Backlog { @outboxes.at(lab).backlog() }
 
 pub fn Labs.take_batch(edit self, lab: LabId, max_reads: Size) -> Batch {
-  claim (old self).outbox(lab) is some(was)
-    and @outbox(lab) is some(now)
-    and now.is_after_taking(was, result)
+  claim @has_taken(old self, lab, result)
   claim every other: LabId { other == lab or @keeps_outbox(old self, other) }
   claim @keeps_subscriptions(old self)
 

@@ -116,7 +116,7 @@ fn Registry.check_apart(self, wanted: Sample) fails Refusal {
   }
 }
 
-spec fn Registry.can_register(self, wanted: Sample) -> Bool {
+pub spec fn Registry.can_register(self, wanted: Sample) -> Bool {
   wanted.tags.first.size == @tag_length
     and (@samples.size < max_samples or @samples.has(wanted.name))
     and every name, other in @samples {

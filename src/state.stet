@@ -1,12 +1,13 @@
 // The state that all connections share. A change runs on a draft, so if it fails or panics, the
 // state stays as it was and the other connections carry on.
 import shared_state { SharedState, Table, Tx, Visitor }
-import ./delivery { Delivery }
+import ./delivery { Delivery, line_for }
 import ./labs { LabId, Labs }
+import ./outbox { Batch }
 import ./reads { Read }
 import ./refusal { Refusal }
 import ./samples { Name, Registry, Sample, belongs }
-import ./tags { TagLength }
+import ./tags { TagLength, differences }
 import ./tally { Tally }
 import ./unknowns { Unknowns }
 
@@ -16,9 +17,34 @@ pub type State {
   pub readonly registry: Frozen<Registry>,  // Frozen, so that a read doesn't have to copy it.
   pub readonly tally: Tally = Tally(),
   pub readonly unknowns: Unknowns = Unknowns(),
-  pub labs: Labs = Labs(),
+  pub readonly labs: Labs = Labs(),
   read_counts: Table<Name, Size> = Table(),
 }
+  // A subscriber's sample is registered, with at least the errors that the subscriber was granted.
+  claim every lab: LabId {
+    every name: Name {
+      if @labs.allowance(lab, name) is some(allowed) {
+        @registry.samples.get(name) is some(sample) and allowed <= sample.errors
+      }
+    }
+  }
+
+  // A subscriber's sample never has its tags changed.
+  claim every method {
+    every lab: LabId {
+      every name: Name {
+        if (old @labs).allowance(lab, name) is not none {
+          @registry.samples.get(name)?.tags == (old @registry).samples.get(name)?.tags
+        }
+      }
+    }
+  }
+
+  // What the claims on these methods say can't be done in any other way.
+  claim every method except [publish] { @tally == old @tally }
+  claim every method except [publish, take_batch, join, leave] { @labs.keeps_outboxes(old @labs) }
+  claim every method except [subscribe, unsubscribe] { @labs.keeps_subscriptions(old @labs) }
+  claim every method except [subscribe, remove_sample] { identical(@registry, old @registry) }
 
 pub fn State.new(tag_length: TagLength) -> State {
   State { registry: Frozen.of(Registry(tag_length)) }
@@ -34,10 +60,35 @@ pub fn new(tag_length: TagLength) -> SharedState<State> {
   shared_state.new(State(tag_length), State.visit_tables)
 }
 
+// ## Reads
+
 // Takes one read from the machine, or none for one that was malformed.
 pub fn State.publish(edit self, edit tx: Tx, parsed: Read?) {
   claim @tally.received == old @tally.received + 1
   claim @tally.assigned == old @tally.assigned + Int(has_sample(@registry.value, parsed))
+
+  // A laboratory that asked for the read gets it once, after those that are waiting for it.
+  claim every lab: LabId {
+    every _, sample in @registry.samples {
+      if parsed is some(whole) and @asked_for(lab, sample, whole) {
+        @labs.has_added(old @labs, lab, line_for(whole, sample))
+      }
+    }
+  }
+
+  // No other laboratory gets anything.
+  claim every lab: LabId {
+    @labs.keeps_outbox(old @labs, lab)
+      or (parsed is some(whole)
+        and any _, sample in @registry.samples { @asked_for(lab, sample, whole) })
+  }
+
+  // It counts toward its own sample, and no other.
+  claim every name, sample in @registry.samples {
+    @read_count(name)
+      == (old self).read_count(name)
+        + Int(parsed is some(whole) and is_near(whole, sample, sample.errors))
+  }
 
   whole = parsed else return @tally.count(:malformed)
   seen = whole.tags(@registry.tag_length) else return @tally.count(:short)
@@ -57,7 +108,56 @@ spec fn has_sample(registry: Registry, parsed: Read?) -> Bool {
     and any _, sample in registry.samples { belongs(seen, sample) }
 }
 
-pub fn State.subscribe(edit self, lab: LabId, wanted: Sample) {
+// Whether the read has letters between its two ends, and those are this near the sample's tags.
+spec fn is_near(whole: Read, sample: Sample, errors: Int) -> Bool {
+  length = sample.tags.first.size
+  whole.letters.size > 2 * length
+    and differences(whole.letters[..length], sample.tags.first) <= errors
+    and differences(whole.letters[whole.letters.size - length..], sample.tags.second) <= errors
+}
+
+spec fn State.asked_for(self, lab: LabId, sample: Sample, whole: Read) -> Bool {
+  @labs.allowance(lab, sample.name) is some(allowed) and is_near(whole, sample, allowed)
+}
+
+pub fn State.take_batch(edit self, lab: LabId, max_reads: Size) -> Batch {
+  claim @labs.has_taken(old @labs, lab, result)
+  claim every other: LabId { other == lab or @labs.keeps_outbox(old @labs, other) }
+
+  @labs.take_batch(lab, max_reads)
+}
+
+// ## Laboratories and their samples
+
+pub fn State.join(edit self) -> LabId {
+  claim (old @labs).outbox(result) is none
+  claim @labs.outbox(result) is some(outbox) and outbox.offered.is_empty()
+  claim every other: LabId { other == result or @labs.keeps_outbox(old @labs, other) }
+
+  @labs.join()
+}
+
+// Unsubscribe the laboratory from all its samples first.
+pub fn State.leave(edit self, lab: LabId) {
+  claim every other: LabId { other == lab or @labs.keeps_outbox(old @labs, other) }
+
+  @labs.leave(lab)
+}
+
+pub fn State.subscribe(edit self, lab: LabId, wanted: Sample) fails Refusal {
+  claim succeeds == (old @registry).value.can_register(wanted)
+  claim if fails { identical(self, old self) }
+  claim if succeeds {
+    @labs.allowance(lab, wanted.name) == wanted.errors
+      and @registry.samples.get(wanted.name) is some(sample)
+      and sample.tags == wanted.tags
+      and sample.errors
+        == max(wanted.errors, (old @registry).samples.get(wanted.name)?.errors else 0)
+  }
+
+  claim @labs.keeps_others(old @labs, lab, wanted.name)
+  claim @keeps_other_samples(old self, wanted.name)
+
   // An edit copies the registry, which most subscribers after a sample's first don't need.
   if not @registry.value.includes(wanted) {
     @registry.edit_value(registry => registry.register(wanted))
@@ -66,12 +166,34 @@ pub fn State.subscribe(edit self, lab: LabId, wanted: Sample) {
   @labs.subscribe(lab, wanted.name, wanted.errors)
 }
 
+pub fn State.unsubscribe(edit self, lab: LabId, name: Name) fails Refusal {
+  claim succeeds == ((old @labs).allowance(lab, name) is not none)
+  claim @labs.allowance(lab, name) is none and @labs.keeps_others(old @labs, lab, name)
+
+  @labs.unsubscribe(lab, name)
+}
+
 // The sample's reads stay in the tally.
-pub fn State.remove_sample(edit self, name: Name) {
+pub fn State.remove_sample(edit self, name: Name) fails Refusal {
+  claim succeeds
+    == ((old @registry).samples.has(name)
+      and every lab: LabId { (old @labs).allowance(lab, name) is none })
+  claim if fails { identical(self, old self) }
+  claim if succeeds { not @registry.samples.has(name) and @read_count(name) == 0 }
+  claim @keeps_other_samples(old self, name)
+
   // Its subscribers would otherwise get the reads of the next sample to have that name.
-  if @labs.subscriber_count(name) > 0 { fail Refusal.has_subscribers }
+  if @labs.subscriber_count(name) > 0 { fail :has_subscribers }
   @registry.edit_value(registry => registry.remove(name))
   @read_counts.remove(name)
+}
+
+spec fn State.keeps_other_samples(self, earlier: State, name: Name) -> Bool {
+  every other: Name {
+    other == name
+      or (@registry.samples.get(other) == earlier.registry.samples.get(other)
+        and @read_count(other) == earlier.read_count(other))
+  }
 }
 
 // How many reads the sample has had since it was registered.

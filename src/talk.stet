@@ -27,17 +27,19 @@ fn leave(lab: LabId) {
   // A change copies each row that it edits, so one change for thousands of well-subscribed samples
   // would pass the connection's memory limit.
   for name in shared_state.read(Broker, state => state.labs.samples_of(lab)) {
-    shared_state.change(Broker, (state, _) => state.labs.remove_subscriber(lab, name))
+    shared_state.change(Broker, (state, _) => state.unsubscribe(lab, name)) catch _ {
+      panic("only the laboratory's own task changes its subscriptions")
+    }
   }
 
-  shared_state.change(Broker, (state, _) => state.labs.leave(lab))
+  shared_state.change(Broker, (state, _) => state.leave(lab))
 }
 
 // A reason of the broker's own to end a connection. The client gets "BYE" and the case's name.
 type Farewell = not_a_command | too_slow
 
 pub fn handle_connection(edit connection: listener.Connection) {
-  member = Member { lab: shared_state.change(Broker, (state, _) => state.labs.join()) }
+  member = Member { lab: shared_state.change(Broker, (state, _) => state.join()) }
   converse(edit connection, member.lab) catch Farewell(reason) {
     connection.send("BYE {reason.name}\n")
   }
@@ -99,7 +101,7 @@ fn send_backlog(edit connection: listener.Connection, lab: LabId) {
   backlog = backlog_of(lab)
   var left = backlog.reads
   while left > 0 {
-    batch = shared_state.change(Broker, (state, _) => state.labs.take_batch(lab, left))
+    batch = shared_state.change(Broker, (state, _) => state.take_batch(lab, left))
     connection.send(batch.bytes)
     left -= batch.reads
   }
@@ -115,7 +117,7 @@ fn respond(lab: LabId, line: [u8]) -> Text? {
 fn run(lab: LabId, command: Command) -> Text {
   match command {
     :subscribe(wanted) => apply(state => state.subscribe(lab, wanted))
-    :unsubscribe(name) => apply(state => state.labs.unsubscribe(lab, name))
+    :unsubscribe(name) => apply(state => state.unsubscribe(lab, name))
     :remove(name) => apply(state => state.remove_sample(name))
     :stats => shared_state.read(Broker, state => protocol.stats_reply(state.tally))
     :samples => shared_state.read(Broker, state => protocol.samples_reply(state))
