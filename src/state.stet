@@ -40,8 +40,13 @@ pub type State {
     }
   }
 
+  // The table of unknown tags has been given just the reads that were counted as unknown.
+  claim @unknowns.history.size == @tally.unknown and @unknowns.capacity == 10_000
+
   // What the claims on these methods say can't be done in any other way.
-  claim every method except [publish] { @tally == old @tally }
+  claim every method except [publish] {
+    @tally == old @tally and @unknowns.history == old @unknowns.history
+  }
   claim every method except [publish, take_batch, join, leave] { @labs.keeps_outboxes(old @labs) }
   claim every method except [subscribe, unsubscribe] { @labs.keeps_subscriptions(old @labs) }
   claim every method except [subscribe, remove_sample] { identical(@registry, old @registry) }
@@ -66,6 +71,7 @@ pub fn new(tag_length: TagLength) -> SharedState<State> {
 pub fn State.publish(edit self, edit tx: Tx, parsed: Read?) {
   claim @tally.received == old @tally.received + 1
   claim @tally.assigned == old @tally.assigned + Int(has_sample(@registry.value, parsed))
+  claim @tally.malformed == old @tally.malformed + Int(parsed is none)
 
   // A laboratory that asked for the read gets it once, after those that are waiting for it.
   claim every lab: LabId {
@@ -88,6 +94,15 @@ pub fn State.publish(edit self, edit tx: Tx, parsed: Read?) {
     @read_count(name)
       == (old self).read_count(name)
         + Int(parsed is some(whole) and is_near(whole, sample, sample.errors))
+  }
+
+  // The tags are counted as unknown exactly when they match no sample.
+  claim if parsed is some(whole)
+      and whole.tags(@registry.tag_length) is some(seen)
+      and not has_sample(@registry.value, parsed) {
+    @unknowns.history == old @unknowns.history + [seen]
+  } else {
+    @unknowns.history == old @unknowns.history
   }
 
   whole = parsed else return @tally.count(:malformed)

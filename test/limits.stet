@@ -29,6 +29,7 @@ fn main() {
     }
 
     list_most_unknowns(edit machine, tags)
+    find_pair_in_noise(edit machine, edit rng, tags[1])
     labs.clear()
     remove_once_free(edit machine, "s0")
   })
@@ -51,6 +52,21 @@ fn list_most_unknowns(edit machine: Client, tags: [(Text, Text)]) {
   for _ in 0..1000 {
     if not machine.next_line().contains(" reads=1 at_most=1 mispaired ") { panic("wrong hint") }
   }
+}
+
+// The table of unknown pairs is nearly full already. It's purged once before the swapped pair first
+// comes, and several more times while that pair is counted.
+fn find_pair_in_noise(edit machine: Client, edit rng: random.Rng, sample: (Text, Text)) {
+  (first, second) = sample
+  var lines = ""
+  for number in 1..=50_000 {
+    lines.add("READ r {random_letters(edit rng, 65)} {"I".repeat(65)}\n")
+    if number % 2_500 == 0 { lines.add("READ r {second}G{first} {"I".repeat(65)}\n") }
+  }
+
+  machine.send(lines)
+  machine.ask("UNKNOWN 1", "OK 1")
+  machine.expect_line("UNKNOWN {second} {first} reads=20 at_most=21 swapped s1")
 }
 
 // This only succeeds once every laboratory's subscriptions have been cleaned up.
