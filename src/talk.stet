@@ -4,7 +4,7 @@ import shared_state
 import tasks
 import server/listener
 import ./labs { LabId }
-import ./outbox { Backlog, max_waiting_bytes, max_waiting_reads }
+import ./outbox { Backlog, Batch, max_waiting_bytes, max_waiting_reads }
 import ./protocol { Command }
 import ./reads { Read }
 import ./refusal { Refusal }
@@ -46,6 +46,16 @@ pub fn handle_connection(edit connection: listener.Connection) {
 }
 
 fn converse(edit connection: listener.Connection, lab: LabId) {
+  // A connection never changes another's subscriptions, or takes another's reads.
+  claim before State.subscribe(_, subscriber, _) { subscriber == lab }
+  claim before State.unsubscribe(_, subscriber, _) { subscriber == lab }
+  claim before State.take_batch(_, taker, _) { taker == lab }
+
+  // Each line that's seen to be a read is published once, before the next line is read.
+  claim before next_line(_, _) {
+    publish.calls.size == protocol.is_read.calls.count(call => call.result == true)
+  }
+
   loop {
     send_backlog(edit connection, lab)
     line = next_line(edit connection, lab) else continue
@@ -98,15 +108,31 @@ fn backlog_of(lab: LabId) -> Backlog { shared_state.read(Broker, state => state.
 
 // Sends the reads that are waiting now. Those that arrive meanwhile are left for the next call.
 fn send_backlog(edit connection: listener.Connection, lab: LabId) {
+  // Each batch is sent as it is, once, before the next is taken.
+  claim before listener.Connection.send(_, bytes) {
+    last take_batch returned batch and bytes == batch.bytes
+  }
+
+  claim before take_batch(_, _) { listener.Connection.send.calls.size == take_batch.calls.size }
+  claim if succeeds { listener.Connection.send.calls.size == take_batch.calls.size }
+
+  // The stream ends if a send fails, or if a read had been left out.
+  claim if succeeds { listener.Connection.send never failed }
+  claim if succeeds { last backlog_of returned backlog and not backlog.is_cut_off }
+
   backlog = backlog_of(lab)
   var left = backlog.reads
   while left > 0 {
-    batch = shared_state.change(Broker, (state, _) => state.take_batch(lab, left))
+    batch = take_batch(lab, left)
     connection.send(batch.bytes)
     left -= batch.reads
   }
 
   if backlog.is_cut_off { fail Farewell.too_slow }
+}
+
+fn take_batch(lab: LabId, max_reads: Size) -> Batch {
+  shared_state.change(Broker, (state, _) => state.take_batch(lab, max_reads))
 }
 
 // Returns none if the line isn't a command.
