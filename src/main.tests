@@ -2,7 +2,7 @@
 // race can be repeated.
 import tasks
 import server/scenarios { checkpoint, close, send_sigterm, wait, write_bytes, write_bytes_until }
-import ./model { Lab, Model, Step }
+import ./model { Lab, Model, Step, report_commands }
 
 with scenarios
 
@@ -341,6 +341,25 @@ type Steps = List<Step> where it.size <= 16
 
 test "the broker agrees with a plain model" (steps: Steps) {
   set_time_limit(120s)
+  compare_with_model(steps)
+}
+
+// Random steps seldom get two samples registered when one of them allows the most errors.
+test "it agrees when a sample allows three errors" {
+  compare_with_model([
+    :subscribe(:ann, :oak, :c0, :c1, 0),
+    :subscribe(:bo, :elm, :c4, :c2, 0),
+    :share(:cy, :oak, 3),
+    :share(:cy, :elm, 1),
+    :share(:bo, :oak, 2),
+    :disconnect(:cy),
+    :unsubscribe(:bo, :elm),
+    :remove(:ann, :elm),
+    :subscribe(:cy, :ash, :c2, :c4, 0),
+  ])
+}
+
+fn compare_with_model(steps: [Step]) {
   with_server(() => {
     var plain = Model()
     for lab in Lab.all { expect send(lab.name, "SAMPLES\n") == "OK 0\n" }
@@ -353,7 +372,7 @@ test "the broker agrees with a plain model" (steps: Steps) {
       }
 
       round = plain.publish_round()
-      expect send("machine", "{round.published}STATS\nSAMPLES\n") == plain.report()
+      expect send("machine", "{round.published}{report_commands}") == plain.report()
       for lab in Lab.all { expect receive(lab.name) == round.delivered[Int(lab)] }
     }
   })

@@ -12,7 +12,7 @@ pub table Tag | text: Str {
   c4          | "CCCC"
 }
 
-pub type Allowance = Int where 0 <= it <= 2
+pub type Allowance = Int where 0 <= it <= 3
 
 pub type Step =
   | subscribe(Lab, Plant, Tag, Tag, Allowance)
@@ -28,6 +28,9 @@ pub type Model {
   allowances: Map<(Lab, Plant), Int> = Map(),
   assigned: Int = 0,
   unknown: Int = 0,
+  short: Int = 0,
+  malformed: Int = 0,
+  unknown_pairs: Map<(Text, Text), Int> = Map(),
 }
 
 pub fn Model.new() -> Model { Model {} }
@@ -41,7 +44,8 @@ fn some_tag_fits(a: Str, a_errors: Int, b: Str, b_errors: Int) -> Bool {
     .any(tag => wrong_letters(tag, a) <= a_errors and wrong_letters(tag, b) <= b_errors)
 }
 
-// A line for a laboratory to send, and how the reply to it should start.
+// A line for a laboratory to send, and how the reply to it should start. That's the whole reply,
+// except for the tags that end a `confusable`, which the broker may choose.
 pub data Exchange { lab: Lab, line: Text, reply: Text }
 
 // Returns none for a step that sends nothing.
@@ -55,9 +59,9 @@ pub fn Model.take_step(edit self, step: Step) -> Exchange? {
     }
     :unsubscribe(lab, plant) => {
       reply = if @allowances.swap_remove((lab, plant)) is none {
-        "ERR not_subscribed"
+        "ERR not_subscribed\n"
       } else {
-        "OK"
+        "OK\n"
       }
 
       Exchange { lab, line: "UNSUBSCRIBE {plant.name}", reply }
@@ -80,12 +84,14 @@ fn Model.subscribe(edit self, lab: Lab, wanted: Sample) -> Exchange {
   }
 
   @allowances[(lab, wanted.plant)] = wanted.errors
-  Exchange { lab, line, reply: "OK" }
+  Exchange { lab, line, reply: "OK\n" }
 }
 
 fn Model.refusal(self, wanted: Sample) -> Text? {
   for sample in @samples.filter(each => each.plant == wanted.plant) {
-    if sample.first != wanted.first or sample.second != wanted.second { return "ERR other_tags " }
+    if sample.first != wanted.first or sample.second != wanted.second {
+      return "ERR other_tags {sample.first} {sample.second}\n"
+    }
   }
 
   clash = try @samples.first_where(
@@ -97,10 +103,10 @@ fn Model.refusal(self, wanted: Sample) -> Text? {
 }
 
 fn Model.remove(edit self, plant: Plant) -> Text {
-  if not @samples.any(each => each.plant == plant) { return "ERR no_such_sample" }
-  if @subscribers(plant) > 0 { return "ERR has_subscribers" }
+  if not @samples.any(each => each.plant == plant) { return "ERR no_such_sample\n" }
+  if @subscribers(plant) > 0 { return "ERR has_subscribers\n" }
   @samples.retain(each => each.plant != plant)
-  "OK"
+  "OK\n"
 }
 
 fn Model.subscribers(self, plant: Plant) -> Int { @allowances.count((key, _) => key.1 == plant) }
@@ -108,43 +114,151 @@ fn Model.subscribers(self, plant: Plant) -> Int { @allowances.count((key, _) => 
 // What the machine sends, and what each laboratory should then get.
 pub data Round { published: Text = "", delivered: List<Text> = ["", "", ""] }
 
-// Publishes a read with every pair of a few tags.
+// Publishes a read with every pair of a few tags, and some bad reads that carry the same tags.
 pub fn Model.publish_round(edit self) -> Round {
-  seen = ["AAAA", "AAAC", "AACC", "ACCC", "CCCC", "NAAC"]
+  seen = ["AAAA", "AAAC", "AACC", "ACCC", "CCCC", "NAAC", "CAAA", "GTTT"]
   var round = Round {}
   for first in seen {
-    for second in seen {
-      id = @assigned + @unknown
-      round.published.add("READ {id} {first}GTN{second} abcdefghijk\n")
-      var owners = 0
-      for edit sample in @samples {
-        (a, b) = (wrong_letters(first, sample.first), wrong_letters(second, sample.second))
-        if max(a, b) > sample.errors { continue }
-        owners += 1
-        sample.reads += 1
-        for lab in Lab.all {
-          if @allowances.get((lab, sample.plant)) is some(allowed) and max(a, b) <= allowed {
-            round.delivered[Int(lab)].add("READ {sample.plant.name} {id} {a} {b} GTN efg\n")
-          }
-        }
-      }
-
-      expect owners <= 1
-      if owners == 0 { @unknown += 1 } else { @assigned += 1 }
-    }
+    for second in seen { @publish(edit round, first, second) }
+    @publish_bad(edit round, first)
   }
 
   round
 }
 
-// The replies to STATS and SAMPLES.
+fn Model.publish(edit self, edit round: Round, first: Str, second: Str) {
+  id = @assigned + @unknown
+  round.published.add("READ {id} {first}GTN{second} abcdefghijk\n")
+  var owners = 0
+  for edit sample in @samples {
+    (a, b) = (wrong_letters(first, sample.first), wrong_letters(second, sample.second))
+    if max(a, b) > sample.errors { continue }
+    owners += 1
+    sample.reads += 1
+    for lab in Lab.all {
+      if @allowances.get((lab, sample.plant)) is some(allowed) and max(a, b) <= allowed {
+        round.delivered[Int(lab)].add("READ {sample.plant.name} {id} {a} {b} GTN efg\n")
+      }
+    }
+  }
+
+  expect owners <= 1
+  if owners == 0 {
+    @unknown += 1
+    @unknown_pairs.increment((Text(first), Text(second)))
+  } else {
+    @assigned += 1
+  }
+}
+
+// These go to nobody, and their tags aren't unknown, whether or not they're a sample's.
+fn Model.publish_bad(edit self, edit round: Round, tag: Str) {
+  for short in ["READ r {tag}{tag} abcdefgh", "READ r {tag} abcd"] {
+    round.published.add("{short}\n")
+    @short += 1
+  }
+
+  for malformed in [
+    "READ r {tag}G{tag} abcdefgh",
+    "READ r {tag}U{tag} abcdefghi",
+    "READ r {tag}G{tag} abcd fghi",
+    "READ {tag}G{tag} abcdefghi",
+  ] {
+    round.published.add("{malformed}\n")
+    @malformed += 1
+  }
+}
+
+pub const report_commands = "STATS\nSAMPLES\nUNKNOWN\nUNKNOWN 1000\n"
+
+// The replies to `report_commands`.
 pub fn Model.report(self) -> Text {
-  var text = "OK received={@assigned + @unknown} assigned={@assigned} unassigned={@unknown}"
-    + " unknown={@unknown} short=0 malformed=0\nOK {@samples.size}\n"
+  unassigned = @unknown + @short + @malformed
+  var text = "OK received={@assigned + unassigned} assigned={@assigned} unassigned={unassigned}"
+    + " unknown={@unknown} short={@short} malformed={@malformed}\nOK {@samples.size}\n"
   for sample in @samples {
     text.add("SAMPLE {sample.plant.name} {sample.first} {sample.second} errors={sample.errors}")
     text.add(" reads={sample.reads} subscribers={@subscribers(sample.plant)}\n")
   }
 
+  // There are too few pairs for the broker to forget any, so its counts are exact.
+  mix_ups = @mix_ups()
+  lines = @unknown_pairs
+    .map((pair, reads) => (-reads, pair.0, pair.1))
+    .sorted()
+    .map(
+      ((
+        negated,
+        first,
+        second,
+      )) => "UNKNOWN {first} {second} reads={-negated} at_most={-negated} {hint(mix_ups, first, second)}\n"
+    )
+  for listed in [lines.first_items(20), lines[..]] {
+    text.add("OK {listed.size}\n{listed.join("")}")
+  }
+
   text
 }
+
+// The tags that a mix-up would put on a read, and the errors that each tag's sample allows.
+data MixUp { hint: Text, first: Text, first_errors: Int, second: Text, second_errors: Int }
+
+fn hint(mix_ups: [MixUp], first: Str, second: Str) -> Text {
+  var best: Text = "unexplained", fewest = 9
+  for each in mix_ups {
+    (a, b) = (wrong_letters(first, each.first), wrong_letters(second, each.second))
+    if a > each.first_errors or b > each.second_errors { continue }
+    if each.hint.starts_with("registered_late") { return each.hint }
+    if a + b < fewest { (best, fewest) = (each.hint, a + b) }
+  }
+
+  best
+}
+
+// Every way to mix up the samples' tags, in the order that breaks a tie.
+fn Model.mix_ups(self) -> List<MixUp> {
+  var all = List<MixUp>()
+  turned = @samples.map(turned_around)
+  for way in 0..10 { all.append(turned.map(ways => ways[way])) }
+  for a in @samples {
+    for b in @samples.filter(each => each.plant != a.plant) {
+      all.push(MixUp {
+        hint: "mispaired {a.plant.name} {b.plant.name}",
+        first: a.first,
+        first_errors: a.errors,
+        second: b.second,
+        second_errors: b.errors,
+      })
+    }
+  }
+
+  all
+}
+
+fn turned_around(sample: Sample) -> List<MixUp> {
+  (a, b) = (sample.first, sample.second)
+  ways: List<(Str, Text, Text)> = [
+    ("registered_late", a, b),
+    ("second_reverse_complement", a, other_strand(b)),
+    ("first_reverse_complement", other_strand(a), b),
+    ("both_reverse_complement", other_strand(a), other_strand(b)),
+    ("other_strand", other_strand(b), other_strand(a)),
+    ("swapped", b, a),
+    ("second_reversed", a, backward(b)),
+    ("first_reversed", backward(a), b),
+    ("both_reversed", backward(a), backward(b)),
+    ("read_backward", backward(b), backward(a)),
+  ]
+  ways.map(((word, first, second)) => MixUp {
+    hint: "{word} {sample.plant.name}",
+    first,
+    first_errors: sample.errors,
+    second,
+    second_errors: sample.errors,
+  })
+}
+
+fn backward(tag: Str) -> Text { tag.bytes.reversed().utf8_lossy() }
+
+// A sample's tags here have only A and C.
+fn other_strand(tag: Str) -> Text { backward(tag).replace("A", "T").replace("C", "G") }
