@@ -30,6 +30,27 @@ fn stat(name: Str) -> Int {
   value?.to_int() else panic("STATS has no {name}")
 }
 
+test "README.md's example works, with tags of the default length" {
+  scenarios.run(main, settings: ["--listen", "127.0.0.1:8090"], () => {
+    lines = [
+      "SUBSCRIBE oak ACGTACGA TTGGCCAC 1",
+      "SUBSCRIBE elm ACGTACCT TTGGCCAC 1",
+      "READ r1 ACGTACGNGATTACATTGGCCAC IIIIIII#ABCDEFGIIIIIIII",
+      "READ r2 ACGTACGAGATTACAGTGGCCAA IIIIIIIIABCDEFGIIIIIIII",
+      "STATS",
+      "UNKNOWN",
+    ]
+    expect send("both", lines.join("\n") + "\n").lines() == [
+      "OK",
+      "ERR confusable oak ACGTACGT TTGGCCAC",
+      "READ oak r1 1 0 GATTACA ABCDEFG",
+      "OK received=2 assigned=1 unassigned=1 unknown=1 short=0 malformed=0",
+      "OK 1",
+      "UNKNOWN ACGTACGA GTGGCCAA reads=1 at_most=1 second_reverse_complement oak",
+    ]
+  })
+}
+
 // ## Publishing
 
 test "every read is counted, and none gets a reply" {
@@ -228,6 +249,34 @@ test "a removal that races with a subscription never takes the subscriber's samp
   })
 }
 
+test "laboratories that come and go during a run get an unbroken part of it" {
+  with_server(() => {
+    for lab in ["steady", "leaver", "quitter"] { _ = send(lab, "SUBSCRIBE oak AAAA CCCC 0\n") }
+    for name in ["joiner", "machine"] { _ = send(name, "STATS\n") }
+    published = [0, 1, 2, 3].map(id => "READ {id} AAAAGCCCC IIIIIIIII\n")
+    delivered = [0, 1, 2, 3].map(id => "READ oak {id} 0 0 G I\n")
+    expect send("machine", published[0]) == ""
+
+    (_, join_reply, leave_reply, _) = simulate(
+      only: [],
+      () => tasks.all(
+        () => { expect send("machine", published[1] + published[2]) == "" },
+        () => send("joiner", "SUBSCRIBE oak AAAA CCCC 0\n"),
+        () => send("leaver", "UNSUBSCRIBE oak\n"),
+        () => close("quitter"),
+      ),
+    )
+
+    expect send("machine", published[3]) == ""
+    joined = join_reply + receive("joiner")
+    left = leave_reply + receive("leaver")
+    expect [1, 2, 3].any(from => joined == "OK\n" + delivered[from..].join(""))
+    expect [1, 2, 3].any(to => left == delivered[..to].join("") + "OK\n")
+    expect receive("steady") == delivered.join("")
+    expect send("monitor", "SAMPLES\n").ends_with(" reads=4 subscribers=2\n")
+  })
+}
+
 // ## Unknown tags
 
 test "unknown tags are listed, the commonest first" {
@@ -271,11 +320,15 @@ fn publish_large(from: Int, to: Int, after_each: fn()) {
   }
 }
 
-// Reads until the connection closes, and returns each read's id, and any other line whole.
+// Returns each read's id, and any other line whole.
+fn ids_in(text: Str) -> List<Text> {
+  text.lines().map(line => Text(line.words().get(2) else line))
+}
+
 fn ids_until_closed(lab: Str) -> List<Text> {
   reply = write_bytes_until(lab, "", 10s, _ => false)
   expect reply.is_closed()
-  reply.bytes().utf8_lossy().lines().map(line => Text(line.words().get(2) else line))
+  ids_in(reply.bytes().utf8_lossy())
 }
 
 test "a laboratory that falls too far behind is cut off without a gap, and holds nobody up" {
@@ -291,6 +344,29 @@ test "a laboratory that falls too far behind is cut off without a gap, and holds
     // The first was already being sent when the outbox began to fill.
     expect ids_until_closed("slow") == List.filled_by(34, id => "{id}") + ["BYE too_slow"]
     expect send("monitor", "SAMPLES\n").ends_with(" reads=37 subscribers=1\n")
+  })
+}
+
+test "a laboratory that unsubscribes while it's behind gets the reads that were waiting first" {
+  with_server(() => {
+    _ = send("lab", "SUBSCRIBE oak AAAA CCCC 0\n")
+    publish_large(0, 3, () => {})
+    expect ids_in(send("lab", "UNSUBSCRIBE oak\n")) == ["0", "1", "2", "OK"]
+    publish(["AAAAGCCCC"])
+    expect receive("lab") == ""
+  })
+}
+
+test "a laboratory that reads nothing for a minute is dropped, and its subscriptions go" {
+  with_server(() => {
+    _ = send("stalled", "SUBSCRIBE oak AAAA CCCC 0\n")
+    publish_large(0, 2, () => {})
+    wait(50s)
+    expect send("monitor", "REMOVE oak\n") == "ERR has_subscribers\n"
+    wait(15s)
+    publish(["AAAAGCCCC"])
+    expect send("monitor", "REMOVE oak\n") == "OK\n"
+    expect stat("assigned") == 3
   })
 }
 
