@@ -40,6 +40,9 @@ pub type State {
     }
   }
 
+  // A new sample's count starts at 0.
+  claim every name: Name { @registry.samples.has(name) or not @read_counts.has(name) }
+
   // The table of unknown tags has been given just the reads that were counted as unknown.
   claim @unknowns.history.size == @tally.unknown and @unknowns.capacity == 10_000
 
@@ -50,6 +53,9 @@ pub type State {
   claim every method except [publish, take_batch, join, leave] { @labs.keeps_outboxes(old @labs) }
   claim every method except [subscribe, unsubscribe] { @labs.keeps_subscriptions(old @labs) }
   claim every method except [subscribe, remove_sample] { identical(@registry, old @registry) }
+  claim every method except [publish, remove_sample] {
+    every name: Name { @read_count(name) == (old self).read_count(name) }
+  }
 
 pub fn State.new(tag_length: TagLength) -> State {
   State { registry: Frozen.of(Registry(tag_length)) }
