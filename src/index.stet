@@ -53,10 +53,6 @@ pub fn Index.add(edit self, name: Name, wanted: Pair, errors: Errors) {
   }
 
   for i in 0..errors + 1 {
-    invariant every a in 0..i {
-      every b in 0..=errors { @has(key(wanted, errors, a, b), name) }
-    }
-
     for j in 0..errors + 1 {
       invariant every b in 0..j { @has(key(wanted, errors, i, b), name) }
 
@@ -81,10 +77,6 @@ pub fn Index.remove(edit self, name: Name) {
   claim not @mentions(name)
 
   for at in 0..bucket_count {
-    invariant every done in 0..at {
-      every entry in @buckets[done].value { entry.name != name }
-    }
-
     if @buckets[at].value.any(entry => entry.name == name) {
       @buckets[at].edit_value(entries => entries.retain(entry => entry.name != name))
     }

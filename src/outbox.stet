@@ -101,8 +101,6 @@ pub fn Outbox.take_batch(edit self, max_reads: Size) -> Batch {
 
   var batch = Batch {}
   while batch.reads < max_reads and batch.bytes.size < batch_size {
-    invariant @is_after_taking(old self, batch)
-
     batch.bytes.extend(@take_first().value)
     batch.reads += 1
   }

@@ -66,7 +66,7 @@ pub fn confusion(a: Pair, a_errors: Errors, b: Pair, b_errors: Errors) -> Pair? 
     } by {
       // Tags that are near both samples' would put those near each other.
       no_shortcut(a.first, seen.first, b.first)
-      no_shortcut(a.second, seen.second, b.second)
+      no_shortcut(a.second, seen.second, b.second)  // The same goes for the second tags.
     }
 
     return none

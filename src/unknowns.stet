@@ -147,6 +147,8 @@ pub fn Unknowns.commonest(self, limit: Size) -> List<Unknown> {
   claim every at in 1..result.size { result[at - 1].count.reads >= result[at].count.reads }
 
   prove surplus(@rows, @purges) >= 0
+
+  // A count is short by at most one for each purge, and purges are this rare.
   prove @purges * (@capacity + 1) <= @history.size
 
   var all = @ranked()
