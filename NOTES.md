@@ -6,6 +6,7 @@
 - **Do scores affect matching?** No. They're only carried along with their letters.
 - **Does a sample outlive its subscribers?** Yes. It's still in the machine, so its tags stay reserved until someone removes it.
 - **Who may do what?** The spec has no sign-in, so anyone who can connect may publish, subscribe to any sample, or remove one that has no subscribers.
+- **When is an unknown pair common?** When it's more than one in 10,000 of the unknown reads. It's then always counted, but `UNKNOWN` shows only the 1,000 commonest at most.
 - **Is anything kept?** The output is live, so nothing is saved or replayed. A restart forgets the samples and the counts.
 
 ## Rules that must always hold

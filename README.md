@@ -72,11 +72,37 @@ A run has up to 10,000 samples. A line has up to 1 MiB, a read's id 256 characte
 With 384 samples and reads of about 160 letters, it sorted about 200,000 reads a second on one core, in under 10 MB. With 10,000 samples, tags of 32 letters and 3 errors, it sorted 60,000, and registering them all took 15 seconds.
 
 ## What's proved
+**Samples**
 - Whatever a read's tags are, they match at most one registered sample.
-- A registration with tags of the right length is accepted exactly when no possible read could match both it and another sample, its name isn't taken by other tags, and there's room. A refusal leaves the samples as they were, and registering or removing one sample leaves the others alone.
-- The index never misses: a well-formed read with letters between its tags is counted as assigned exactly when its tags match a registered sample.
-- Each read that's handed to the sorter is counted once, and assigned and unassigned reads add up exactly to those received.
-- Trimming takes off just the two tags. The line that's made for subscribers ends with the remaining letters, and the scores from those same places.
+- A subscription with tags of the right length is accepted exactly when no possible read could match both it and another sample, its name isn't taken by other tags, and there's room. A removal is accepted exactly when the sample is registered and has no subscribers. A refusal changes nothing, and no change touches another sample or another laboratory's subscriptions.
+- A subscriber's sample is always registered, keeps its tags, and allows at least the errors that the subscriber was granted.
+- The index never misses: a well-formed read with letters between its tags is counted as assigned exactly when its tags match a registered sample. Looking one up never panics.
+
+**Reads**
+- A `READ` line is parsed exactly when it's well formed, and gives the id, letters and scores that were written.
+- Each line that's recognized as a read is counted once, before the connection's next line. Assigned and unassigned reads add up exactly to those received, and a sample's own count is of just the reads that matched it.
+- The line that's made for subscribers is exactly the one described above, with the sample's name, the read's id, each tag's errors, the letters between the tags, and the scores from those same places. Nothing in a read can make it two lines.
+
+**Delivery**
+- A read is offered once to the outbox of each laboratory that subscribes to its sample and allows that many errors, and to no other. Nothing else adds to an outbox.
+- It goes at the end, unless that would pass 100,000 reads or 16 MiB. After that the outbox takes no more. Reads leave from the front, so what leaves has no gap, repeat or change of order.
+- A connection takes only from its own outbox, and passes each batch whole to its socket before it takes the next.
+
+**Unknown tags**
+- For each pair that's listed, the true count is between `reads` and `at_most`, and `reads` is short by less than one in 10,000 of the unknown reads.
+- A pair that makes up more than one in 10,000 of them is listed, unless the list is full of pairs whose `reads` are at least its own true count, less that margin. The list is in order of `reads`.
+
+### Where the proofs stop
+They start from a line that has been read, and end with the bytes that are passed to the socket, or with the numbers that a reply is made from. They take it on trust that Stet's `shared_state` commits each change whole and one at a time, and that its listener reads and sends bytes faithfully. Apart from parsing a read and looking up its sample, they don't rule out a panic, such as at a memory limit. A panic ends that connection, and drops the change that it was making.
+
+## What's checked at run time
+A laboratory has to be connected when it subscribes, has to have no subscriptions left when it's forgotten, and can't take more reads than are waiting. Only a bug could break those, and it would panic.
 
 ## What's only tested
-Parsing lines and wording replies, copying each read to the right subscribers once and in order, cutting off slow ones, each sample's own count, the counts of unknown tags and their hints, and shutting down. One test compares the whole broker with a plain model, and the scripts in test/ put a noisy run and the largest sizes through the built program.
+- Parsing commands, wording replies and goodbyes, and passing each parsed line to the right change.
+- That a laboratory is woken and sent all that's waiting, that replies come in order among its reads, and that its stream ends once it's cut off.
+- That a slow laboratory holds nobody up.
+- The hints, the order of ties in `UNKNOWN` and that it lists no pair twice, and the order and subscriber counts in `SAMPLES`.
+- Long lines, timeouts, cleaning up after a connection, and shutting down.
+
+A test compares the whole broker with a plain model, over random subscriptions and good, short and malformed reads, including `UNKNOWN` and its hints. Others have clients act at the same time. The scripts in test/ put a noisy run and the largest sizes through the built program, and overflow its table of unknown pairs. Nothing tests `BYE full`.
