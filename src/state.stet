@@ -160,6 +160,7 @@ pub fn State.join(edit self) -> LabId {
 
 // Unsubscribe the laboratory from all its samples first.
 pub fn State.leave(edit self, lab: LabId) {
+  claim @labs.outbox(lab) is none
   claim every other: LabId { other == lab or @labs.keeps_outbox(old @labs, other) }
 
   @labs.leave(lab)
