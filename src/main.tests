@@ -411,6 +411,19 @@ test "a shutdown doesn't wait for an idle client" {
   })
 }
 
+test "a read that comes during a shutdown isn't taken, since its laboratory may have gone" {
+  with_server(() => {
+    _ = send("lab", "SUBSCRIBE oak AAAA CCCC 0\n")
+    _ = send("machine", "READ 1 AAAAGCCCC IIIIIIIII\nREAD 2 AAAA")
+    tasks.all(send_sigterm, () => {
+      wait(100ms)
+      replies = send("machine", "GCCCC IIIIIIIII\nREAD 3 AAAA")
+        + send("machine", "GCCCC IIIIIIIII\nSTATS\n")
+      expect (replies, ids_until_closed("lab")) == ("BYE shutdown\n", ["1", "BYE shutdown"])
+    })
+  })
+}
+
 // ## Against a model
 
 type Steps = List<Step> where it.size <= 16
