@@ -424,6 +424,44 @@ test "a read that comes during a shutdown isn't taken, since its laboratory may 
   })
 }
 
+type PieceSize = Int where 1 <= it <= 80
+type PieceSizes = List<PieceSize> where it.size <= 6
+
+// Stops early if the connection is closed, and returns all that arrived.
+fn send_in_pieces(connection: Str, text: Str, sizes: [PieceSize]) -> Text {
+  var replies = "", sent = 0
+  for size in sizes {
+    reply = write_bytes(connection, text[sent..sent + size], 100ms)
+    replies.add(reply.bytes().utf8_lossy())
+    sent += size
+    if reply.is_closed() { break }
+  }
+
+  replies
+}
+
+// The machine's lines are cut anywhere, and the shutdown races with one of the pieces.
+test "whenever a shutdown comes, every subscriber gets each read that STATS confirmed" (
+  before: PieceSize,
+  during: PieceSizes,
+) {
+  with_server(() => {
+    for lab in ["lab", "machine"] { _ = send(lab, "SUBSCRIBE oak AAAA CCCC 0\n") }
+    stream = List.filled_by(20, id => "READ {id} AAAAGCCCC IIIIIIIII\nSTATS\n").join("")
+    earlier = send("machine", stream[..before])
+    (later, _) = simulate(only: [], () => {
+      tasks.all(() => send_in_pieces("machine", stream[before..], during), send_sigterm)
+    })
+
+    replies = earlier + later
+    confirmed = replies.count("OK received=")
+    for received in [ids_in(replies), ids_until_closed("lab")] {
+      ids = received.filter(id => id.to_int() is not none)
+      expect ids.size >= confirmed and ids == List.filled_by(ids.size, id => "{id}")
+    }
+  })
+}
+
 // ## Against a model
 
 type Steps = List<Step> where it.size <= 16

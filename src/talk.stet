@@ -39,6 +39,9 @@ fn leave(lab: LabId) {
 type Farewell = not_a_command | too_slow
 
 pub fn handle_connection(edit connection: listener.Connection) {
+  // No read is taken once a shutdown has begun, when its laboratory may already have gone.
+  claim before publish(_) { last listener.is_draining returned false }
+
   member = Member { lab: shared_state.change(Broker, (state, _) => state.join()) }
   converse(edit connection, member.lab) catch Farewell(reason) {
     connection.send("BYE {reason.name}\n")
