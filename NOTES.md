@@ -29,6 +29,6 @@
 - A line that isn't a command, even a blank one, ends the connection.
 - A new connection has 60 seconds to send a line, and may then be silent for as long as it likes. One that reads nothing for 60 seconds while output is waiting is dropped.
 - Closing just the sending side of a connection ends it, so a laboratory has to keep both sides open.
-- At a shutdown, a laboratory has about three seconds to take the reads that were waiting for it. Reads that the broker takes in after that laboratory's goodbye aren't sent to it.
+- Once a shutdown begins, no more reads are taken or counted, and a machine's next one gets `BYE shutdown`. A laboratory has about three seconds to take the reads that were waiting for it.
 - `SAMPLES` lists samples in the order they were registered. `UNKNOWN` breaks ties alphabetically.
 - Hints go by the samples that are registered now, and allow each sample's own errors. The one that needs the fewest wrong letters is given. A tie goes to a reversal before a mispairing, and a tag that several samples share is put down to the earliest. Reversals tie in the order of the table in src/hints.stet, which has complements first.

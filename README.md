@@ -80,7 +80,8 @@ With 384 samples and reads of about 160 letters, it sorted about 200,000 reads a
 
 **Reads**
 - A `READ` line is parsed exactly when it's well formed, and gives the id, letters and scores that were written.
-- Each line that's recognized as a read is counted once, before the connection's next line. Assigned and unassigned reads add up exactly to those received, and a sample's own count is of just the reads that matched it.
+- Each line that's recognized as a read is counted once, before the connection's next line, unless the connection ends there. None is counted without a check that the broker isn't shutting down.
+- Assigned and unassigned reads add up exactly to those received, and a sample's own count is of just the reads that matched it.
 - The line that's made for subscribers is exactly the one described above, with the sample's name, the read's id, each tag's errors, the letters between the tags, and the scores from those same places. Nothing in a read can make it two lines.
 
 **Delivery**
@@ -103,6 +104,6 @@ A laboratory has to be connected when it subscribes, has to have no subscription
 - That a laboratory is woken and sent all that's waiting, that replies come in order among its reads, and that its stream ends once it's cut off.
 - That a slow laboratory holds nobody up.
 - The hints, the order of ties in `UNKNOWN` and that it lists no pair twice, and the order and subscriber counts in `SAMPLES`.
-- Long lines, timeouts, cleaning up after a connection, and shutting down.
+- Long lines, timeouts, cleaning up after a connection, and sending the waiting reads at a shutdown.
 
 A test compares the whole broker with a plain model, over random subscriptions and good, short and malformed reads, including `UNKNOWN` and its hints. Others have clients act at the same time. The scripts in test/ put a noisy run and the largest sizes through the built program, and overflow its table of unknown pairs. Nothing tests `BYE full`.

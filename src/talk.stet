@@ -43,8 +43,17 @@ pub fn handle_connection(edit connection: listener.Connection) {
   claim before publish(_) { last listener.is_draining returned false }
 
   member = Member { lab: shared_state.change(Broker, (state, _) => state.join()) }
-  converse(edit connection, member.lab) catch Farewell(reason) {
+  converse_until_shutdown(edit connection, member.lab) catch Farewell(reason) {
     connection.send("BYE {reason.name}\n")
+  }
+}
+
+// Whatever the connection was doing when it learned of a shutdown, its waiting reads are sent.
+fn converse_until_shutdown(edit connection: listener.Connection, lab: LabId) {
+  converse(edit connection, lab) catch listener.EndReason.draining {
+    send_backlog(edit connection, lab)
+    connection.mark_idle()  // Without this, the connection is reset and gets no goodbye.
+    fail listener.EndReason.draining
   }
 }
 
@@ -64,6 +73,7 @@ fn converse(edit connection: listener.Connection, lab: LabId) {
     line = next_line(edit connection, lab) else continue
     allow_silence(edit connection)
     if protocol.is_read(line) {
+      fail_if_shutting_down()
       publish(protocol.parse_read(line))
       continue
     }
@@ -84,19 +94,9 @@ fn allow_silence(edit connection: listener.Connection) { connection.idle_timeout
 // Returns none if there's no line to carry out yet, and there may be reads to send.
 fn next_line(edit connection: listener.Connection, lab: LabId) -> List<u8>? {
   connection.mark_idle()  // A shutdown doesn't wait for a connection that is between requests.
-  read_line_or_backlog(edit connection, lab) catch reason {
-    match reason {
-      :too_long => {
-        skip_long_read(edit connection)
-        none
-      }
-      :draining => {
-        send_backlog(edit connection, lab)
-        connection.mark_idle()  // Without this, the connection is reset and gets no goodbye.
-        fail reason
-      }
-      else => fail reason
-    }
+  read_line_or_backlog(edit connection, lab) catch :too_long {
+    skip_long_read(edit connection)
+    none
   }
 }
 
@@ -159,6 +159,11 @@ fn apply(change: pure fn(edit State) fails Refusal) -> Text {
   "OK\n"
 }
 
+// During a shutdown the listener goes on giving a busy connection the lines that have arrived.
+fn fail_if_shutting_down() {
+  if listener.is_draining() { fail listener.EndReason.draining }
+}
+
 // A read gets no reply, even if it's malformed, so a machine that never listens is never held up.
 fn publish(parsed: Read?) {
   shared_state.change(Broker, (state, tx) => state.publish(edit tx, parsed))
@@ -169,6 +174,7 @@ fn skip_long_read(edit connection: listener.Connection) {
   if not protocol.is_read(connection.buffered()) { fail listener.EndReason.too_long }
   connection.skip_line()
   allow_silence(edit connection)
+  fail_if_shutting_down()
   publish(none)
 }
 
