@@ -176,6 +176,15 @@ test "each subscriber gets only the reads that are within its own errors" {
   })
 }
 
+test "a subscriber that pauses in a read that's too long still gets its own reads" {
+  with_server(() => {
+    _ = send("both", "SUBSCRIBE oak AAAA CCCC 0\n")
+    expect send("both", "READ r {"A".repeat(1_100_000)}") == ""
+    publish(["AAAAGCCCC"])
+    expect receive("both") == "READ oak r 0 0 G I\n"
+  })
+}
+
 test "replies and reads come in the order that things happened" {
   with_server(() => {
     line = "READ r AAAAGCCCC IIIIIIIII\n"
