@@ -185,6 +185,28 @@ test "a subscriber that pauses in a read that's too long still gets its own read
   })
 }
 
+// The line is cut near its start, around the size limit, around twice that, and near its end.
+test "wherever a subscriber pauses in a line, it gets its reads, and the line counts once" {
+  set_time_limit(120s)
+  limit = 1 << 20
+  size = each(20, limit, limit + 1, 2 * limit + 20)
+  line = "READ {"A".repeat(size - 5)}\r\n"
+  cuts = [2, 7, limit, limit + 1, limit + 2, 2 * limit + 4, size, size + 1]
+  with_server(() => {
+    _ = send("both", "SUBSCRIBE oak AAAA CCCC 0\n")
+    var sent = 0
+    for cut in cuts.filter(at => at < line.size).sorted() {
+      expect send("both", line[sent..cut]) == ""
+      sent = cut
+      publish(["AAAAGCCCC"])
+      expect receive("both") == "READ oak r 0 0 G I\n"
+    }
+
+    expect stat("malformed") == 0
+    expect send("both", line[sent..] + "STATS\n").ends_with(" unknown=0 short=0 malformed=1\n")
+  })
+}
+
 test "replies and reads come in the order that things happened" {
   with_server(() => {
     line = "READ r AAAAGCCCC IIIIIIIII\n"
