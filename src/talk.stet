@@ -93,14 +93,15 @@ fn allow_silence(edit connection: listener.Connection) { connection.idle_timeout
 
 // Returns none if there's no line to carry out yet, and there may be reads to send.
 fn next_line(edit connection: listener.Connection, lab: LabId) -> List<u8>? {
-  connection.mark_idle()  // A shutdown doesn't wait for a connection that is between requests.
   read_line_or_backlog(edit connection, lab) catch :too_long {
-    skip_long_read(edit connection)
+    skip_long_read(edit connection, lab)
     none
   }
 }
 
 fn read_line_or_backlog(edit connection: listener.Connection, lab: LabId) -> List<u8>? {
+  connection.mark_idle()  // A shutdown doesn't wait for a connection that is between requests.
+
   // In a burst, read_line gives other tasks a turn each millisecond, where read_line_or would give
   // one for each line. So a subscriber gets many reads in one write.
   if connection.buffered().has('\n') { return connection.read_line(max_line_size) }
@@ -170,12 +171,25 @@ fn publish(parsed: Read?) {
 }
 
 // One oversized read mustn't cost the machine its connection. Any other long line does.
-fn skip_long_read(edit connection: listener.Connection) {
+fn skip_long_read(edit connection: listener.Connection, lab: LabId) {
   if not protocol.is_read(connection.buffered()) { fail listener.EndReason.too_long }
-  connection.skip_line()
+  skip_line(edit connection, lab)
   allow_silence(edit connection)
   fail_if_shutting_down()
   publish(none)
+}
+
+// Unlike the connection's own skip_line, this sends the client's reads while it waits.
+fn skip_line(edit connection: listener.Connection, lab: LabId) {
+  loop {
+    send_backlog(edit connection, lab)
+    rest = read_line_or_backlog(edit connection, lab) catch :too_long {
+      connection.skip(connection.buffered().find_or_end('\n'))
+      continue
+    }
+
+    if rest is not none { return }
+  }
 }
 
 // The listener calls this whenever a connection ends, unless handle_connection returned normally.
