@@ -149,6 +149,23 @@ test "a badly written command is refused, and the connection stays open" {
   })
 }
 
+test "an argument that isn't UTF-8 is refused like any other bad one" {
+  with_server(() => {
+    latin_1_e = [u8(0xe9)]
+    for (before, after, reason) in [
+      ("SUBSCRIBE caf", " AAAA CCCC 0", "bad_name"),
+      ("SUBSCRIBE oak AAA", " CCCC 0", "bad_tags"),
+      ("UNSUBSCRIBE caf", "", "bad_name"),
+      ("REMOVE caf", "", "bad_name"),
+      ("UNKNOWN ", "", "bad_limit"),
+      ("STATS ", "", "bad_arguments"),
+    ] {
+      reply = write_bytes("lab", concat([before, latin_1_e, after, "\n"]), 1s)
+      expect reply.bytes() == "ERR {reason}\n" and not reply.is_closed()
+    }
+  })
+}
+
 // ## Delivering
 
 test "a read is trimmed, and copied to its own sample's subscribers" {
