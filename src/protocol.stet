@@ -55,7 +55,7 @@ pub fn parse_read(line: [u8]) -> Read? {
 
 // Returns none if the line doesn't begin with a command's name.
 pub fn parse_command(line: [u8]) -> Command? fails Refusal {
-  match (try line.utf8()).words().list() {
+  match line.utf8_lossy().words().list() {
     ["SUBSCRIBE", name, first, second, errors] => :subscribe(Sample {
       name: parse_name(name),
       tags: parse_tags(first, second),
