@@ -1,3 +1,4 @@
+import random
 import ./fixtures { pair }
 
 fn in_letters(number: Int, size: Size) -> Text {
@@ -10,4 +11,26 @@ test "an adapter that every sample shares doesn't make them all candidates" {
   var index = Index()
   for number, each in tags { index.add("s{number}", each, 1) }
   expect Set.of(index.candidates(tags[0], 1)).size <= 32
+}
+
+type AdapterSize = Int where 0 <= it <= 8
+
+// The barcode has four letters for each piece, so a piece should be shared by one sample in 256.
+test "a read has few candidates, wherever in the tags the samples differ" (
+  errors: Errors,
+  before: AdapterSize,
+  after: AdapterSize,
+  is_in_first: Bool,
+) {
+  var rng = random.new(1)
+  tags = List.filled_by(100, _ => {
+    barcode = in_letters(rng.below(1 << 32), 4 * (errors + 1))
+    own = "{"A".repeat(before)}{barcode}{"C".repeat(after)}"
+    common = "G".repeat(own.size)
+    if is_in_first { pair(own, common) } else { pair(common, own) }
+  })
+
+  var index = Index()
+  for number, each in tags { index.add("s{number}", each, errors) }
+  for each in tags.first_items(10) { expect Set.of(index.candidates(each, errors)).size <= 10 }
 }
