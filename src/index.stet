@@ -1,8 +1,11 @@
 // An index of near matches, which finds the few samples that a read could belong to.
 //
-// If a tag is cut into n + 1 pieces, n errors must leave one piece untouched. So a sample that
+// If a tag is split into n + 1 pieces, n errors must leave one piece untouched. So a sample that
 // allows n errors is filed under each combination of a piece of its first tag and a piece of its
 // second. That's at most 16 keys, where listing every pair within 3 errors would take millions.
+//
+// The letters are dealt to the pieces in turn, like cards. A piece of neighboring letters could
+// fall within an adapter that all the samples share, and then its keys would list every sample.
 import fnv
 import ./samples { Name }
 import ./tags { Errors, Pair, differences, is_within }
@@ -131,13 +134,31 @@ fn key(pair: Pair, errors: Errors, i: Errors, j: Errors) -> u64 {
   require i <= errors, j <= errors
 
   which = fnv.hash_64([u8(errors), u8(i), u8(j)])
-  fnv.hash_64(piece(pair.second, errors, j), fnv.hash_64(piece(pair.first, errors, i), which))
+  hash_piece(pair.second, errors, j, hash_piece(pair.first, errors, i, which))
 }
 
-fn piece(tag: [u8], errors: Errors, i: Errors) -> [u8] {
-  require i <= errors
+fn hash_piece(tag: [u8], errors: Errors, i: Errors, earlier: u64) -> u64 {
+  claim result == hash_from(tag, errors, i, earlier)
 
-  tag[tag.size * i / (errors + 1)..tag.size * (i + 1) / (errors + 1)]
+  var hash = earlier, at: Int = i
+  while at < tag.size {
+    invariant at >= 0 and hash_from(tag, errors, at, hash) == hash_from(tag, errors, i, earlier)
+
+    hash = fnv.hash_64([tag[at]], hash)
+    at += errors + 1
+  }
+
+  hash
+}
+
+// The hash of letter `at`, and the later ones in its piece, in a form that suits an induction.
+spec fn hash_from(tag: [u8], errors: Errors, at: Int, earlier: u64) -> u64 {
+  if not (0 <= at < tag.size) { return earlier }
+  hash_from(tag, errors, at + errors + 1, fnv.hash_64([tag[at]], earlier))
+}
+
+spec fn share_piece(a: [u8], b: [u8], errors: Errors, i: Int) -> Bool {
+  a.size == b.size and every at in 0..a.size { at % (errors + 1) != i or a[at] == b[at] }
 }
 
 proof fn shares_a_key(seen: Pair, wanted: Pair, errors: Errors) {
@@ -148,36 +169,51 @@ proof fn shares_a_key(seen: Pair, wanted: Pair, errors: Errors) {
   }
 
   if is_within(seen, wanted, errors) {
-    shares_a_piece(seen.first, wanted.first, errors)
-    shares_a_piece(seen.second, wanted.second, errors)
+    shares_a_hash(seen.first, wanted.first, errors)
+    shares_a_hash(seen.second, wanted.second, errors)
   }
 }
 
-proof fn shares_a_piece(a: [u8], b: [u8], errors: Errors) {
+proof fn shares_a_hash(a: [u8], b: [u8], errors: Errors) {
   require a.size == b.size, differences(a, b) <= errors
-  claim any i in 0..=errors { piece(a, errors, i) == piece(b, errors, i) }
+  claim any i in 0..=errors {
+    every earlier: u64 {
+      hash_from(a, errors, i, earlier) == hash_from(b, errors, i, earlier)
+    }
+  }
 
-  spoiled_pieces(a, b, errors, errors + 1)
-}
-
-// If none of the first `count` pieces is shared, there are that many errors in them.
-proof fn spoiled_pieces(a: [u8], b: [u8], errors: Errors, count: Int) {
-  require a.size == b.size, 0 <= count <= errors + 1
-
-  spec end = a.size * count / (errors + 1)
-  claim differences(a[..end], b[..end]) >= count
-    or any i in 0..count { piece(a, errors, i) == piece(b, errors, i) }
-
-  if count > 0 {
-    spoiled_pieces(a, b, errors, count - 1)
-    spoiled_range(a, b, a.size * (count - 1) / (errors + 1), end)
+  spoiled_pieces(a, b, errors)
+  prove any i in 0..=errors { share_piece(a, b, errors, i) }
+  prove every i in 0..=errors {
+    every earlier: u64 {
+      if share_piece(a, b, errors, i) {
+        hash_from(a, errors, i, earlier) == hash_from(b, errors, i, earlier)
+      }
+    }
+  } by {
+    hashes_agree(a, b, errors, i, earlier)
   }
 }
 
-proof fn spoiled_range(a: [u8], b: [u8], start: Int, end: Int) {
-  require a.size == b.size, 0 <= start <= end <= a.size
-  claim differences(a[..end], b[..end])
-    >= differences(a[..start], b[..start]) + Int(a[start..end] != b[start..end])
+// Each piece that isn't shared takes an error of its own.
+proof fn spoiled_pieces(a: [u8], b: [u8], errors: Errors) {
+  require a.size == b.size
+  claim differences(a, b)
+    >= Int(not share_piece(a, b, errors, 0))
+      + Int(not share_piece(a, b, errors, 1))
+      + Int(not share_piece(a, b, errors, 2))
+      + Int(not share_piece(a, b, errors, 3))
 
-  if start < end { spoiled_range(a, b, start, end - 1) }
+  if a.size > 0 { spoiled_pieces(a[..a.size - 1], b[..b.size - 1], errors) }
+}
+
+proof fn hashes_agree(a: [u8], b: [u8], errors: Errors, at: Int, earlier: u64) {
+  require at >= 0
+  claim if share_piece(a, b, errors, at % (errors + 1)) {
+    hash_from(a, errors, at, earlier) == hash_from(b, errors, at, earlier)
+  }
+
+  if at < a.size {
+    hashes_agree(a, b, errors, at + errors + 1, fnv.hash_64([a[at]], earlier))
+  }
 }

@@ -43,7 +43,7 @@ test "a name keeps its tags, and tags have the run's length" {
   expect registry.register(sample("elm", "GGGGG", "TTTTT", 0)) fails :tag_length(4)
 }
 
-// Tags of five letters don't cut into equal pieces.
+// Tags of five letters don't split into equal pieces.
 test "the index finds a sample wherever its errors fall" {
   errors = each(0..=3)
   var registry = Registry(5)
