@@ -142,8 +142,6 @@ fn hash_piece(tag: [u8], errors: Errors, i: Errors, earlier: u64) -> u64 {
 
   var hash = earlier, at: Int = i
   while at < tag.size {
-    invariant at >= 0 and hash_from(tag, errors, at, hash) == hash_from(tag, errors, i, earlier)
-
     hash = fnv.hash_64([tag[at]], hash)
     at += errors + 1
   }
@@ -183,6 +181,8 @@ proof fn shares_a_hash(a: [u8], b: [u8], errors: Errors) {
   }
 
   spoiled_pieces(a, b, errors)
+
+  // There's one more piece than there are errors.
   prove any i in 0..=errors { share_piece(a, b, errors, i) }
   prove every i in 0..=errors {
     every earlier: u64 {
