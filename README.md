@@ -69,6 +69,8 @@ The broker keeps count of 10,000 unknown pairs at a time. A pair's true count is
 ### Limits
 A run has up to 10,000 samples. A line has up to 1 MiB, a read's id 256 characters, and a sample's name 64. A laboratory that falls 100,000 reads or 16 MiB behind gets the reads that were waiting, and then `BYE too_slow`.
 
+The broker takes one connection for each 60 MiB of its memory limit, or of the machine's memory, so 17 in 1 GiB. Any more get `BYE full`, even if one is the machine.
+
 With 384 samples and reads of about 160 letters, it sorted about 200,000 reads a second on one core, in under 10 MB. With 10,000 samples, tags of 32 letters and 3 errors, it sorted 60,000, and registering them all took 15 seconds.
 
 ## What's proved
@@ -106,4 +108,4 @@ A laboratory has to be connected when it subscribes, has to have no subscription
 - The hints, the order of ties in `UNKNOWN` and that it lists no pair twice, and the order and subscriber counts in `SAMPLES`.
 - Long lines, timeouts, cleaning up after a connection, and sending the waiting reads at a shutdown.
 
-A test compares the whole broker with a plain model, over random subscriptions and good, short and malformed reads, including `UNKNOWN` and its hints. Others have clients act at the same time. The scripts in test/ put a noisy run and the largest sizes through the built program, and overflow its table of unknown pairs. Nothing tests `BYE full`.
+A test compares the whole broker with a plain model, over random subscriptions and good, short and malformed reads, including `UNKNOWN` and its hints. Others have clients act at the same time. The scripts in test/ put a noisy run and the largest sizes through the built program, overflow its table of unknown pairs, and fill it with connections.

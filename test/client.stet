@@ -9,12 +9,13 @@ import server/listener
 fn broker_port() -> net.Port { settings.port("PORT") else panic("PORT isn't set") }
 
 // Starts the broker, runs `scene`, and checks that the broker then stops cleanly.
-pub fn with_broker<E>(tag_length: Int, scene: fn() fails E) {
+pub fn with_broker<E>(tag_length: Int, env: List<exec.Variable> = [], scene: fn() fails E) {
   program = Env.get("PROGRAM") else panic("PROGRAM isn't set")
   arguments: List<Text> = ["--listen", "127.0.0.1:{broker_port()}", "--tag-length", "{tag_length}"]
   :started(server) = exec.start(exec.any_program(program, arguments), exec.Start {
     output: :pipe,
     error: :inherit,
+    env,
   }) else panic("the broker didn't start")
 
   if Exec.stream(server, :output)?.next() is none { panic("the broker didn't start") }
