@@ -42,6 +42,10 @@ pub fn handle_connection(edit connection: listener.Connection) {
   // No read is taken once a shutdown has begun, when its laboratory may already have gone.
   claim before publish(_) { last listener.is_draining returned false }
 
+  // There's no way around the claims on these functions and their callers.
+  claim never uses State.publish except [publish]
+  claim never uses State.take_batch except [send_backlog]
+
   member = Member { lab: shared_state.change(Broker, (state, _) => state.join()) }
   converse_until_shutdown(edit connection, member.lab) catch Farewell(reason) {
     connection.send("BYE {reason.name}\n")
@@ -50,6 +54,11 @@ pub fn handle_connection(edit connection: listener.Connection) {
 
 // Whatever the connection was doing when it learned of a shutdown, its waiting reads are sent.
 fn converse_until_shutdown(edit connection: listener.Connection, lab: LabId) {
+  // A connection never changes another's subscriptions, or takes another's reads.
+  claim before State.subscribe(_, subscriber, _) { subscriber == lab }
+  claim before State.unsubscribe(_, subscriber, _) { subscriber == lab }
+  claim before State.take_batch(_, taker, _) { taker == lab }
+
   converse(edit connection, lab) catch listener.EndReason.draining {
     send_backlog(edit connection, lab)
     connection.mark_idle()  // Without this, the connection is reset and gets no goodbye.
@@ -58,11 +67,6 @@ fn converse_until_shutdown(edit connection: listener.Connection, lab: LabId) {
 }
 
 fn converse(edit connection: listener.Connection, lab: LabId) {
-  // A connection never changes another's subscriptions, or takes another's reads.
-  claim before State.subscribe(_, subscriber, _) { subscriber == lab }
-  claim before State.unsubscribe(_, subscriber, _) { subscriber == lab }
-  claim before State.take_batch(_, taker, _) { taker == lab }
-
   // Each line that's seen to be a read is published once, before the next line is read.
   claim before next_line(_, _) {
     publish.calls.size == protocol.is_read.calls.count(call => call.result == true)
