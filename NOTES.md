@@ -6,7 +6,10 @@
 - **Do scores affect matching?** No. They're only carried along with their letters.
 - **Does a sample outlive its subscribers?** Yes. It's still in the machine, so its tags stay reserved until someone removes it.
 - **Who may do what?** The spec has no sign-in, so anyone who can connect may publish, subscribe to any sample, or remove one that has no subscribers.
-- **When is an unknown pair common?** When it's more than one in 10,000 of the unknown reads. It's then always counted, but `UNKNOWN` shows only the 1,000 commonest at most.
+- **When is an unknown pair common?** When it's more than one in 10,000 of the unknown reads. It's then always counted, but `UNKNOWN` shows only the 1,000 commonest at most. So if a plate of 1,536 samples is reversed, 536 of them can't be seen. It could list all 10,000, at ten times the cost.
+- **May one subscriber loosen a sample for good?** It may. If one asks for 3 errors and leaves, nearby tags are refused until the sample is removed. The errors could instead fall back when it leaves.
+- **Should the machine be protected from losing its connection?** It isn't. It's dropped for a blank line, or if it connects a minute before its first read, and laboratories can take every place. If it never listens, it may not notice at once. It could instead have a port of its own, with looser rules.
+- **May a client publish a large file before it reads its own subscriptions?** No. After a few megabytes each side waits for the other, and it's dropped a minute later. The broker could instead go on taking its reads until its outbox is full.
 - **Is anything kept?** The output is live, so nothing is saved or replayed. A restart forgets the samples and the counts.
 
 ## Rules that must always hold
@@ -27,7 +30,7 @@
 - Reads with the same id are separate reads.
 - Names and ids are printable ASCII with no spaces. Commands and letters are upper case, and a sample's tags have no N.
 - A line that isn't a command, even a blank one, ends the connection.
-- A new connection has 60 seconds to send a line, and may then be silent for as long as it likes. One that reads nothing for 60 seconds while output is waiting is dropped.
+- A connection that's silent for 60 seconds before it has finished its first line is dropped. After that line it may be silent for as long as it likes. One that reads nothing for 60 seconds while output is waiting is dropped.
 - Closing just the sending side of a connection ends it, so a laboratory has to keep both sides open.
 - Once a shutdown begins, no more reads are taken or counted, and a machine's next one gets `BYE shutdown`. A laboratory has about three seconds to take the reads that were waiting for it.
 - `SAMPLES` lists samples in the order they were registered. `UNKNOWN` breaks ties alphabetically.

@@ -43,7 +43,7 @@ Everything is a line of text, over TCP. Any client may send any of these.
 | `SAMPLES` | Replies `OK n`, and then n lines of `SAMPLE name first second errors=… reads=… subscribers=…`. |
 | `UNKNOWN [n]` | Replies `OK n`, and then the commonest unknown pairs as `UNKNOWN first second reads=… at_most=… hint`. It lists up to 20, or up to 1,000 if asked. |
 
-A subscriber is sent `READ sample id first_errors second_errors letters scores` for each read that's within the errors it allowed. A reply comes after the reads that were published before its command, and before the rest.
+A subscriber is sent `READ sample id first_errors second_errors letters scores` for each read that's within the errors it allowed. A reply comes after the reads that were published before its command, and before the rest. A client that both publishes and subscribes has to keep reading while it sends.
 
 A refused command gets `ERR` and a reason, and changes nothing:
 - `confusable other first second`: a read with those tags would match both your sample and `other`. To be told apart, two samples need one tag that differs in more letters than their errors added together.
@@ -71,7 +71,7 @@ A run has up to 10,000 samples. A line has up to 1 MiB, a read's id 256 characte
 
 The broker takes one connection for each 60 MiB of its memory limit, or of the machine's memory, so 17 in 1 GiB. Any more get `BYE full`, even if one is the machine.
 
-With 384 samples and reads of about 160 letters, it sorted about 200,000 reads a second on one core, in under 10 MB. With 10,000 samples, tags of 32 letters and 3 errors, it sorted 60,000, and registering them all took 15 seconds.
+With 384 samples and reads of about 160 letters, it sorted about 200,000 reads a second on one core, in under 10 MB. With 10,000 samples, tags of 32 letters and 3 errors, it sorted 60,000, and registering them all took 15 seconds. `UNKNOWN 1000` then pauses every client for about a third of a second.
 
 ## What's proved
 **Samples**
@@ -104,7 +104,7 @@ A laboratory has to be connected when it subscribes, has to have no subscription
 ## What's only tested
 - Parsing commands, wording replies and goodbyes, and passing each parsed line to the right change.
 - That a laboratory is woken and sent all that's waiting, that replies come in order among its reads, and that its stream ends once it's cut off.
-- That a slow laboratory holds nobody up.
+- That a slow laboratory holds nobody up, and that the index leaves only a few samples to compare.
 - The hints, the order of ties in `UNKNOWN` and that it lists no pair twice, and the order and subscriber counts in `SAMPLES`.
 - Long lines, timeouts, cleaning up after a connection, and sending the waiting reads at a shutdown.
 
