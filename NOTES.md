@@ -1,16 +1,7 @@
 # Notes
 
 ## Open questions about the spec
-- **Where are the tags?** The spec says that they're trimmed, so they're taken to be part of the read: the first tag is its first letters, and the second is its last. All tags in a run have one length.
-- **Is the allowed number of errors for each tag, or for the pair?** It's for each tag, as is usual in sequencing. An error is a wrong letter or an N. A missing or extra letter isn't looked for.
-- **Do scores affect matching?** No. They're only carried along with their letters.
-- **Does a sample outlive its subscribers?** Yes. It's still in the machine, so its tags stay reserved until someone removes it.
-- **Who may do what?** The spec has no sign-in, so anyone who can connect may publish, subscribe to any sample, or remove one that has no subscribers.
-- **When is an unknown pair common?** When it's more than one in 10,000 of the unknown reads. It's then always counted, but `UNKNOWN` shows only the 1,000 commonest at most. So if a plate of 1,536 samples is reversed, 536 of them can't be seen. It could list all 10,000, at ten times the cost.
-- **May one subscriber loosen a sample for good?** It may. If one asks for 3 errors and leaves, nearby tags are refused until the sample is removed. The errors could instead fall back when it leaves.
-- **Should the machine be protected from losing its connection?** It isn't. It's dropped for a blank line, or if it connects a minute before its first read, and laboratories can take every place. If it never listens, it may not notice at once. It could instead have a port of its own, with looser rules.
-- **May a client publish a large file before it reads its own subscriptions?** No. After a few megabytes each side waits for the other, and it's dropped a minute later. The broker could instead go on taking its reads until its outbox is full.
-- **Is anything kept?** The output is live, so nothing is saved or replayed. A restart forgets the samples and the counts.
+None.
 
 ## Rules that must always hold
 1. A read belongs to at most one sample, so I never get another sample's read.
@@ -19,9 +10,13 @@
 4. Assigned and unassigned reads add up exactly to those received.
 5. Trimming removes the two tags and nothing else, and every remaining letter keeps its own score.
 6. A slow laboratory never holds up the machine or another laboratory.
-7. A common unknown pair of tags is never missed, and its count is never overstated.
+7. A common unknown pair of tags is never missed, and its count is never overstated. Common means more than one in 10,000 of the unknown reads.
 
 ## Other rules
+- The first tag is a read's first letters, and the second is its last. All tags in a run have one length.
+- Errors are allowed for each tag, and not for the pair. An error is a wrong letter or an N. A missing or extra letter isn't looked for.
+- Scores don't affect matching. They're only carried along with their letters.
+- A sample outlives its subscribers, so its tags stay reserved until someone removes it.
 - A sample allows the most errors that any subscription to it has been granted, until it's removed. That decides which reads count as assigned, and which other samples are refused.
 - Subscribing to a sample again on the same connection replaces that connection's errors. It still gets each read once.
 - A read that matches a sample is assigned even if no subscriber is there to take it. It isn't kept.
@@ -31,7 +26,11 @@
 - Names and ids are printable ASCII with no spaces. Commands and letters are upper case, and a sample's tags have no N.
 - A line that isn't a command, even a blank one, ends the connection.
 - A connection that's silent for 60 seconds before it has finished its first line is dropped. After that line it may be silent for as long as it likes. One that reads nothing for 60 seconds while output is waiting is dropped.
+- There's no sign-in. Anyone who can connect may publish, subscribe to any sample, or remove one that has no subscribers.
+- The machine has no port or reserved place of its own, so laboratories can take every place before it connects.
+- A client that both publishes and subscribes has to keep reading. Otherwise, after a few megabytes, each side waits for the other, and it's dropped a minute later.
 - Closing just the sending side of a connection ends it, so a laboratory has to keep both sides open.
 - Once a shutdown begins, no more reads are taken or counted, and a machine's next one gets `BYE shutdown`. A laboratory has about three seconds to take the reads that were waiting for it.
+- Nothing is saved or replayed. A restart forgets the samples and the counts.
 - `SAMPLES` lists samples in the order they were registered. `UNKNOWN` breaks ties alphabetically.
 - Hints go by the samples that are registered now, and allow each sample's own errors. The one that needs the fewest wrong letters is given. A tie goes to a reversal before a mispairing, and a tag that several samples share is put down to the earliest. Reversals tie in the order of the table in src/hints.stet, which has complements first.

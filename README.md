@@ -7,6 +7,8 @@ A broker that sorts a sequencer's live output among laboratories. Each read begi
 
 Tags have 4 to 32 letters, and 8 by default. Nothing is saved. There's no sign-in, so listen only where you trust everyone who can connect.
 
+Connect the machine first, before the laboratories. It has no port or reserved place of its own, so a full broker would turn it away.
+
 ## Try it
 In bash, with the broker running:
 
