@@ -10,6 +10,21 @@ fn with_server(scenario: fn()) {
   scenarios.run(main, settings: ["--listen", "127.0.0.1:8090", "--tag-length", "4"], scenario)
 }
 
+// The tags have the default length, and "lab" subscribes to oak.
+fn with_oak_subscriber(scenario: fn()) {
+  scenarios.run(main, settings: ["--listen", "127.0.0.1:8090"], () => {
+    expect send("lab", "SUBSCRIBE oak ACGTACGA TTGGCCAC 1\n") == "OK\n"
+    scenario()
+  })
+}
+
+// One of that sample's reads, as the machine sends it and as the laboratory gets it.
+fn oak_read(id: Str) -> Text {
+  "READ {id} ACGTACGAGATTACATTGGCCAC IIIIIIIIABCDEFGIIIIIIII\n"
+}
+
+fn oak_delivery(id: Str) -> Text { "READ oak {id} 0 0 GATTACA ABCDEFG\n" }
+
 // Sends text on the named connection, which stays open, and returns what arrives within a second.
 fn send(connection: Str, text: Str) -> Text {
   write_bytes(connection, text, 1s).bytes().utf8_lossy()
@@ -70,6 +85,16 @@ test "a read that's too long is counted as malformed, and the machine carries on
     long = "A".repeat(600_000)
     expect send("machine", "READ r1 {long} {long}\nREAD r2 A I\n") == ""
     expect stat("received") == 2 and stat("malformed") == 1
+  })
+}
+
+test "a machine may pause for hours before or within its first read" {
+  start = each("", "READ a ACGT")
+  with_oak_subscriber(() => {
+    expect send("machine", start) == ""
+    wait(2h, jumps: 4)
+    expect send("machine", oak_read("a")[start.size..]) == ""
+    expect receive("lab") == oak_delivery("a")
   })
 }
 
