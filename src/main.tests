@@ -535,6 +535,29 @@ test "whenever a shutdown comes, every subscriber gets each read that STATS conf
   })
 }
 
+type Pause = Int where 0 <= it <= 7_200  // In seconds.
+type PausedPieces = List<(Pause, PieceSize)> where it.size <= 6
+
+test "wherever a machine pauses, and for however long, each read is counted and delivered" (
+  pieces: PausedPieces,
+) {
+  ids = List.filled_by(10, id => "{id}")
+  stream = ids.map(id => oak_read(id)).join("")
+  with_oak_subscriber(() => {
+    expect receive("machine") == ""
+    var sent = 0
+    for (pause, size) in pieces {
+      wait(Duration.from_seconds(pause), jumps: 4)
+      expect send("machine", stream[sent..sent + size]) == ""
+      sent += size
+    }
+
+    expect send("machine", stream[sent..] + "STATS\n")
+      == "OK received=10 assigned=10 unassigned=0 unknown=0 short=0 malformed=0\n"
+    expect receive("lab") == ids.map(id => oak_delivery(id)).join("")
+  })
+}
+
 // ## Against a model
 
 type Steps = List<Step> where it.size <= 16

@@ -1,16 +1,46 @@
 // Fills a broker that has memory for only a few connections.
 import exec
+import tasks
 import ./client { Client, with_broker }
 
-fn main() {
-  with_broker(4, env: [exec.Variable { name: "STET_MEMORY", value: "256M" }], () => {
-    var labs = List.filled_by(4, _ => Client())
-    for edit lab in labs { lab.ask("SUBSCRIBE oak AAAA CCCC 0", "OK") }
+const read_line = "READ r AAAAGCCCC IIIIIIIII\n"
 
-    // The newcomer is turned away, and nobody who was there loses their place.
-    var late = Client()
-    late.expect_line("BYE full")
-    labs[0].send("READ r AAAAGCCCC IIIIIIIII\n")
-    for edit lab in labs { lab.expect_line("READ oak r 0 0 G I") }
-  })
+fn main() {
+  with_small_broker(turn_newcomer_away)
+  with_small_broker(keep_silent_machines)
+}
+
+// It takes four connections.
+fn with_small_broker<E>(scene: fn() fails E) {
+  with_broker(4, env: [exec.Variable { name: "STET_MEMORY", value: "256M" }], scene)
+}
+
+// Nobody who was there loses their place.
+fn turn_newcomer_away() {
+  var labs = List.filled_by(4, _ => Client())
+  for edit lab in labs { lab.ask("SUBSCRIBE oak AAAA CCCC 0", "OK") }
+
+  var late = Client()
+  late.expect_line("BYE full")
+  labs[0].send(read_line)
+  for edit lab in labs { lab.expect_line("READ oak r 0 0 G I") }
+}
+
+// The machines fall silent before, within and after their first lines.
+fn keep_silent_machines() {
+  var before = Client(), within = Client(), after = Client()
+  within.send(read_line[..10])
+  after.ask("SAMPLES", "OK 0")
+  var lab = Client()
+  lab.ask("SUBSCRIBE oak AAAA CCCC 0", "OK")
+
+  // By default, a listener gives a newcomer the place of a client that has been silent for 5 s.
+  _ = tasks.sleep(6s)
+  var late = Client()
+  late.send("STATS\n")
+  late.expect_line("BYE full")
+  before.send(read_line)
+  within.send(read_line[10..])
+  after.send(read_line)
+  for _ in 0..3 { lab.expect_line("READ oak r 0 0 G I") }
 }
