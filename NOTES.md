@@ -11,6 +11,7 @@ None.
 5. Trimming removes the two tags and nothing else, and every remaining letter keeps its own score.
 6. A slow laboratory never holds up the machine or another laboratory.
 7. A common unknown pair of tags is never missed, and its count is never overstated. Common means more than one in 10,000 of the unknown reads.
+8. A pause never costs the machine a read.
 
 ## Other rules
 - The first tag is a read's first letters, and the second is its last. All tags in a run have one length.
@@ -25,7 +26,7 @@ None.
 - Reads with the same id are separate reads.
 - Names and ids are printable ASCII with no spaces. Commands and letters are upper case, and a sample's tags have no N.
 - A line that isn't a command, even a blank one, ends the connection.
-- A connection that's silent for 60 seconds before it has finished its first line is dropped. After that line it may be silent for as long as it likes. One that reads nothing for 60 seconds while output is waiting is dropped.
+- Silence never ends a connection, before, within or after its first line. A full broker turns the newcomer away, however long the others have been silent. A client that reads nothing for 60 seconds while output is waiting is dropped.
 - There's no sign-in. Anyone who can connect may publish, subscribe to any sample, or remove one that has no subscribers.
 - The machine has no port or reserved place of its own, so laboratories can take every place before it connects.
 - A client that both publishes and subscribes has to keep reading. Otherwise, after a few megabytes, each side waits for the other, and it's dropped a minute later.

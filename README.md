@@ -53,7 +53,7 @@ A refused command gets `ERR` and a reason, and changes nothing:
 - `tag_length n`, `too_many_samples`, `not_subscribed`, `no_such_sample` and `has_subscribers`.
 - `bad_arguments`, `bad_name`, `bad_tags`, `bad_errors` and `bad_limit`.
 
-When the broker ends a connection, it sends `BYE` and one of `too_slow`, `not_a_command`, `too_long`, `idle`, `full` and `shutdown`, if the client is still reading.
+When the broker ends a connection, it sends `BYE` and one of `too_slow`, `not_a_command`, `too_long`, `full` and `shutdown`, if the client is still reading. Silence never ends a connection, but a client that reads nothing for 60 seconds while output is waiting is dropped.
 
 ### Hints about unknown tags
 | Hint | The tags look like |
@@ -108,6 +108,7 @@ A laboratory has to be connected when it subscribes, has to have no subscription
 - That a laboratory is woken and sent all that's waiting, that replies come in order among its reads, and that its stream ends once it's cut off.
 - That a slow laboratory holds nobody up, and that the index leaves only a few samples to compare.
 - The hints, the order of ties in `UNKNOWN` and that it lists no pair twice, and the order and subscriber counts in `SAMPLES`.
-- Long lines, timeouts, cleaning up after a connection, and sending the waiting reads at a shutdown.
+- That a silent client keeps its connection, even when the broker is full.
+- Long lines, dropping a client that doesn't read, cleaning up after a connection, and sending the waiting reads at a shutdown.
 
 A test compares the whole broker with a plain model, over random subscriptions and good, short and malformed reads, including `UNKNOWN` and its hints. Others have clients act at the same time. The scripts in test/ put a noisy run and the largest sizes through the built program, overflow its table of unknown pairs, and fill it with connections.

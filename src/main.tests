@@ -465,11 +465,15 @@ test "a line that isn't a command closes the connection" {
   })
 }
 
-test "a client that never sends a command is dropped" {
-  with_server(() => {
+test "a client that never sends anything stays until a shutdown, which doesn't wait for it" {
+  with_oak_subscriber(() => {
     expect receive("silent") == ""
-    wait(61s)
-    expect receive("silent") == "BYE idle\n"
+    wait(2h, jumps: 4)
+    since = checkpoint()
+    send_sigterm()
+    expect since.exit_codes() == [0]
+    expect checkpoint().at - since.at < 1000
+    expect receive("silent") == "BYE shutdown\n"
   })
 }
 

@@ -13,6 +13,10 @@ import ./state { Broker, State }
 const max_line_size = 1 << 20
 
 pub const options: listener.Options = listener.Options {
+  // A machine may pause for hours, before its first line or partway through any, and a laboratory
+  // may only listen. Neither loses its place for that. TCP keepalive drops a dead one.
+  idle_timeout: forever,
+  evict_when_full: :never,
   shutdown_timeout: 4s,
   files_per_connection: 0,
   // A waiting read takes about 100 bytes besides its line.
@@ -75,7 +79,6 @@ fn converse(edit connection: listener.Connection, lab: LabId) {
   loop {
     send_backlog(edit connection, lab)
     line = next_line(edit connection, lab) else continue
-    allow_silence(edit connection)
     if protocol.is_read(line) {
       fail_if_shutting_down()
       publish(protocol.parse_read(line))
@@ -90,10 +93,6 @@ fn converse(edit connection: listener.Connection, lab: LabId) {
     connection.send(reply else fail Farewell.not_a_command)
   }
 }
-
-// Once it has sent a line, a machine may pause for hours, even partway through the next, and a
-// laboratory may only listen. TCP keepalive drops a dead one.
-fn allow_silence(edit connection: listener.Connection) { connection.idle_timeout = forever }
 
 // Returns none if there's no line to carry out yet, and there may be reads to send.
 fn next_line(edit connection: listener.Connection, lab: LabId) -> List<u8>? {
@@ -178,7 +177,6 @@ fn publish(parsed: Read?) {
 fn skip_long_read(edit connection: listener.Connection, lab: LabId) {
   if not protocol.is_read(connection.buffered()) { fail listener.EndReason.too_long }
   skip_line(edit connection, lab)
-  allow_silence(edit connection)
   fail_if_shutting_down()
   publish(none)
 }
@@ -201,8 +199,7 @@ pub fn send_goodbye(socket: net.Conn, reason: listener.EndReason) {
   match reason {
     :full => _ = Net.write(socket, "BYE full\n")
     :draining => _ = Net.write(socket, "BYE shutdown\n")
-    :idle => _ = Net.write(socket, "BYE idle\n")
     :too_long => _ = Net.write(socket, "BYE too_long\n")
-    :stopped(_) | :closed | :aborted => {}
+    :idle | :stopped(_) | :closed | :aborted => {}
   }
 }
