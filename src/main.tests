@@ -488,6 +488,20 @@ test "a shutdown doesn't wait for an idle client" {
   })
 }
 
+test "a shutdown doesn't wait for a client that has paused within a line" {
+  start = each("R", "READ b ACGT", "STA", " ", "READ b {"A".repeat(1_100_000)}")
+  with_oak_subscriber(() => {
+    for client in ["machine", "lab"] { expect send(client, start) == "" }
+    expect send("other", oak_read("a")) == ""
+    since = checkpoint()
+    send_sigterm()
+    expect since.exit_codes() == [0]
+    expect checkpoint().at - since.at < 1000
+    expect receive("machine") == "BYE shutdown\n"
+    expect receive("lab") == oak_delivery("a") + "BYE shutdown\n"
+  })
+}
+
 test "a read that comes during a shutdown isn't taken, since its laboratory may have gone" {
   with_server(() => {
     _ = send("lab", "SUBSCRIBE oak AAAA CCCC 0\n")
