@@ -31,7 +31,7 @@ None.
 - The machine has no port or reserved place of its own, so laboratories can take every place before it connects.
 - A client that both publishes and subscribes has to keep reading. Otherwise, after a few megabytes, each side waits for the other, and it's dropped a minute later.
 - Closing just the sending side of a connection ends it, so a laboratory has to keep both sides open.
-- Once a shutdown begins, no more reads are taken or counted, and a machine's next one gets `BYE shutdown`. A laboratory has about three seconds to take the reads that were waiting for it.
+- Once a shutdown begins, no more reads are taken or counted, and a machine's next one gets `BYE shutdown`. It doesn't wait for a silent client, even one that's partway through a line. A laboratory has about three seconds to take the reads that were waiting for it.
 - Nothing is saved or replayed. A restart forgets the samples and the counts.
 - `SAMPLES` lists samples in the order they were registered. `UNKNOWN` breaks ties alphabetically.
 - Hints go by the samples that are registered now, and allow each sample's own errors. The one that needs the fewest wrong letters is given. A tie goes to a reversal before a mispairing, and a tag that several samples share is put down to the earliest. Reversals tie in the order of the table in src/hints.stet, which has complements first.

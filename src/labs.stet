@@ -109,6 +109,8 @@ pub fn Labs.leave(edit self, lab: LabId) {
   @outboxes.remove(lab)
 }
 
+pub fn Labs.connected(self) -> List<LabId> { @outboxes.keys() }
+
 pub fn Labs.samples_of(self, lab: LabId) -> List<Name> {
   claim every name in result { @allowance(lab, name) is not none }
   claim every name: Name { @allowance(lab, name) is none or result.has(name) }

@@ -108,7 +108,24 @@ fn read_line_or_backlog(edit connection: listener.Connection, lab: LabId) -> Lis
   // In a burst, read_line gives other tasks a turn each millisecond, where read_line_or would give
   // one for each line. So a subscriber gets many reads in one write.
   if connection.buffered().has('\n') { return connection.read_line(max_line_size) }
-  connection.read_line_or(max_line_size, labs.notify_for(lab), () => not backlog_of(lab).is_empty())
+  line = connection.read_line_or(
+    max_line_size,
+    labs.notify_for(lab),
+    () => listener.is_draining() or not backlog_of(lab).is_empty(),
+  )
+  if line is none { fail_if_shutting_down() }
+  line
+}
+
+// At a shutdown the listener would wait for a client that has paused within a line.
+pub fn wake_everyone_at_shutdown() {
+  if Signal.wait_for_term() is not :stop { return }
+
+  // The listener hears the same signal, but it may not have had its turn yet.
+  while not listener.is_draining() and tasks.sleep(10ms) is :woke {}
+  for lab in shared_state.read(Broker, state => state.labs.connected()) {
+    labs.notify_for(lab).wake_all()
+  }
 }
 
 fn backlog_of(lab: LabId) -> Backlog { shared_state.read(Broker, state => state.labs.backlog(lab)) }
