@@ -118,6 +118,14 @@ test "a machine may pause in the middle of a line, but an unfinished line isn't 
   })
 }
 
+test "a blank line is skipped, and gets no reply" {
+  with_oak_subscriber(() => {
+    expect send("machine", "\n{oak_read("a")}\r\n  \t\n{oak_read("b")}STATS\n")
+      == "OK received=2 assigned=2 unassigned=0 unknown=0 short=0 malformed=0\n"
+    expect receive("lab") == oak_delivery("a") + oak_delivery("b")
+  })
+}
+
 // `simulate` runs this many times. With `only: []`, just the order of the server's tasks changes.
 test "machines that publish at once are all counted" {
   with_server(() => {
@@ -246,6 +254,16 @@ test "wherever a subscriber pauses in a line, it gets its reads, and the line co
 
     expect stat("malformed") == 0
     expect send("both", line[sent..] + "STATS\n").ends_with(" unknown=0 short=0 malformed=1\n")
+  })
+}
+
+test "a laboratory that sends a blank line keeps its subscriptions" {
+  with_oak_subscriber(() => {
+    expect send("lab", "\n") == ""
+    expect send("machine", oak_read("a")) == ""
+    expect receive("lab") == oak_delivery("a")
+    expect send("monitor", "SAMPLES\n")
+      == "OK 1\nSAMPLE oak ACGTACGA TTGGCCAC errors=1 reads=1 subscribers=1\n"
   })
 }
 
@@ -461,6 +479,24 @@ test "a line that isn't a command closes the connection" {
     reply = write_bytes("stranger", "HELO\nREAD r1 A I\n", 1s)
     expect reply.bytes() == "BYE not_a_command\n" and reply.is_closed()
     expect send("flooder", "x".repeat(1_100_000)) == "BYE too_long\n"
+    expect stat("received") == 0
+  })
+}
+
+test "after a blank line, one that isn't a command still closes the connection" {
+  other = each("hello", " \t.", "\x0b", "\x0c", "\x00", "\u{a0}")
+  with_oak_subscriber(() => {
+    expect send("machine", "{oak_read("a")}\n{other}\n{oak_read("b")}") == "BYE not_a_command\n"
+    expect send("monitor", "STATS\n")
+      == "OK received=1 assigned=1 unassigned=0 unknown=0 short=0 malformed=0\n"
+  })
+}
+
+test "a blank line may be as long as any other, and no longer" {
+  with_server(() => {
+    longest = " ".repeat(1 << 20)
+    expect send("machine", "{longest}\nSAMPLES\n") == "OK 0\n"
+    expect send("machine", "{longest} \n") == "BYE too_long\n"
     expect stat("received") == 0
   })
 }
