@@ -592,11 +592,26 @@ test "whenever a shutdown comes, every subscriber gets each read that STATS conf
 type Pause = Int where 0 <= it <= 7_200  // In seconds.
 type PausedPieces = List<(Pause, PieceSize)> where it.size <= 6
 
-test "wherever a machine pauses, and for however long, each read is counted and delivered" (
+table Spacing     | text: Str {
+  space           | " "
+  tab             | "\t"
+  carriage_return | "\r"
+}
+
+type ReadNumber = Int where 0 <= it < 10
+data BlankLine { before: ReadNumber, spacing: List<Spacing> }
+
+test "wherever a machine pauses or sends a blank line, each read is counted and delivered" (
   pieces: PausedPieces,
+  blanks: List<BlankLine>,
 ) {
   ids = List.filled_by(10, id => "{id}")
-  stream = ids.map(id => oak_read(id)).join("")
+  var lines = ids.map(id => oak_read(id))
+  for blank in blanks {
+    lines[blank.before].insert(0, blank.spacing.map(each => each.text).join("") + "\n")
+  }
+
+  stream = lines.join("")
   with_oak_subscriber(() => {
     expect receive("machine") == ""
     var sent = 0

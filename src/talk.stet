@@ -76,6 +76,11 @@ fn converse(edit connection: listener.Connection, lab: LabId) {
     publish.calls.size == protocol.is_read.calls.count(call => call.result == true)
   }
 
+  // A blank line never gets a reply, and is never taken for another protocol.
+  claim before respond(_, line) {
+    line.any(byte => byte != ' ' and byte != '\t' and byte != '\r')
+  }
+
   loop {
     send_backlog(edit connection, lab)
     line = next_line(edit connection, lab) else continue
