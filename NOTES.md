@@ -11,7 +11,7 @@ None.
 5. Trimming removes the two tags and nothing else, and every remaining letter keeps its own score.
 6. A slow laboratory never holds up the machine or another laboratory.
 7. A common unknown pair of tags is never missed, and its count is never overstated. Common means more than one in 10,000 of the unknown reads.
-8. A pause never costs the machine a read.
+8. Neither a pause nor a blank line ever costs the machine a read.
 
 ## Other rules
 - The first tag is a read's first letters, and the second is its last. All tags in a run have one length.
@@ -25,7 +25,7 @@ None.
 - A `READ` line that's too long counts as malformed, and the connection carries on. A last line with no newline isn't received at all.
 - Reads with the same id are separate reads.
 - Names and ids are printable ASCII with no spaces. Commands and letters are upper case, and a sample's tags have no N.
-- A line that isn't a command, even a blank one, ends the connection.
+- A line that's empty, or has only spaces, tabs and carriage returns, is skipped. It gets no reply, and counts nowhere. Any other line that isn't a command ends the connection. So does any line over 1 MiB that isn't a `READ`, even a blank one.
 - Silence never ends a connection, before, within or after its first line. A full broker turns the newcomer away, however long the others have been silent. A client that reads nothing for 60 seconds while output is waiting is dropped.
 - There's no sign-in. Anyone who can connect may publish, subscribe to any sample, or remove one that has no subscribers.
 - The machine has no port or reserved place of its own, so laboratories can take every place before it connects.

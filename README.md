@@ -33,7 +33,7 @@ That prints:
     UNKNOWN ACGTACGA GTGGCCAA reads=1 at_most=1 second_reverse_complement oak
 
 ## The protocol
-Everything is a line of text, over TCP. Any client may send any of these.
+Everything is a line of text, over TCP. Any client may send any of these. A line that's empty, or has only spaces, tabs and carriage returns, is skipped.
 
 | Send | What happens |
 |-|-|
@@ -85,6 +85,7 @@ With 384 samples and reads of about 160 letters, it sorted about 200,000 reads a
 **Reads**
 - A `READ` line is parsed exactly when it's well formed, and gives the id, letters and scores that were written.
 - Each line that's recognized as a read is counted once, before the connection's next line, unless the connection ends there. None is counted without a check that the broker isn't shutting down.
+- A blank line is never answered as a command, or as a line that isn't one. That the connection carries on after it is only tested.
 - Assigned and unassigned reads add up exactly to those received, and a sample's own count is of just the reads that matched it.
 - The line that's made for subscribers is exactly the one described above, with the sample's name, the read's id, each tag's errors, the letters between the tags, and the scores from those same places. Nothing in a read can make it two lines.
 

@@ -29,6 +29,8 @@ pub fn is_read(line: [u8]) -> Bool {
   line.starts_with("READ ") or line == "READ"
 }
 
+pub fn is_blank(line: [u8]) -> Bool { line.all(byte => byte is ' ' | '\t' | '\r') }
+
 // Returns none if the read is malformed.
 pub fn parse_read(line: [u8]) -> Read? {
   claim if result is some(whole) {

@@ -90,6 +90,8 @@ fn converse(edit connection: listener.Connection, lab: LabId) {
       continue
     }
 
+    if protocol.is_blank(line) { continue }
+
     // A reply comes after the reads that were published before its command, and before the rest.
     reply = respond(lab, line)
     send_backlog(edit connection, lab)
