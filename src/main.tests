@@ -400,6 +400,48 @@ test "reversed and mispaired tags are reported, and their reads go to nobody" {
   })
 }
 
+// The tag of eight letters that has this place in alphabetical order.
+fn nth_tag(number: Int) -> Text {
+  List.filled_by(8, at => "ACGT"[(number >> (14 - 2 * at)) & 3]).utf8_lossy()
+}
+
+fn read_with_tags(first: Str, second: Str) -> Text {
+  "READ r {first}GATTACA{second} {"I".repeat(23)}\n"
+}
+
+// Publishes one read for each of that many unknown pairs.
+fn publish_unknowns(count: Size) {
+  lines = List.filled_by(count, number => read_with_tags(nth_tag(number), "GGGGGGGG"))
+  expect send("machine", lines.join("")) == ""
+}
+
+test "all of a plate's 1,536 unknown pairs can be listed" {
+  set_time_limit(120s)
+  with_oak_subscriber(() => {
+    publish_unknowns(1_536)
+    reply = send("monitor", "UNKNOWN 10000\n")
+    lines = reply.lines()
+    expect lines[0] == "OK 1536" and lines.size == 1_537
+    expect lines[1_001] == "UNKNOWN AAATTGGA GGGGGGGG reads=1 at_most=1 unexplained"
+    expect lines[1_536] == "UNKNOWN AACCTTTT GGGGGGGG reads=1 at_most=1 unexplained"
+    expect send("monitor", "UNKNOWN 1001\n") == "OK 1001\n{lines[1..1_002].join("\n")}\n"
+    expect send("monitor", "UNKNOWN\n") == "OK 20\n{lines[1..21].join("\n")}\n"
+    expect send("monitor", "UNKNOWN 10001\nUNKNOWN 0\n") == "ERR bad_limit\nERR bad_limit\n"
+  })
+}
+
+test "a pair that's only just common is listed, with its hint" {
+  set_time_limit(120s)
+  with_oak_subscriber(() => {
+    expect send("machine", read_with_tags("ACGTACGA", "GTGGCCAA")) == ""
+    publish_unknowns(9_998)
+    reply = send("monitor", "UNKNOWN 10000\n")
+    lines = reply.lines()
+    expect lines[0] == "OK 9999" and lines.size == 10_000
+    expect lines.has("UNKNOWN ACGTACGA GTGGCCAA reads=1 at_most=1 second_reverse_complement oak")
+  })
+}
+
 // ## Falling behind
 
 // Publishes reads of oak with these ids. About 33 of them fill a laboratory's outbox.
