@@ -6,11 +6,13 @@ import ./samples { Name, Sample }
 import ./state { State }
 import ./tags { Errors, Pair }
 import ./tally { Tally }
+import ./unknowns { Unknown }
 
 // ## Requests
 
 // How many unknown pairs of tags to list.
-pub type Limit = Int where 1 <= it <= 1_000
+pub type Limit = Int where 1 <= it <= max_limit
+const max_limit = 1_000
 const default_limit = 20
 
 pub type Command =
@@ -121,8 +123,23 @@ pub fn samples_reply(state: State) -> Text {
   }))
 }
 
+fn unknowns_to_list(state: State, limit: Limit) -> List<Unknown> {
+  // The longest list has every pair that makes up more than one in 10,000 of the unknown reads.
+  claim every seen: Pair {
+    if limit == max_limit and state.unknowns.history.count_of(seen) * 10_000 > state.tally.unknown {
+      any unknown in result { unknown.tags == seen }
+    }
+  }
+
+  claim every unknown in result {
+    unknown.count.reads <= state.unknowns.history.count_of(unknown.tags) <= unknown.count.at_most()
+  }
+
+  state.unknowns.commonest(limit)
+}
+
 pub fn unknown_reply(state: State, limit: Limit) -> Text {
-  listing(state.unknowns.commonest(limit).map(unknown => {
+  listing(unknowns_to_list(state, limit).map(unknown => {
     "UNKNOWN {unknown.tags.text()} reads={unknown.count.reads} at_most={unknown.count.at_most()}"
       + " {hint_text(hints.explain(state.registry.value, unknown.tags))}"
   }))

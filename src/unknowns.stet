@@ -133,12 +133,12 @@ pub fn Unknowns.commonest(self, limit: Size) -> List<Unknown> {
       and @is_nearly_as_common(unknown.count.reads, unknown.tags)
   }
 
-  // A pair that's commoner than that is only left out of a full list, and for others that are
-  // commoner or nearly as common.
+  // A pair that's commoner than that is only left out of a full list that's shorter than the table,
+  // and for others that are commoner or nearly as common.
   claim every seen: Pair {
     if @history.count_of(seen) * (@capacity + 1) > @history.size {
       any unknown in result { unknown.tags == seen }
-        or (result.size == limit
+        or (result.size == limit < @capacity
           and every unknown in result { @is_nearly_as_common(unknown.count.reads, seen) })
     }
   }
@@ -156,7 +156,8 @@ pub fn Unknowns.commonest(self, limit: Size) -> List<Unknown> {
   prove every seen: Pair {
     if @counts.get(seen) is some(count) {
       any unknown in all { unknown.tags == seen }
-        or (all.size == limit and every unknown in all { unknown.count.reads >= count.reads })
+        or (all.size == limit < @capacity
+          and every unknown in all { unknown.count.reads >= count.reads })
     }
   }
 
@@ -164,6 +165,7 @@ pub fn Unknowns.commonest(self, limit: Size) -> List<Unknown> {
 }
 
 fn Unknowns.ranked(self) -> List<Unknown> {
+  claim result.size == @counts.size()
   claim every unknown in result { @counts.get(unknown.tags) == unknown.count }
   claim every seen: Pair {
     if @counts.has(seen) {
@@ -176,6 +178,7 @@ fn Unknowns.ranked(self) -> List<Unknown> {
   }
 
   pairs = @counts.keys()
+  if pairs.size != @counts.size() { panic("a Table has one key for each row") }
   prove every seen: Pair {
     if @counts.has(seen) { pairs.has(seen) }
   }
