@@ -10,7 +10,7 @@ None.
 4. Assigned and unassigned reads add up exactly to those received.
 5. Trimming removes the two tags and nothing else, and every remaining letter keeps its own score.
 6. A slow laboratory never holds up the machine or another laboratory.
-7. A common unknown pair of tags is never missed, and its count is never overstated. Common means more than one in 10,000 of the unknown reads.
+7. Every common unknown pair of tags is in the reply to `UNKNOWN 10000`, without exception, and its count is never overstated. Common means more than one in 10,000 of the unknown reads.
 8. Neither a pause nor a blank line ever costs the machine a read.
 
 ## Other rules

@@ -43,7 +43,7 @@ Everything is a line of text, over TCP. Any client may send any of these. A line
 | `REMOVE sample` | Frees the name and tags of a sample that has no subscribers. |
 | `STATS` | Counts the reads. An unassigned one is `unknown` (its tags match no sample), `short` (it has no letters between its tags) or `malformed`. |
 | `SAMPLES` | Replies `OK n`, and then n lines of `SAMPLE name first second errors=… reads=… subscribers=…`. |
-| `UNKNOWN [n]` | Replies `OK n`, and then the commonest unknown pairs as `UNKNOWN first second reads=… at_most=… hint`. It lists up to 20, or up to 1,000 if asked. |
+| `UNKNOWN [n]` | Replies `OK n`, and then the commonest unknown pairs as `UNKNOWN first second reads=… at_most=… hint`. It lists up to 20, or up to n, which may be from 1 to 10,000. `UNKNOWN 10000` lists every pair that the broker keeps. |
 
 A subscriber is sent `READ sample id first_errors second_errors letters scores` for each read that's within the errors it allowed. A reply comes after the reads that were published before its command, and before the rest. A client that both publishes and subscribes has to keep reading while it sends.
 
@@ -96,13 +96,14 @@ With 384 samples and reads of about 160 letters, it sorted about 200,000 reads a
 
 **Unknown tags**
 - For each pair that's listed, the true count is between `reads` and `at_most`, and `reads` is short by less than one in 10,000 of the unknown reads.
-- A pair that makes up more than one in 10,000 of them is listed, unless the list is full of pairs whose `reads` are at least its own true count, less that margin. The list is in order of `reads`.
+- Every pair that makes up more than one in 10,000 of them is in the list that's made for `UNKNOWN 10000`.
+- A shorter list only leaves such a pair out if it's full of pairs whose `reads` are at least its own true count, less that margin. The list is in order of `reads`.
 
 ### Where the proofs stop
 They start from a line that has been read, and end with the bytes that are passed to the socket, or with the numbers that a reply is made from. They take it on trust that Stet's `shared_state` commits each change whole and one at a time, and that its listener reads and sends bytes faithfully. Apart from parsing a read and looking up its sample, they don't rule out a panic, such as at a memory limit. A panic ends that connection, and drops the change that it was making.
 
 ## What's checked at run time
-A laboratory has to be connected when it subscribes, has to have no subscriptions left when it's forgotten, and can't take more reads than are waiting. Only a bug could break those, and it would panic.
+A laboratory has to be connected when it subscribes, has to have no subscriptions left when it's forgotten, and can't take more reads than are waiting. The table of unknown pairs has to give as many pairs as it holds, which the proof about `UNKNOWN 10000` relies on. Only a bug could break those, and it would panic.
 
 ## What's only tested
 - Parsing commands, wording replies and goodbyes, and passing each parsed line to the right change.

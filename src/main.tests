@@ -164,7 +164,7 @@ test "a badly written command is refused, and the connection stays open" {
       ("SUBSCRIBE oak AAAA CCCC", "bad_arguments"),
       ("STATS now", "bad_arguments"),
       ("UNKNOWN 0", "bad_limit"),
-      ("UNKNOWN 1001", "bad_limit"),
+      ("UNKNOWN 10001", "bad_limit"),
       ("SUBSCRIBE {"x".repeat(65)} AAAA CCCC 0", "bad_name"),
       ("SUBSCRIBE o\x1bk AAAA CCCC 0", "bad_name"),
       ("SUBSCRIBE oak AAAN CCCC 0", "bad_tags"),

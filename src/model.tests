@@ -169,7 +169,7 @@ fn Model.publish_bad(edit self, edit round: Round, tag: Str) {
   }
 }
 
-pub const report_commands = "STATS\nSAMPLES\nUNKNOWN\nUNKNOWN 1000\n"
+pub const report_commands = "STATS\nSAMPLES\nUNKNOWN\nUNKNOWN 10000\n"
 
 // The replies to `report_commands`.
 pub fn Model.report(self) -> Text {

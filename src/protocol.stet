@@ -12,7 +12,7 @@ import ./unknowns { Unknown }
 
 // How many unknown pairs of tags to list.
 pub type Limit = Int where 1 <= it <= max_limit
-const max_limit = 1_000
+const max_limit = 10_000
 const default_limit = 20
 
 pub type Command =

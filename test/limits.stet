@@ -48,8 +48,8 @@ fn list_most_unknowns(edit machine: Client, tags: [(Text, Text)]) {
     machine.send("READ r {tags[at - 1].0}G{tags[at].1} {"I".repeat(65)}\n")
   }
 
-  machine.ask("UNKNOWN 1000", "OK 1000")
-  for _ in 0..1000 {
+  machine.ask("UNKNOWN 10000", "OK {sample_count - 1}")
+  for _ in 1..sample_count {
     if not machine.next_line().contains(" reads=1 at_most=1 mispaired ") { panic("wrong hint") }
   }
 }
