@@ -34,4 +34,6 @@ None.
 - Once a shutdown begins, no more reads are taken or counted, and a machine's next one gets `BYE shutdown`. It doesn't wait for a silent client, even one that's partway through a line. A laboratory has about three seconds to take the reads that were waiting for it.
 - Nothing is saved or replayed. A restart forgets the samples and the counts.
 - `SAMPLES` lists samples in the order they were registered. `UNKNOWN` breaks ties alphabetically.
-- Hints go by the samples that are registered now, and allow each sample's own errors. The one that needs the fewest wrong letters is given. A tie goes to a reversal before a mispairing, and a tag that several samples share is put down to the earliest. Reversals tie in the order of the table in src/hints.stet, which has complements first.
+- A list's counts and hints all describe the moment at which it was asked for. Even with 10,000 samples, the longest mustn't hold up the machine or another laboratory for over a third of a second. The asker's own later lines wait for it.
+- A shutdown abandons a list of over 50 pairs that isn't ready. The asker gets its waiting reads, and then `BYE shutdown`.
+- Hints go by the samples that are registered when the list is asked for, and allow each sample's own errors. The one that needs the fewest wrong letters is given. A tie goes to a reversal before a mispairing, and a tag that several samples share is put down to the earliest. Reversals tie in the order of the table in src/hints.stet, which has complements first.

@@ -66,14 +66,14 @@ When the broker ends a connection, it sends `BYE` and one of `too_slow`, `not_a_
 | `registered_late S` | S's, but the reads came before S was registered to match them |
 | `unexplained` | none of those |
 
-The broker keeps count of 10,000 unknown pairs at a time. A pair's true count is between `reads` and `at_most`, and any pair that makes up more than one in 10,000 of the unknown reads is among those kept.
+A list's counts and hints all describe the moment at which it was asked for. The broker keeps count of 10,000 unknown pairs at a time. A pair's true count is between `reads` and `at_most`, and any pair that makes up more than one in 10,000 of the unknown reads is among those kept.
 
 ### Limits
 A run has up to 10,000 samples. A line has up to 1 MiB, a read's id 256 characters, and a sample's name 64. A laboratory that falls 100,000 reads or 16 MiB behind gets the reads that were waiting, and then `BYE too_slow`.
 
 The broker takes one connection for each 60 MiB of its memory limit, or of the machine's memory, so 17 in 1 GiB. Any more get `BYE full`, even if one is the machine.
 
-With 384 samples and reads of about 160 letters, it sorted about 200,000 reads a second on one core, in under 10 MB. With 10,000 samples, tags of 32 letters and 3 errors, it sorted 60,000, and registering them all took 15 seconds. `UNKNOWN 1000` then pauses every client for about a third of a second.
+With 384 samples and reads of about 160 letters, it sorted about 200,000 reads a second on one core, in under 10 MB. With 10,000 samples, tags of 32 letters and 3 errors, it sorted 60,000, and registering them all took 15 seconds. `UNKNOWN 10000` then takes about three seconds on a second thread, and pauses the other clients for about 10 ms. The asker's own later lines wait for it, so don't ask on the machine's connection.
 
 ## What's proved
 **Samples**

@@ -442,6 +442,58 @@ test "a pair that's only just common is listed, with its hint" {
   })
 }
 
+test "a list describes one moment, and comes at that moment among the asker's reads" {
+  set_time_limit(120s)
+  with_oak_subscriber(() => {
+    publish_unknowns(64)
+    for client in ["elm-lab", "machine"] { _ = send(client, "STATS\n") }
+
+    // Elm matches all of the list's pairs, and these reads add to its first and its last.
+    changes = [nth_tag(0), nth_tag(63)].map(tag => read_with_tags(tag, "GGGGGGGG")).join("")
+    (start, _, _) = simulate(
+      only: [],
+      () => tasks.all(
+        () => send("lab", "UNKNOWN 10000\n"),
+        () => {
+          expect send("machine", oak_read("a") + changes + oak_read("b")) == ""
+        },
+        () => {
+          expect send("elm-lab", "SUBSCRIBE elm AAAAAAAA GGGGGGGG 3\n").starts_with("OK\n")
+        },
+      ),
+    )
+
+    received = start + receive("lab")
+    (before, after) = received.cut_text("OK 64\n")
+    lines = (after else panic("there's no list")).lines()
+    listed = lines[..64]
+    expect before + lines[64..].map(line => "{line}\n").join("")
+      == oak_delivery("a") + oak_delivery("b")
+    expect listed.count(line => line.ends_with(" registered_late elm")) is 0 | 64
+    expect before != "" or not listed.any(line => line.contains(" reads=2 "))
+  })
+}
+
+test "a laboratory that asks for a list as a shutdown comes still gets its reads" {
+  set_time_limit(120s)
+  with_oak_subscriber(() => {
+    publish_unknowns(64)
+    (start, confirmation, _) = simulate(
+      only: [],
+      () => tasks.all(
+        () => send("lab", "UNKNOWN 10000\n"),
+        () => send("machine", oak_read("a") + "STATS\n"),
+        send_sigterm,
+      ),
+    )
+
+    received = if start.ends_with("BYE shutdown\n") { start } else { start + receive("lab") }
+    expect received.ends_with("BYE shutdown\n")
+    expect received.count("UNKNOWN ") == 64 * received.count("OK 64\n")
+    if confirmation.starts_with("OK ") { expect received.count(oak_delivery("a")) == 1 }
+  })
+}
+
 // ## Falling behind
 
 // Publishes reads of oak with these ids. About 33 of them fill a laboratory's outbox.

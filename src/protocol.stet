@@ -2,7 +2,7 @@
 import ./hints { Hint }
 import ./reads { Read, is_well_formed, written }
 import ./refusal { Refusal }
-import ./samples { Name, Sample }
+import ./samples { Name, Registry, Sample }
 import ./state { State }
 import ./tags { Errors, Pair }
 import ./tally { Tally }
@@ -123,26 +123,30 @@ pub fn samples_reply(state: State) -> Text {
   }))
 }
 
-fn unknowns_to_list(state: State, limit: Limit) -> List<Unknown> {
+// All that a reply to UNKNOWN is made from, as it was at one moment.
+pub data UnknownReport { unknowns: List<Unknown>, registry: Frozen<Registry> }
+
+pub fn unknown_report(state: State, limit: Limit) -> UnknownReport {
   // The longest list has every pair that makes up more than one in 10,000 of the unknown reads.
   claim every seen: Pair {
     if limit == max_limit and state.unknowns.history.count_of(seen) * 10_000 > state.tally.unknown {
-      any unknown in result { unknown.tags == seen }
+      any unknown in result.unknowns { unknown.tags == seen }
     }
   }
 
-  claim every unknown in result {
+  claim every unknown in result.unknowns {
     unknown.count.reads <= state.unknowns.history.count_of(unknown.tags) <= unknown.count.at_most()
   }
 
-  state.unknowns.commonest(limit)
+  UnknownReport { unknowns: state.unknowns.commonest(limit), registry: state.registry }
 }
 
-pub fn unknown_reply(state: State, limit: Limit) -> Text {
-  listing(unknowns_to_list(state, limit).map(unknown => {
+// This is slow, since each hint compares its pair with every sample.
+pub fn unknown_lines(unknowns: [Unknown], registry: Registry) -> List<Text> {
+  unknowns.map(unknown => {
     "UNKNOWN {unknown.tags.text()} reads={unknown.count.reads} at_most={unknown.count.at_most()}"
-      + " {hint_text(hints.explain(state.registry.value, unknown.tags))}"
-  }))
+      + " {hint_text(hints.explain(registry, unknown.tags))}"
+  })
 }
 
 fn hint_text(hint: Hint?) -> Text {
@@ -153,7 +157,7 @@ fn hint_text(hint: Hint?) -> Text {
   }
 }
 
-fn listing(lines: [Text]) -> Text {
+pub fn listing(lines: [Text]) -> Text {
   var reply = "OK {lines.size}\n"
   for line in lines { reply.add("{line}\n") }
   reply

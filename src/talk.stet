@@ -1,16 +1,20 @@
 // Handles one connection: it carries out each line, and sends the replies and the client's reads.
+import cores
 import net
 import shared_state
 import tasks
 import server/listener
 import ./labs { LabId }
 import ./outbox { Backlog, Batch, max_waiting_bytes, max_waiting_reads }
-import ./protocol { Command }
+import ./protocol { Command, UnknownReport }
 import ./reads { Read }
 import ./refusal { Refusal }
 import ./state { Broker, State }
 
 const max_line_size = 1 << 20
+
+// With 10,000 samples, this many hints take about 15 ms.
+const hints_per_step = 50
 
 pub const options: listener.Options = listener.Options {
   // A machine may pause for hours, before its first line or partway through any, and a laboratory
@@ -97,7 +101,10 @@ fn converse(edit connection: listener.Connection, lab: LabId) {
     send_backlog(edit connection, lab)
 
     // After a line that isn't a command, the client may be speaking some other protocol.
-    connection.send(reply else fail Farewell.not_a_command)
+    match reply else fail Farewell.not_a_command {
+      :text(text) => connection.send(text)
+      :unknowns(report) => send_unknowns(edit connection, report)
+    }
   }
 }
 
@@ -166,25 +173,44 @@ fn take_batch(lab: LabId, max_reads: Size) -> Batch {
   shared_state.change(Broker, (state, _) => state.take_batch(lab, max_reads))
 }
 
+type Reply = text(Text) | unknowns(UnknownReport)
+
 // Returns none if the line isn't a command.
-fn respond(lab: LabId, line: [u8]) -> Text? {
-  run(lab, try protocol.parse_command(line)) catch refusal { protocol.refusal_reply(refusal) }
+fn respond(lab: LabId, line: [u8]) -> Reply? {
+  run(lab, try protocol.parse_command(line)) catch refusal {
+    :text(protocol.refusal_reply(refusal))
+  }
 }
 
-fn run(lab: LabId, command: Command) -> Text {
+fn run(lab: LabId, command: Command) -> Reply {
   match command {
     :subscribe(wanted) => apply(state => state.subscribe(lab, wanted))
     :unsubscribe(name) => apply(state => state.unsubscribe(lab, name))
     :remove(name) => apply(state => state.remove_sample(name))
-    :stats => shared_state.read(Broker, state => protocol.stats_reply(state.tally))
-    :samples => shared_state.read(Broker, state => protocol.samples_reply(state))
-    :unknown(limit) => shared_state.read(Broker, state => protocol.unknown_reply(state, limit))
+    :stats => :text(shared_state.read(Broker, state => protocol.stats_reply(state.tally)))
+    :samples => :text(shared_state.read(Broker, state => protocol.samples_reply(state)))
+    :unknown(limit) =>
+      :unknowns(shared_state.read(Broker, state => protocol.unknown_report(state, limit)))
   }
 }
 
-fn apply(change: pure fn(edit State) fails Refusal) -> Text {
+fn apply(change: pure fn(edit State) fails Refusal) -> Reply {
   shared_state.change(Broker, (state, _) => change(edit state))
-  "OK\n"
+  :text("OK\n")
+}
+
+// The hints can take seconds, so they're worked out on another thread while the run goes on.
+fn send_unknowns(edit connection: listener.Connection, report: UnknownReport) {
+  connection.flush()
+  var lines = List<Text>()
+  for unknowns in report.unknowns.chunks(hints_per_step) {
+    // A long list mustn't use up the time that this client has to take its reads at a shutdown.
+    if not lines.is_empty() { fail_if_shutting_down() }
+    worded = cores.compute(() => protocol.unknown_lines(unknowns, report.registry.value))
+    lines.append(worded else fail listener.EndReason.draining)
+  }
+
+  connection.send(protocol.listing(lines))
 }
 
 // During a shutdown the listener goes on giving a busy connection the lines that have arrived.

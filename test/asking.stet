@@ -1,0 +1,85 @@
+// Asks for the longest list of unknown pairs during a live run that has the most samples.
+import random
+import tasks
+import ./client { Client, random_letters, with_broker }
+
+const sample_count = 10_000
+
+data Sample { name: Text, first: Text, second: Text }
+
+// Both laboratories subscribe to the first sample, and each sample has one read with swapped tags.
+unique type Run { samples: List<Sample>, machine: Client, asker: Client, other_lab: Client }
+
+fn main() {
+  with_broker(16, () => {
+    var run = Run()
+    run.ask_while_things_change()
+  })
+}
+
+fn Run.new() -> Run {
+  var rng = random.new(1)
+  var samples = List.filled_by(sample_count, number => Sample {
+    name: "s{number}",
+    first: random_letters(edit rng, 16),
+    second: random_letters(edit rng, 16),
+  })
+
+  samples.sort_by(sample => sample.second[..])  // This is the order of the list.
+
+  var machine = Client(), asker = Client(), other_lab = Client()
+  for sample in samples {
+    asker.ask(sample.subscription(), "OK")
+    machine.send(sample.swapped_read())
+  }
+
+  other_lab.ask(samples[0].subscription(), "OK")
+  machine.ask(
+    "STATS",
+    "OK received=10000 assigned=0 unassigned=10000 unknown=10000 short=0 malformed=0",
+  )
+  Run { samples, machine, asker, other_lab }
+}
+
+fn Sample.subscription(self) -> Text { "SUBSCRIBE {@name} {@first} {@second} 0" }
+
+fn Sample.swapped_read(self) -> Text { "READ r {@second}G{@first} {"I".repeat(33)}\n" }
+
+fn Sample.read(self, id: Int, size: Size) -> Text {
+  "READ {id} {@first}{"G".repeat(size)}{@second} {"I".repeat(size + 32)}\n"
+}
+
+fn Sample.delivery(self, id: Int, size: Size) -> Text {
+  "READ {@name} {id} 0 0 {"G".repeat(size)} {"I".repeat(size)}"
+}
+
+// The list describes the moment it was asked for, and nobody else waits for it.
+fn Run.ask_while_things_change(edit self) {
+  (first, last) = (@samples[0], @samples[sample_count - 1])
+
+  // The broker holds back the OK until it has carried out the command that came with it.
+  asked_at = Clock.monotonic()
+  @asker.ask("UNSUBSCRIBE {last.name}\nUNKNOWN 10000", "OK")
+  var longest_wait = Clock.monotonic() - asked_at
+  @other_lab.ask("REMOVE {last.name}", "OK")
+  for id in 0..100 {
+    sent_at = Clock.monotonic()
+    @machine.send(last.swapped_read() + first.read(id, 1))
+    @other_lab.expect_line(first.delivery(id, 1))
+    longest_wait = max(longest_wait, Clock.monotonic() - sent_at)
+    _ = tasks.sleep(10ms)
+  }
+
+  @asker.expect_line("OK 10000")
+  list_time = Clock.monotonic() - asked_at
+  for sample in @samples {
+    @asker.expect_line(
+      "UNKNOWN {sample.second} {sample.first} reads=1 at_most=1 swapped {sample.name}"
+    )
+  }
+
+  for id in 0..100 { @asker.expect_line(first.delivery(id, 1)) }
+
+  // On a slower machine, the limit is the time that 1,000 of the hints take there.
+  if longest_wait > max(333ms, list_time / 10) { panic("a read was held up for {longest_wait}") }
+}
