@@ -45,7 +45,7 @@ Everything is a line of text, over TCP. Any client may send any of these. A line
 | `SAMPLES` | Replies `OK n`, and then n lines of `SAMPLE name first second errors=… reads=… subscribers=…`. |
 | `UNKNOWN [n]` | Replies `OK n`, and then the commonest unknown pairs as `UNKNOWN first second reads=… at_most=… hint`. It lists up to 20, or up to n, which may be from 1 to 10,000. `UNKNOWN 10000` lists every pair that the broker keeps. |
 
-A subscriber is sent `READ sample id first_errors second_errors letters scores` for each read that's within the errors it allowed. A reply comes after the reads that were published before its command, and before the rest. A client that both publishes and subscribes has to keep reading while it sends.
+A subscriber is sent `READ sample id first_errors second_errors letters scores` for each read that's within the errors it allowed. A reply comes after the reads that were published before its command, and before the rest. The one exception is a long `UNKNOWN` list: if 50,000 reads or 8 MiB pile up for the asker while it's being made, they're sent ahead of it. A client that both publishes and subscribes has to keep reading while it sends.
 
 A refused command gets `ERR` and a reason, and changes nothing:
 - `confusable other first second`: a read with those tags would match both your sample and `other`. To be told apart, two samples need one tag that differs in more letters than their errors added together.
@@ -108,9 +108,10 @@ A laboratory has to be connected when it subscribes, has to have no subscription
 ## What's only tested
 - Parsing commands, wording replies and goodbyes, and passing each parsed line to the right change.
 - That a laboratory is woken and sent all that's waiting, that replies come in order among its reads, and that its stream ends once it's cut off.
+- That a list describes one moment, holds nobody else up, and doesn't cost the asker its reads.
 - That a slow laboratory holds nobody up, and that the index leaves only a few samples to compare.
 - The hints, the order of ties in `UNKNOWN` and that it lists no pair twice, and the order and subscriber counts in `SAMPLES`.
 - That a silent client keeps its connection, even when the broker is full.
 - Long lines, dropping a client that doesn't read, cleaning up after a connection, and sending the waiting reads at a shutdown.
 
-A test compares the whole broker with a plain model, over random subscriptions and good, short and malformed reads, including `UNKNOWN` and its hints. Others have clients act at the same time. The scripts in test/ put a noisy run and the largest sizes through the built program, overflow its table of unknown pairs, and fill it with connections.
+A test compares the whole broker with a plain model, over random subscriptions and good, short and malformed reads, including `UNKNOWN` and its hints. Others have clients act at the same time. The scripts in test/ put a noisy run and the largest sizes through the built program, overflow its table of unknown pairs, ask for the longest list during a run, and fill it with connections.

@@ -82,14 +82,18 @@ pub spec fn Outbox.is_after_adding(self, earlier: Outbox, line: [u8]) -> Bool {
     and @waiting == if fits { earlier.waiting + [line] } else { earlier.waiting }
 }
 
-pub data Backlog { reads: Size, is_cut_off: Bool }
+pub data Backlog { reads: Size, bytes: Size, is_cut_off: Bool }
 
 pub fn Backlog.is_empty(self) -> Bool { @reads == 0 and not @is_cut_off }
+
+pub fn Backlog.is_half_full(self) -> Bool {
+  @reads >= max_waiting_reads / 2 or @bytes >= max_waiting_bytes / 2
+}
 
 pub fn Outbox.backlog(self) -> Backlog {
   claim result.reads == @waiting.size and result.is_cut_off == @is_cut_off
 
-  Backlog { reads: @lines.size(), is_cut_off: @is_cut_off }
+  Backlog { reads: @lines.size(), bytes: @bytes, is_cut_off: @is_cut_off }
 }
 
 pub data Batch { reads: Size = 0, bytes: List<u8> = [] }

@@ -103,7 +103,7 @@ fn converse(edit connection: listener.Connection, lab: LabId) {
     // After a line that isn't a command, the client may be speaking some other protocol.
     match reply else fail Farewell.not_a_command {
       :text(text) => connection.send(text)
-      :unknowns(report) => send_unknowns(edit connection, report)
+      :unknowns(report) => send_unknowns(edit connection, lab, report)
     }
   }
 }
@@ -200,12 +200,16 @@ fn apply(change: pure fn(edit State) fails Refusal) -> Reply {
 }
 
 // The hints can take seconds, so they're worked out on another thread while the run goes on.
-fn send_unknowns(edit connection: listener.Connection, report: UnknownReport) {
+fn send_unknowns(edit connection: listener.Connection, lab: LabId, report: UnknownReport) {
   connection.flush()
   var lines = List<Text>()
   for unknowns in report.unknowns.chunks(hints_per_step) {
-    // A long list mustn't use up the time that this client has to take its reads at a shutdown.
-    if not lines.is_empty() { fail_if_shutting_down() }
+    // The client's new reads wait behind a long list, but never until they'd be lost.
+    if not lines.is_empty() {
+      fail_if_shutting_down()
+      if backlog_of(lab).is_half_full() { send_backlog(edit connection, lab) }
+    }
+
     worded = cores.compute(() => protocol.unknown_lines(unknowns, report.registry.value))
     lines.append(worded else fail listener.EndReason.draining)
   }

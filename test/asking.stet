@@ -14,6 +14,7 @@ fn main() {
   with_broker(16, () => {
     var run = Run()
     run.ask_while_things_change()
+    run.ask_while_reads_pour_in()
   })
 }
 
@@ -82,4 +83,38 @@ fn Run.ask_while_things_change(edit self) {
 
   // On a slower machine, the limit is the time that 1,000 of the hints take there.
   if longest_wait > max(333ms, list_time / 10) { panic("a read was held up for {longest_wait}") }
+}
+
+// Twice as much comes for the asker as its outbox holds, and it's reading all the time.
+fn Run.ask_while_reads_pour_in(edit self) {
+  (first, read_count, size) = (@samples[0], 320, 50_000)
+  @asker.ask("{first.subscription()}\nUNKNOWN 10000", "OK")
+  tasks.all(
+    () => expect_reads_and_list(edit @asker, first, read_count, size),
+    () => {
+      var machine = Client()
+      for id in 0..read_count {
+        machine.send(first.read(id, size))
+        _ = tasks.sleep(2ms)
+      }
+    },
+  )
+}
+
+// The reads come in order, and the list comes whole, anywhere among them.
+fn expect_reads_and_list(edit asker: Client, sample: Sample, read_count: Int, size: Size) {
+  var received = 0, has_list = false
+  while received < read_count or not has_list {
+    line = asker.next_line()
+    if line == sample.delivery(received, size) {
+      received += 1
+    } else if line == "OK 10000" and not has_list {
+      has_list = true
+      for _ in 0..10_000 {
+        if not asker.next_line().starts_with("UNKNOWN ") { panic("the list is broken up") }
+      }
+    } else {
+      panic("after {received} reads, the asker got {line.first_bytes(40)}")
+    }
+  }
 }
