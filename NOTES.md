@@ -11,7 +11,7 @@ None.
 5. Trimming removes the two tags and nothing else, and every remaining letter keeps its own score.
 6. A slow laboratory never holds up the machine or another laboratory.
 7. Every common unknown pair of tags is in the reply to `UNKNOWN 10000`, without exception, and its count is never overstated. Common means more than one in 10,000 of the unknown reads.
-8. Neither a pause nor a blank line ever costs the machine a read.
+8. Neither a pause nor a blank line ever costs the machine a read. The limit on a line's length applies to a blank one too.
 
 ## Other rules
 - The first tag is a read's first letters, and the second is its last. All tags in a run have one length.

@@ -108,10 +108,10 @@ A laboratory has to be connected when it subscribes, has to have no subscription
 ## What's only tested
 - Parsing commands, wording replies and goodbyes, and passing each parsed line to the right change.
 - That a laboratory is woken and sent all that's waiting, that replies come in order among its reads, and that its stream ends once it's cut off.
-- That a list describes one moment, holds nobody else up, and doesn't cost the asker its reads.
+- That a list describes one moment, holds nobody else up, and lets the asker's reads past when they pile up.
 - That a slow laboratory holds nobody up, and that the index leaves only a few samples to compare.
 - The hints, the order of ties in `UNKNOWN` and that it lists no pair twice, and the order and subscriber counts in `SAMPLES`.
-- That a silent client keeps its connection, even when the broker is full.
+- That a silent client keeps its connection, even when the broker is full, and doesn't delay a shutdown.
 - Long lines, dropping a client that doesn't read, cleaning up after a connection, and sending the waiting reads at a shutdown.
 
 A test compares the whole broker with a plain model, over random subscriptions and good, short and malformed reads, including `UNKNOWN` and its hints. Others have clients act at the same time. The scripts in test/ put a noisy run and the largest sizes through the built program, overflow its table of unknown pairs, ask for the longest list during a run, and fill it with connections.

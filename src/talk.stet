@@ -204,7 +204,7 @@ fn send_unknowns(edit connection: listener.Connection, lab: LabId, report: Unkno
   connection.flush()
   var lines = List<Text>()
   for unknowns in report.unknowns.chunks(hints_per_step) {
-    // The client's new reads wait behind a long list, but never until they'd be lost.
+    // The client's new reads wait behind a long list, unless that risks losing them.
     if not lines.is_empty() {
       fail_if_shutting_down()
       if backlog_of(lab).is_half_full() { send_backlog(edit connection, lab) }
