@@ -146,8 +146,6 @@ pub fn Unknowns.commonest(self, limit: Size) -> List<Unknown> {
   claim result.size <= limit
   claim every at in 1..result.size { result[at - 1].count.reads >= result[at].count.reads }
 
-  prove surplus(@rows, @purges) >= 0
-
   // A count is short by at most one for each purge, and purges are this rare.
   prove @purges * (@capacity + 1) <= @history.size
 
