@@ -12,6 +12,9 @@ None.
 6. A slow laboratory never holds up the machine or another laboratory.
 7. Every common unknown pair of tags is in the reply to `UNKNOWN 10000`, without exception, and its count is never overstated. Common means more than one in 10,000 of the unknown reads.
 8. Neither a pause nor a blank line ever costs the machine a read. The limit on a line's length applies to a blank one too.
+9. However often I drop and resume from my last number, I get each of my sample's reads within my errors exactly once and in order, or I'm refused. There's never a silent gap or repeat.
+10. A replayed read is exactly what I'd have been sent live, and never another sample's.
+11. Keeping reads never runs the broker out of memory.
 
 ## Other rules
 - The first tag is a read's first letters, and the second is its last. All tags in a run have one length.
@@ -20,8 +23,12 @@ None.
 - A sample outlives its subscribers, so its tags stay reserved until someone removes it.
 - A sample allows the most errors that any subscription to it has been granted, until it's removed. That decides which reads count as assigned, and which other samples are refused.
 - Subscribing to a sample again on the same connection replaces that connection's errors. It still gets each read once.
-- A read that matches a sample is assigned even if no subscriber is there to take it. It isn't kept.
-- Removing a sample forgets its own count, but its reads stay in the totals.
+- A read that matches a sample is assigned even if no subscriber is there to take it. It's numbered and kept like any other.
+- A read is kept while it and all later assigned reads, of any sample, come to `--keep-bytes` at most. So one that's larger than that leaves nothing kept.
+- A laboratory that's catching up is cut off only for losing a read that it's owed, and not for one that has more errors than it allows. `ERR gone` counts both kinds.
+- Catching up mustn't hold up the machine or another laboratory for over a third of a second, even with a gigabyte kept. Replaying changes no count.
+- `--keep-bytes 0` is never a bad option, even where there's memory for only one connection.
+- Removing a sample forgets its own count, but its reads stay in the totals. They're never replayed, though they go on counting toward `--keep-bytes`.
 - A `READ` line that's too long counts as malformed, and the connection carries on. A last line with no newline isn't received at all.
 - Reads with the same id are separate reads.
 - Names and ids are printable ASCII with no spaces. Commands and letters are upper case, and a sample's tags have no N.
@@ -32,7 +39,7 @@ None.
 - A client that both publishes and subscribes has to keep reading. Otherwise, after a few megabytes, each side waits for the other, and it's dropped a minute later.
 - Closing just the sending side of a connection ends it, so a laboratory has to keep both sides open.
 - Once a shutdown begins, no more reads are taken or counted, and a machine's next one gets `BYE shutdown`. It doesn't wait for a silent client, even one that's partway through a line. A laboratory has about three seconds to take the reads that were waiting for it.
-- Nothing is saved or replayed. A restart forgets the samples and the counts.
+- Nothing is saved. A restart forgets the samples, the counts and the kept reads.
 - `SAMPLES` lists samples in the order they were registered. `UNKNOWN` breaks ties alphabetically.
 - A list's counts and hints all describe the moment at which it was asked for. Even with 10,000 samples, the longest mustn't hold up the machine or another laboratory for over a third of a second. The asker's own later lines wait for it.
 - A shutdown abandons a list of over 50 pairs that isn't ready. The asker gets its waiting reads, and then `BYE shutdown`.
