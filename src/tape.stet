@@ -1,0 +1,112 @@
+// The latest assigned reads of all the samples, oldest first. A read's position is how many came
+// before it.
+//
+// A gigabyte can be 60 million reads. With a row for each, they'd take ten times that, and growing
+// the table would pause everyone. So they're packed into pages, which never change.
+import shared_state { Table, Visitor }
+import ./tags { Errors }
+
+// A page ends with the read that brings its lines to this size.
+const page_size = 64 << 10
+
+// A series is the reads that a sample has between being registered and being removed.
+pub type SeriesId = distinct Int
+
+pub data Assigned { series: SeriesId, number: Size, errors: Errors, line: Frozen<List<u8>> }
+
+// A read, and where its line is in its page. It takes 24 bytes, which memory.stet relies on.
+pub data Entry { series: SeriesId, number: Size, size: u32, offset: u16, errors: u8 }
+
+pub data Page { start: Size, entries: List<Entry>, lines: List<u8> }
+
+pub fn Page.end(self) -> Size { @start + @entries.size }
+
+pub fn Page.line(self, entry: Entry) -> [u8] {
+  @lines[entry.offset..Int(entry.offset) + entry.size]
+}
+
+pub type Tape {
+  // The reads at these positions are kept, and their lines come to this many bytes.
+  pub readonly start: Size = 0,
+  pub readonly end: Size = 0,
+  pub readonly bytes: Size = 0,
+
+  // Each page is filed under its start. The first may begin with reads that have been dropped.
+  pages: Table<Size, Frozen<Page>> = Table(),
+  first_page: Size = 0,
+
+  // The reads that will make up the next page, by their positions.
+  loose: Table<Size, Assigned> = Table(),
+  next_page: Size = 0,
+  loose_bytes: Size = 0,
+}
+
+pub fn Tape.new() -> Tape { Tape {} }
+
+pub fn Tape.visit_tables(edit self, edit visitor: Visitor) {
+  @pages.visit(edit visitor)
+  @loose.visit(edit visitor)
+}
+
+pub fn Tape.push(edit self, assigned: Assigned) {
+  @loose.put(@end, assigned)
+  @end += 1
+  @bytes += assigned.line.value.size
+  @loose_bytes += assigned.line.value.size
+  if @loose_bytes < page_size { return }
+
+  @pages.put(@next_page, Frozen.of(@pack_loose()))
+  for position in @next_page..@end { @loose.remove(position) }
+  @next_page = @end
+  @loose_bytes = 0
+}
+
+fn Tape.pack_loose(self) -> Page {
+  var entries = List<Entry>(), lines = List<u8>()
+  entries.reserve(@end - @next_page)
+  lines.reserve(@loose_bytes)
+  for position in @next_page..@end {
+    assigned = @loose.at(position)
+    entries.push(assigned.entry(offset: u16(lines.size)))
+    lines.extend(assigned.line.value)
+  }
+
+  Page { start: @next_page, entries, lines }
+}
+
+fn Assigned.entry(self, offset: u16) -> Entry {
+  Entry {
+    series: @series,
+    number: @number,
+    size: u32(@line.value.size),
+    offset,
+    errors: u8(@errors),
+  }
+}
+
+// Stops keeping the oldest read, and returns it. Its page is freed along with its last read.
+pub fn Tape.drop_oldest(edit self) -> Entry {
+  require @start < @end
+
+  oldest = if @start >= @next_page {
+    @loose.at(@start).entry(offset: 0)
+  } else {
+    @pages.at(@first_page).entries[@start - @first_page]
+  }
+
+  @start += 1
+  @bytes -= oldest.size
+  if @pages.get(@first_page)?.value.end() == @start {
+    @pages.remove(@first_page)
+    @first_page = @start
+  }
+
+  oldest
+}
+
+// Returns the page that starts at `position`, which is 0 or where an earlier page ended. If that
+// page has been freed, it returns the oldest one. The newest page may not be full, or may be empty.
+pub fn Tape.page_from(self, position: Size) -> Frozen<Page> {
+  start = max(position, @first_page)
+  if start == @next_page { Frozen.of(@pack_loose()) } else { @pages.at(start) }
+}
