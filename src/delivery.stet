@@ -1,10 +1,10 @@
 // What a sample's subscribers are sent for one of its reads.
 import ./reads { Read, is_well_formed }
 import ./samples { Sample }
-import ./tags { Pair, differences, is_within }
+import ./tags { Errors, Pair, differences, is_within }
 
 pub data Delivery {
-  errors: Size,            // The wrong letters in the worse of the two tags.
+  errors: Errors,          // The wrong letters in the worse of the two tags.
   line: Frozen<List<u8>>,  // All the subscribers share one copy.
 }
 

@@ -1,4 +1,4 @@
-// broker --listen HOST:PORT [--tag-length N]
+// broker --listen HOST:PORT [--tag-length N] [--keep-bytes N]
 //
 // Sorts a sequencer's reads among laboratories by their tags. README.md has the protocol.
 
@@ -13,12 +13,13 @@ import ./talk
 data Options is cli.Cli {
   listen: net.Address,        // where the machine and the laboratories connect
   tag_length: TagLength = 8,  // how many letters each tag has, from 4 to 32
+  keep_bytes: Size = 0,       // how many bytes of the latest reads to keep for RESUME
 }
 
 // The exit code is 2 for a bad option, and 1 for any other failure.
 fn main() {
-  Options { listen: address, tag_length } = cli.read<Options>("broker")
-  with Broker = state.new(tag_length) {
+  Options { listen: address, tag_length, keep_bytes } = cli.read<Options>("broker")
+  with Broker = state.new(tag_length, keep_bytes) {
     has_listened = listener.serve(
       address.host,
       address.port,

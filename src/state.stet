@@ -1,6 +1,7 @@
 // The state that all connections share. A change runs on a draft, so if it fails or panics, the
 // state stays as it was and the other connections carry on.
-import shared_state { SharedState, Table, Tx, Visitor }
+import shared_state { SharedState, Tx, Visitor }
+import ./archive { Archive }
 import ./delivery { Delivery, line_for }
 import ./labs { LabId, Labs }
 import ./outbox { Batch }
@@ -18,7 +19,7 @@ pub type State {
   pub readonly tally: Tally = Tally(),
   pub readonly unknowns: Unknowns = Unknowns(),
   pub readonly labs: Labs = Labs(),
-  read_counts: Table<Name, Size> = Table(),
+  archive: Archive,
 }
   // A subscriber's sample is registered, with at least the errors that the subscriber was granted.
   claim every lab: LabId {
@@ -41,7 +42,7 @@ pub type State {
   }
 
   // A new sample's count starts at 0.
-  claim every name: Name { @registry.samples.has(name) or not @read_counts.has(name) }
+  claim every name: Name { @registry.samples.has(name) or @archive.newest(name) == 0 }
 
   // The table of unknown tags has been given just the reads that were counted as unknown.
   claim @unknowns.history.size == @tally.unknown and @unknowns.capacity == 10_000
@@ -57,18 +58,18 @@ pub type State {
     every name: Name { @read_count(name) == (old self).read_count(name) }
   }
 
-pub fn State.new(tag_length: TagLength) -> State {
-  State { registry: Frozen.of(Registry(tag_length)) }
+pub fn State.new(tag_length: TagLength, keep_bytes: Size) -> State {
+  State { registry: Frozen.of(Registry(tag_length)), archive: Archive(keep_bytes) }
 }
 
 fn State.visit_tables(edit self, edit visitor: Visitor) {
   @unknowns.visit_tables(edit visitor)
   @labs.visit_tables(edit visitor)
-  @read_counts.visit(edit visitor)
+  @archive.visit_tables(edit visitor)
 }
 
-pub fn new(tag_length: TagLength) -> SharedState<State> {
-  shared_state.new(State(tag_length), State.visit_tables)
+pub fn new(tag_length: TagLength, keep_bytes: Size) -> SharedState<State> {
+  shared_state.new(State(tag_length, keep_bytes), State.visit_tables)
 }
 
 // ## Reads
@@ -119,8 +120,9 @@ pub fn State.publish(edit self, edit tx: Tx, parsed: Read?) {
   }
 
   @tally.count(:assigned)
-  @read_counts.get_or_insert(sample.name, 0) += 1
-  @labs.deliver(edit tx, sample.name, Delivery(whole, seen, sample))
+  delivery = Delivery(whole, seen, sample)
+  _ = @archive.add(sample.name, delivery)
+  @labs.deliver(edit tx, sample.name, delivery)
 }
 
 spec fn has_sample(registry: Registry, parsed: Read?) -> Bool {
@@ -207,7 +209,7 @@ pub fn State.remove_sample(edit self, name: Name) fails Refusal {
   // Its subscribers would otherwise get the reads of the next sample to have that name.
   if @labs.subscriber_count(name) > 0 { fail :has_subscribers }
   @registry.edit_value(registry => registry.remove(name))
-  @read_counts.remove(name)
+  @archive.forget(name)
 }
 
 spec fn State.keeps_other_samples(self, earlier: State, name: Name) -> Bool {
@@ -219,4 +221,4 @@ spec fn State.keeps_other_samples(self, earlier: State, name: Name) -> Bool {
 }
 
 // How many reads the sample has had since it was registered.
-pub fn State.read_count(self, name: Name) -> Size { @read_counts.get(name) else 0 }
+pub fn State.read_count(self, name: Name) -> Size { @archive.newest(name) }
