@@ -37,7 +37,7 @@ test "a removed sample's reads still take room, and aren't its successor's" {
   names: List<Name> = ["elm", "oak", "oak"]
   for name in names { _ = archive.add_read(name, 31) }
   archive.forget("oak")
-  expect archive.range("oak") == (0, 0) and archive.names.size() == 1
+  expect archive.range("oak") == (0, 0) and archive.store?.names.size() == 1
 
   for _ in 0..3 { _ = archive.add_read("oak", 31) }
   expect archive.range("oak") == (0, 3) and archive.range("elm") == (1, 1)

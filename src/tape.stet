@@ -84,14 +84,6 @@ fn Assigned.entry(self, offset: u16) -> Entry {
   }
 }
 
-// Passes over a read's position, on a tape that has never held one.
-pub fn Tape.skip(edit self) {
-  require @first_page == @end
-
-  @end += 1
-  (@start, @first_page, @next_page) = (@end, @end, @end)
-}
-
 // Stops keeping the oldest read, and returns it. Its page is freed along with its last read.
 pub fn Tape.drop_oldest(edit self) -> Entry {
   require @start < @end
