@@ -4,8 +4,10 @@
 
 import cli
 import net
+import runtime
 import tasks
 import server/listener
+import ./memory
 import ./state { Broker }
 import ./tags { TagLength }
 import ./talk
@@ -19,11 +21,15 @@ data Options is cli.Cli {
 // The exit code is 2 for a bad option, and 1 for any other failure.
 fn main() {
   Options { listen: address, tag_length, keep_bytes } = cli.read<Options>("broker")
+  memory_limit = runtime.read(:memory_limit) else Int.max_value()
+  options = memory.leave_room(talk.options, keep_bytes, memory_limit)
+    else fail cli.invalid("broker", "--keep-bytes leaves memory for fewer than two connections")
+
   with Broker = state.new(tag_length, keep_bytes) {
     has_listened = listener.serve(
       address.host,
       address.port,
-      talk.options,
+      options,
       port => Console.line("listening on {address.line_with_port(port)}"),
       connection => talk.handle_connection(edit connection),
       talk.send_goodbye,

@@ -8,11 +8,22 @@ import server/listener
 
 fn broker_port() -> net.Port { settings.port("PORT") else panic("PORT isn't set") }
 
-// Starts the broker, runs `scene`, and checks that the broker then stops cleanly.
-pub fn with_broker<E>(tag_length: Int, env: List<exec.Variable> = [], scene: fn() fails E) {
+pub fn broker_command(options: List<Text>) -> exec.Command {
   program = Env.get("PROGRAM") else panic("PROGRAM isn't set")
-  arguments: List<Text> = ["--listen", "127.0.0.1:{broker_port()}", "--tag-length", "{tag_length}"]
-  :started(server) = exec.start(exec.any_program(program, arguments), exec.Start {
+  address: List<Text> = ["--listen", "127.0.0.1:{broker_port()}"]
+  exec.any_program(program, address + options)
+}
+
+// Starts the broker, runs `scene`, and checks that the broker then stops cleanly.
+pub fn with_broker<E>(
+  tag_length: Int,
+  keep_bytes: Int? = none,
+  env: List<exec.Variable> = [],
+  scene: fn() fails E,
+) {
+  var options: List<Text> = ["--tag-length", "{tag_length}"]
+  if keep_bytes is some(bytes) { options.append(["--keep-bytes", "{bytes}"]) }
+  :started(server) = exec.start(broker_command(options), exec.Start {
     output: :pipe,
     error: :inherit,
     env,
