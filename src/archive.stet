@@ -1,9 +1,14 @@
 // Numbers each sample's reads, and keeps the latest for laboratories that resume.
 import shared_state { Table, Visitor }
-import ./delivery { Delivery }
+import ./delivery { Delivery, add_numbered }
 import ./samples { Name }
 import ./tags { Errors, max_errors }
-import ./tape { Assigned, SeriesId, Tape }
+import ./tape { Assigned, Page, SeriesId, Tape }
+
+// A stretch of a replay ends once it suits one write, or has looked through this many pages. So it
+// takes under a millisecond.
+const stretch_size = 64 << 10
+const max_stretch_pages = 64
 
 data Series {
   id: SeriesId,  // The position of its first read, which tells it apart on the tape.
@@ -81,4 +86,40 @@ pub fn Archive.forget(edit self, name: Name) {
   series = @series.get(name) else return
   if edit @store is some(store) { store.names.remove(series.id) }
   @series.remove(name)
+}
+
+// ## Replaying
+
+// A replay has dealt with the numbers up to `after`, and the next isn't on the tape before
+// `position`.
+pub data Cursor { after: Size, position: Size = 0 }
+
+// The lines for some of a replay, and where it has got to with those.
+pub data Stretch { bytes: List<u8> = [], cursor: Cursor }
+
+// Takes a replay a little further. It returns none if a read that's owed is no longer kept.
+pub fn Archive.replay(self, name: Name, errors: Errors, from: Cursor) -> Stretch? {
+  if @newest_dropped(name, errors) > from.after { return none }
+
+  // Any others that have been dropped have too many errors.
+  after = max(from.after, @newest_dropped(name, max_errors))
+  var stretch = Stretch { cursor: Cursor { ..from, after } }
+  series = @series.get(name) else return stretch
+  store = @store else return stretch
+  for _ in 0..max_stretch_pages {
+    if stretch.cursor.after == series.count or stretch.bytes.size >= stretch_size { break }
+    stretch.add_page(store.tape.page_from(stretch.cursor.position).value, series.id, errors)
+  }
+
+  stretch
+}
+
+fn Stretch.add_page(edit self, page: Page, id: SeriesId, errors: Errors) {
+  for entry in page.entries {
+    if entry.series != id or entry.number <= @cursor.after { continue }
+    if entry.errors <= errors { add_numbered(edit @bytes, page.line(entry), entry.number) }
+    @cursor.after = entry.number
+  }
+
+  @cursor.position = page.end()
 }

@@ -48,3 +48,9 @@ pub fn Delivery.new(whole: Read, seen: Pair, sample: Sample) -> Delivery {
   body = concat([" ", trimmed.letters, " ", trimmed.scores, "\n"])
   Delivery { errors: max(first_errors, second_errors), line: Frozen.of(heading + body) }
 }
+
+// Adds a read's line to `bytes`, with its number as one more word.
+pub fn add_numbered(edit bytes: List<u8>, line: [u8], number: Size) {
+  bytes.extend(line[..line.size - 1])
+  bytes.extend(" {number}\n")
+}
