@@ -49,7 +49,17 @@ pub fn Delivery.new(whole: Read, seen: Pair, sample: Sample) -> Delivery {
   Delivery { errors: max(first_errors, second_errors), line: Frozen.of(heading + body) }
 }
 
-// Adds a read's line to `bytes`, with its number as one more word.
+// The line with the read's number as one more word.
+pub spec fn with_number(line: [u8], number: Int) -> [u8] {
+  line[..max(line.size - 1, 0)] + [' '] + signed_decimal(number) + ['\n']
+}
+
+pub fn Delivery.numbered_line(self, number: Size) -> Frozen<List<u8>> {
+  var bytes = List<u8>()
+  add_numbered(edit bytes, @line.value, number)
+  Frozen.of(bytes)
+}
+
 pub fn add_numbered(edit bytes: List<u8>, line: [u8], number: Size) {
   bytes.extend(line[..line.size - 1])
   bytes.extend(" {number}\n")

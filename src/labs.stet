@@ -2,7 +2,8 @@
 // Any client may subscribe, so each one counts as a laboratory here.
 import shared_state { Table, Tx, Visitor }
 import tasks
-import ./delivery { Delivery }
+import ./archive { Cursor }
+import ./delivery { Delivery, with_number }
 import ./outbox { Backlog, Batch, Outbox }
 import ./refusal { Refusal }
 import ./samples { Name }
@@ -12,15 +13,23 @@ const outbox_changed = tasks.Notify.new()
 
 pub type LabId = distinct Int
 
+// How a subscriber gets its sample's reads.
+pub type Feed =
+  | plain
+  | catching_up(Cursor)  // They all come from the archive, even the new ones.
+  | numbered             // It has caught up.
+
+pub data Subscription { errors: Errors, feed: Feed }
+
 pub type Labs {
   last_id: Int = 0,
   outboxes: Table<LabId, Outbox> = Table(),
-  subscribers: Table<Name, Map<LabId, Errors>> = Table(),  // A sample with none has no row.
+  subscribers: Table<Name, Map<LabId, Subscription>> = Table(),  // A sample with none has no row.
 }
   // Every subscriber is connected.
   claim every name: Name {
     every lab: LabId {
-      if @subscribers.get(name) is some(allowances) and allowances.has(lab) { @outboxes.has(lab) }
+      if @subscribers.get(name) is some(subscribers) and subscribers.has(lab) { @outboxes.has(lab) }
     }
   }
 
@@ -28,9 +37,13 @@ pub type Labs {
     if @outboxes.has(lab) { Int(lab) <= @last_id }
   }
 
+pub fn Labs.subscription(self, lab: LabId, name: Name) -> Subscription? {
+  (try @subscribers.get(name)).get(lab)
+}
+
 // The errors that the laboratory allows in the sample's reads, or none if it isn't subscribed.
 pub spec fn Labs.allowance(self, lab: LabId, name: Name) -> Errors? {
-  (try @subscribers.get(name)).get(lab)
+  @subscription(lab, name)?.errors
 }
 
 // This is none if the laboratory isn't connected.
@@ -48,7 +61,7 @@ pub spec fn Labs.keeps_outboxes(self, earlier: Labs) -> Bool {
 
 pub spec fn Labs.keeps_subscriptions(self, earlier: Labs) -> Bool {
   every lab: LabId {
-    every name: Name { @allowance(lab, name) == earlier.allowance(lab, name) }
+    every name: Name { @subscription(lab, name) == earlier.subscription(lab, name) }
   }
 }
 
@@ -57,7 +70,7 @@ pub spec fn Labs.keeps_others(self, earlier: Labs, lab: LabId, name: Name) -> Bo
   every other_lab: LabId {
     every other_name: Name {
       (other_lab == lab and other_name == name)
-        or @allowance(other_lab, other_name) == earlier.allowance(other_lab, other_name)
+        or @subscription(other_lab, other_name) == earlier.subscription(other_lab, other_name)
     }
   }
 }
@@ -115,16 +128,16 @@ pub fn Labs.samples_of(self, lab: LabId) -> List<Name> {
   claim every name in result { @allowance(lab, name) is not none }
   claim every name: Name { @allowance(lab, name) is none or result.has(name) }
 
-  @subscribers.keys_where((_, allowances) => allowances.has(lab))
+  @subscribers.keys_where((_, subscribers) => subscribers.has(lab))
 }
 
-// Subscribing again changes the errors that this laboratory allows.
-pub fn Labs.subscribe(edit self, lab: LabId, name: Name, errors: Errors) {
+// This replaces any subscription that the laboratory has to the sample.
+pub fn Labs.subscribe(edit self, lab: LabId, name: Name, subscription: Subscription) {
   require @outboxes.has(lab)
-  claim @allowance(lab, name) == errors
+  claim @subscription(lab, name) == subscription
   claim @keeps_others(old self, lab, name) and @keeps_outboxes(old self)
 
-  @subscribers.get_or_insert(name, Map())[lab] = errors
+  @subscribers.get_or_insert(name, Map())[lab] = subscription
 }
 
 pub fn Labs.unsubscribe(edit self, lab: LabId, name: Name) {
@@ -133,9 +146,9 @@ pub fn Labs.unsubscribe(edit self, lab: LabId, name: Name) {
   claim @keeps_others(old self, lab, name) and @keeps_outboxes(old self)
 
   if @subscribers.get(name)?.has(lab) != true { fail Refusal.not_subscribed }
-  edit allowances = @subscribers.at_to_edit(name)
-  allowances.swap_remove(lab)
-  if allowances.is_empty() { @subscribers.remove(name) }
+  edit subscribers = @subscribers.at_to_edit(name)
+  subscribers.swap_remove(lab)
+  if subscribers.is_empty() { @subscribers.remove(name) }
 }
 
 pub fn Labs.subscriber_count(self, name: Name) -> Size {
@@ -149,11 +162,12 @@ pub fn Labs.subscriber_count(self, name: Name) -> Size {
 // This is woken when the laboratory has something to be sent.
 pub fn notify_for(lab: LabId) -> tasks.Notify { outbox_changed.derive(Int(lab)) }
 
-// Copies a read to each of the sample's subscribers that allows as many errors as it has.
-pub fn Labs.deliver(edit self, edit tx: Tx, name: Name, delivery: Delivery) {
+// Copies a read to each of the sample's subscribers that allows as many errors as it has, unless
+// it's catching up.
+pub fn Labs.deliver(edit self, edit tx: Tx, name: Name, delivery: Delivery, number: Size) {
   claim every lab: LabId {
     if (old self).wants(lab, name, delivery.errors) {
-      @has_added(old self, lab, delivery.line.value)
+      @has_added(old self, lab, (old self).as_sent(lab, name, delivery.line.value, number))
     } else {
       @keeps_outbox(old self, lab)
     }
@@ -161,24 +175,43 @@ pub fn Labs.deliver(edit self, edit tx: Tx, name: Name, delivery: Delivery) {
 
   claim @keeps_subscriptions(old self)
 
-  allowances = @subscribers.get(name) else return
-  for lab, allowed in allowances {
+  subscribers = @subscribers.get(name) else return
+  var numbered: Frozen<List<u8>>? = none  // This is made once, if anyone needs it.
+  for lab, subscription in subscribers {
     invariant every each: LabId {
       if (old self).wants(each, name, delivery.errors) and not _rest.has(each) {
-        @has_added(old self, each, delivery.line.value)
+        @has_added(old self, each, (old self).as_sent(each, name, delivery.line.value, number))
       } else {
         @keeps_outbox(old self, each)
       }
     }
 
-    if delivery.errors > allowed { continue }
-    @outboxes.at_to_edit(lab).add(delivery.line)
+    if delivery.errors > subscription.errors { continue }
+    match subscription.feed {
+      :plain => @outboxes.at_to_edit(lab).add(delivery.line)
+      :catching_up(_) => continue
+      :numbered => {
+        line = numbered else delivery.numbered_line(number)
+        @outboxes.at_to_edit(lab).add(line)
+        numbered = line
+      }
+    }
+
     tx.wake_all(notify_for(lab))
   }
 }
 
 spec fn Labs.wants(self, lab: LabId, name: Name, errors: Int) -> Bool {
-  @allowance(lab, name) is some(allowed) and errors <= allowed
+  @is_live(lab, name) and @allowance(lab, name) is some(allowed) and errors <= allowed
+}
+
+pub spec fn Labs.is_live(self, lab: LabId, name: Name) -> Bool {
+  @subscription(lab, name) is some(subscription) and subscription.feed is not :catching_up(_)
+}
+
+// A read's line as this subscriber is sent it.
+pub spec fn Labs.as_sent(self, lab: LabId, name: Name, line: [u8], number: Int) -> [u8] {
+  if @subscription(lab, name)?.feed is some(:plain) { line } else { with_number(line, number) }
 }
 
 pub fn Labs.backlog(self, lab: LabId) -> Backlog { @outboxes.at(lab).backlog() }

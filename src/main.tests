@@ -566,6 +566,150 @@ test "a laboratory that's behind at a shutdown still gets the reads that were wa
   })
 }
 
+// ## Resuming
+
+const oak = "oak ACGTACGA TTGGCCAC"
+const elm = "elm GGGGTTTT CCCCAAAA"
+
+fn with_keeping(keep_bytes: Int = 1_000_000, scenario: fn()) {
+  options: List<Str> = ["--listen", "127.0.0.1:8090", "--keep-bytes", "{keep_bytes}"]
+  scenarios.run(main, settings: options, scenario)
+}
+
+fn elm_read(id: Str) -> Text {
+  "READ {id} GGGGTTTTGATTACACCCCAAAA IIIIIIIIABCDEFGIIIIIIII\n"
+}
+
+fn numbered(id: Str, number: Int, sample: Str = "oak") -> Text {
+  "READ {sample} {id} 0 0 GATTACA ABCDEFG {number}\n"
+}
+
+// Registers a sample with one error, and leaves it without subscribers.
+fn register(sample: Str) {
+  expect send("registrar", "SUBSCRIBE {sample} 1\nUNSUBSCRIBE {sample.cut(' ').0}\n") == "OK\nOK\n"
+}
+
+fn confirm(lines: Str) {
+  expect send("machine", "{lines}STATS\n").starts_with("OK received=")
+}
+
+test "a laboratory that drops resumes where it left off, and others see no difference" {
+  with_keeping(() => {
+    expect send("lab", "RESUME {oak} 1 0\n") == "OK after=0 through=0\n"
+    expect send("other", "SUBSCRIBE {oak} 1\n") == "OK\n"
+    confirm(oak_read("a"))
+    expect receive("lab") == numbered("a", 1)
+
+    close("lab")
+    confirm(oak_read("b") + oak_read("c"))
+    expect send("lab", "RESUME {oak} 1 1\n")
+      == numbered("b", 2) + numbered("c", 3) + "OK after=1 through=3\n"
+    confirm(oak_read("d"))
+    expect receive("lab") == numbered("d", 4)
+    expect receive("other") == ["a", "b", "c", "d"].map(id => oak_delivery(id)).join("")
+    expect stat("received") == 4 and stat("assigned") == 4
+    expect send("monitor", "SAMPLES\n") == "OK 1\nSAMPLE {oak} errors=1 reads=4 subscribers=2\n"
+  })
+}
+
+test "a replay has only assigned reads that are within the laboratory's errors" {
+  with_keeping(() => {
+    confirm(oak_read("z"))
+    register(oak)
+    confirm(oak_read("a") + oak_read("b").replace("ACGTACGA", "ACGTACGN") + oak_read("c"))
+    ending = numbered("c", 3) + "OK after=0 through=3\n"
+    expect send("strict", "RESUME {oak} 0 0\n") == numbered("a", 1) + ending
+    expect send("loose", "RESUME {oak} 1 0\n")
+      == numbered("a", 1) + "READ oak b 1 0 GATTACA ABCDEFG 2\n" + ending
+  })
+}
+
+fn publish_both_samples() {
+  for sample in [oak, elm] { register(sample) }
+  confirm(oak_read("a") + oak_read("b") + elm_read("c") + "READ malformed\n" + oak_read("d"))
+}
+
+test "the latest reads of all the samples are kept, to the byte" {
+  with_keeping(93, () => {
+    publish_both_samples()
+    expect send("lab", "RESUME {oak} 1 0\n") == "ERR gone 1\n"
+    expect send("lab", "RESUME {oak} 1 oldest\n")
+      == numbered("b", 2) + numbered("d", 3) + "OK after=1 through=3\n"
+    expect send("lab", "RESUME {elm} 1 0\n") == numbered("c", 1, "elm") + "OK after=0 through=1\n"
+  })
+}
+
+test "a byte less keeps a read less" {
+  with_keeping(92, () => {
+    publish_both_samples()
+    expect send("lab", "RESUME {oak} 1 1\n") == "ERR gone 2\n"
+  })
+}
+
+test "with nothing kept, only the newest number is accepted, and a refusal changes nothing" {
+  scenarios.run(main, settings: ["--listen", "127.0.0.1:8090"], () => {
+    register(oak)
+    confirm(oak_read("a") + oak_read("b"))
+    expect send("lab", "RESUME {oak} 2 1\nRESUME {oak} 2 3\nRESUME {elm} 1 5\n")
+      == "ERR gone 2\nERR ahead 2\nERR ahead 0\n"
+    expect send("lab", "SAMPLES\n") == "OK 1\nSAMPLE {oak} errors=1 reads=2 subscribers=0\n"
+    expect send("lab", "RESUME {oak} 1 2\n") == "OK after=2 through=2\n"
+    confirm(oak_read("c"))
+    expect receive("lab") == numbered("c", 3)
+  })
+}
+
+test "a resume is refused for the first reason that applies" {
+  with_keeping(() => {
+    expect send("lab", "SUBSCRIBE {oak} 1\n") == "OK\n"
+    for (arguments, reason) in [
+      ("{oak} 1 7", "already_subscribed"),
+      ("{oak} 1 -1", "bad_number"),
+      ("{oak} 1", "bad_arguments"),
+      ("ash ACGTACCT TTGGCCAC 1 7", "confusable oak ACGTACGT TTGGCCAC"),
+      ("{oak} 1 0 0", "bad_arguments"),
+      ("o\x1bk ACGTACGN TTGGCCAC 4 x", "bad_name"),
+      ("oak ACGTACGN TTGGCCAC 4 x", "bad_tags"),
+      ("{oak} 4 x", "bad_errors"),
+      ("oak AAAA CCCC 1 OLDEST", "bad_number"),
+      ("oak AAAA CCCC 1 7", "tag_length 8"),
+      ("oak AAAAAAAA CCCCCCCC 1 7", "other_tags ACGTACGA TTGGCCAC"),
+      ("{elm} 1 +0", "bad_number"),
+      ("{elm} 1 {"0".repeat(19)}", "bad_number"),
+      ("{elm} 1 {"9".repeat(18)}", "ahead 0"),
+    ] {
+      expect send("lab", "RESUME {arguments}\n") == "ERR {reason}\n"
+    }
+
+    expect send("lab", "RESUME {elm} 1 {"0".repeat(18)}\n") == "OK after=0 through=0\n"
+  })
+}
+
+test "subscribing after a resume keeps the numbers, until unsubscribing" {
+  with_keeping(() => {
+    expect send("lab", "SUBSCRIBE {oak} 1\nUNSUBSCRIBE oak\nRESUME {oak} 0 0\nSUBSCRIBE {oak} 1\n")
+      == "OK\nOK\nOK after=0 through=0\nOK\n"
+    confirm(oak_read("a") + oak_read("n").replace("ACGTACGA", "ACGTACGN"))
+    expect receive("lab") == numbered("a", 1) + "READ oak n 1 0 GATTACA ABCDEFG 2\n"
+    expect send("lab", "UNSUBSCRIBE oak\nSUBSCRIBE {oak} 1\n") == "OK\nOK\n"
+    confirm(oak_read("b"))
+    expect receive("lab") == oak_delivery("b")
+  })
+}
+
+test "a removed sample's reads are never replayed, and its name starts again from 1" {
+  with_keeping(() => {
+    register(oak)
+    confirm(oak_read("a") + oak_read("b"))
+    expect send("lab", "REMOVE oak\nRESUME oak GGGGTTTT CCCCAAAA 1 0\n")
+      == "OK\nOK after=0 through=0\n"
+    confirm(elm_read("c"))
+    expect receive("lab") == numbered("c", 1)
+    expect send("late", "RESUME oak GGGGTTTT CCCCAAAA 1 0\n")
+      == numbered("c", 1) + "OK after=0 through=1\n"
+  })
+}
+
 // ## Connections
 
 test "a line that isn't a command closes the connection" {

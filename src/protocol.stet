@@ -3,7 +3,7 @@ import ./hints { Hint }
 import ./reads { Read, is_well_formed, written }
 import ./refusal { Refusal }
 import ./samples { Name, Registry, Sample }
-import ./state { State }
+import ./state { After, State }
 import ./tags { Errors, Pair }
 import ./tally { Tally }
 import ./unknowns { Unknown }
@@ -15,8 +15,11 @@ pub type Limit = Int where 1 <= it <= max_limit
 const max_limit = 10_000
 const default_limit = 20
 
+const max_number_digits = 18
+
 pub type Command =
   | subscribe(Sample)
+  | resume(Sample, After)
   | unsubscribe(Name)
   | remove(Name)
   | stats
@@ -60,20 +63,27 @@ pub fn parse_read(line: [u8]) -> Read? {
 // Returns none if the line doesn't begin with a command's name.
 pub fn parse_command(line: [u8]) -> Command? fails Refusal {
   match line.utf8_lossy().words().list() {
-    ["SUBSCRIBE", name, first, second, errors] => :subscribe(Sample {
-      name: parse_name(name),
-      tags: parse_tags(first, second),
-      errors: parse_errors(errors) else fail :bad_errors,
-    })
+    ["SUBSCRIBE", name, first, second, errors] =>
+      :subscribe(parse_sample(name, first, second, errors))
+    ["RESUME", name, first, second, errors, after] =>
+      :resume(parse_sample(name, first, second, errors), parse_after(after) else fail :bad_number)
     ["UNSUBSCRIBE", name] => :unsubscribe(parse_name(name))
     ["REMOVE", name] => :remove(parse_name(name))
     ["STATS"] => :stats
     ["SAMPLES"] => :samples
     ["UNKNOWN"] => :unknown(default_limit)
     ["UNKNOWN", limit] => :unknown(parse_limit(limit) else fail :bad_limit)
-    ["SUBSCRIBE" | "UNSUBSCRIBE" | "REMOVE" | "STATS" | "SAMPLES" | "UNKNOWN", ..] =>
+    ["SUBSCRIBE" | "RESUME" | "UNSUBSCRIBE" | "REMOVE" | "STATS" | "SAMPLES" | "UNKNOWN", ..] =>
       fail :bad_arguments
     else => none
+  }
+}
+
+fn parse_sample(name: Str, first: Str, second: Str, errors: Str) -> Sample fails Refusal {
+  Sample {
+    name: parse_name(name),
+    tags: parse_tags(first, second),
+    errors: parse_errors(errors) else fail :bad_errors,
   }
 }
 
@@ -91,6 +101,12 @@ fn parse_errors(word: Str) -> Errors? { Errors.of(try word.parse_digits(10)) }
 
 fn parse_limit(word: Str) -> Limit? { Limit.of(try word.parse_digits(10)) }
 
+fn parse_after(word: Str) -> After? {
+  if word == "oldest" { return :oldest }
+  if word.size > max_number_digits { return none }
+  :number(try word.parse_digits(10))
+}
+
 // ## Replies
 
 pub fn refusal_reply(refusal: Refusal) -> Text {
@@ -100,15 +116,21 @@ pub fn refusal_reply(refusal: Refusal) -> Text {
     :bad_tags => "ERR bad_tags\n"
     :bad_errors => "ERR bad_errors\n"
     :bad_limit => "ERR bad_limit\n"
+    :bad_number => "ERR bad_number\n"
     :tag_length(expected) => "ERR tag_length {expected}\n"
     :other_tags(registered) => "ERR other_tags {registered.text()}\n"
     :confusable(other, seen) => "ERR confusable {other} {seen.text()}\n"
     :too_many_samples => "ERR too_many_samples\n"
+    :already_subscribed => "ERR already_subscribed\n"
+    :ahead(newest) => "ERR ahead {newest}\n"
+    :gone(oldest) => "ERR gone {oldest}\n"
     :not_subscribed => "ERR not_subscribed\n"
     :no_such_sample => "ERR no_such_sample\n"
     :has_subscribers => "ERR has_subscribers\n"
   }
 }
+
+pub fn resume_reply(after: Size, through: Size) -> Text { "OK after={after} through={through}\n" }
 
 pub fn stats_reply(tally: Tally) -> Text {
   "OK received={tally.received} assigned={tally.assigned} unassigned={tally.unassigned()}"

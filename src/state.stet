@@ -1,14 +1,14 @@
 // The state that all connections share. A change runs on a draft, so if it fails or panics, the
 // state stays as it was and the other connections carry on.
 import shared_state { SharedState, Tx, Visitor }
-import ./archive { Archive }
+import ./archive { Archive, Cursor, Stretch }
 import ./delivery { Delivery, line_for }
-import ./labs { LabId, Labs }
+import ./labs { Feed, LabId, Labs, Subscription }
 import ./outbox { Batch }
 import ./reads { Read }
 import ./refusal { Refusal }
 import ./samples { Name, Registry, Sample, belongs }
-import ./tags { TagLength, differences }
+import ./tags { TagLength, differences, max_errors }
 import ./tally { Tally }
 import ./unknowns { Unknowns }
 
@@ -52,8 +52,12 @@ pub type State {
     @tally == old @tally and @unknowns.history == old @unknowns.history
   }
   claim every method except [publish, take_batch, join, leave] { @labs.keeps_outboxes(old @labs) }
-  claim every method except [subscribe, unsubscribe] { @labs.keeps_subscriptions(old @labs) }
-  claim every method except [subscribe, remove_sample] { identical(@registry, old @registry) }
+  claim every method except [subscribe, resume, catch_up, unsubscribe] {
+    @labs.keeps_subscriptions(old @labs)
+  }
+  claim every method except [subscribe, resume, remove_sample] {
+    identical(@registry, old @registry)
+  }
   claim every method except [publish, remove_sample] {
     every name: Name { @read_count(name) == (old self).read_count(name) }
   }
@@ -80,11 +84,16 @@ pub fn State.publish(edit self, edit tx: Tx, parsed: Read?) {
   claim @tally.assigned == old @tally.assigned + Int(has_sample(@registry.value, parsed))
   claim @tally.malformed == old @tally.malformed + Int(parsed is none)
 
-  // A laboratory that asked for the read gets it once, after those that are waiting for it.
+  // A laboratory that asked for the read gets it once, after those that are waiting for it, unless
+  // it's catching up.
   claim every lab: LabId {
     every _, sample in @registry.samples {
       if parsed is some(whole) and @asked_for(lab, sample, whole) {
-        @labs.has_added(old @labs, lab, line_for(whole, sample))
+        @labs.has_added(
+          old @labs,
+          lab,
+          @labs.as_sent(lab, sample.name, line_for(whole, sample), @read_count(sample.name)),
+        )
       }
     }
   }
@@ -121,8 +130,8 @@ pub fn State.publish(edit self, edit tx: Tx, parsed: Read?) {
 
   @tally.count(:assigned)
   delivery = Delivery(whole, seen, sample)
-  _ = @archive.add(sample.name, delivery)
-  @labs.deliver(edit tx, sample.name, delivery)
+  number = @archive.add(sample.name, delivery)
+  @labs.deliver(edit tx, sample.name, delivery, number)
 }
 
 spec fn has_sample(registry: Registry, parsed: Read?) -> Bool {
@@ -140,7 +149,9 @@ spec fn is_near(whole: Read, sample: Sample, errors: Int) -> Bool {
 }
 
 spec fn State.asked_for(self, lab: LabId, sample: Sample, whole: Read) -> Bool {
-  @labs.allowance(lab, sample.name) is some(allowed) and is_near(whole, sample, allowed)
+  @labs.is_live(lab, sample.name)
+    and @labs.allowance(lab, sample.name) is some(allowed)
+    and is_near(whole, sample, allowed)
 }
 
 pub fn State.take_batch(edit self, lab: LabId, max_reads: Size) -> Batch {
@@ -182,12 +193,16 @@ pub fn State.subscribe(edit self, lab: LabId, wanted: Sample) fails Refusal {
   claim @labs.keeps_others(old @labs, lab, wanted.name)
   claim @keeps_other_samples(old self, wanted.name)
 
-  // An edit copies the registry, which most subscribers after a sample's first don't need.
-  if not @registry.value.includes(wanted) {
-    @registry.edit_value(registry => registry.register(wanted))
-  }
+  @registry = registry_with(@registry, wanted)
+  feed = @labs.subscription(lab, wanted.name)?.feed else :plain
+  @labs.subscribe(lab, wanted.name, Subscription { errors: wanted.errors, feed })
+}
 
-  @labs.subscribe(lab, wanted.name, wanted.errors)
+fn registry_with(take registry: Frozen<Registry>, wanted: Sample) -> Frozen<Registry>
+    fails Refusal {
+  // An edit copies the registry, which most subscribers after a sample's first don't need.
+  if not registry.value.includes(wanted) { registry.edit_value(value => value.register(wanted)) }
+  registry
 }
 
 pub fn State.unsubscribe(edit self, lab: LabId, name: Name) fails Refusal {
@@ -222,3 +237,45 @@ spec fn State.keeps_other_samples(self, earlier: State, name: Name) -> Bool {
 
 // How many reads the sample has had since it was registered.
 pub fn State.read_count(self, name: Name) -> Size { @archive.newest(name) }
+
+// ## Resuming
+
+// The last read that a laboratory has.
+pub type After = number(Int) | oldest
+
+// Subscribes the laboratory, which then has to catch up. Returns the number that `from` stands for.
+pub fn State.resume(edit self, lab: LabId, wanted: Sample, from: After) -> Size fails Refusal {
+  registry = registry_with(@registry, wanted)
+  if @labs.subscription(lab, wanted.name) is not none { fail :already_subscribed }
+
+  oldest = @archive.newest_dropped(wanted.name, max_errors)
+  newest = @archive.newest(wanted.name)
+  after = match from {
+    :number(number) => number
+    :oldest => oldest
+  }
+
+  if after > newest { fail :ahead(newest) }
+  if after < oldest { fail :gone(oldest) }
+
+  @registry = registry
+  feed: Feed = :catching_up(Cursor { after })
+  @labs.subscribe(lab, wanted.name, Subscription { errors: wanted.errors, feed })
+  after
+}
+
+// The next lines of a replay. If they're its last, `through` is the sample's newest number.
+pub data Replayed { bytes: List<u8>, through: Size? }
+
+// Returns none if a read that the laboratory is owed is no longer kept. The step that catches up
+// also makes the subscription live, so that no read can come between the two.
+pub fn State.catch_up(edit self, lab: LabId, name: Name) -> Replayed? {
+  some(Subscription { errors, feed: :catching_up(from) }) = @labs.subscription(lab, name)
+    else panic("only the laboratory's own task changes its subscriptions")
+
+  Stretch { bytes, cursor } = try @archive.replay(name, errors, from)
+  has_caught_up = cursor.after == @archive.newest(name)
+  feed: Feed = if has_caught_up { :numbered } else { :catching_up(cursor) }
+  @labs.subscribe(lab, name, Subscription { errors, feed })
+  Replayed { bytes, through: if has_caught_up { cursor.after } else { none } }
+}

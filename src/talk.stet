@@ -9,7 +9,8 @@ import ./outbox { Backlog, Batch, max_waiting_bytes, max_waiting_reads }
 import ./protocol { Command, UnknownReport }
 import ./reads { Read }
 import ./refusal { Refusal }
-import ./state { Broker, State }
+import ./samples { Name }
+import ./state { Broker, Replayed, State }
 
 const max_line_size = 1 << 20
 
@@ -97,13 +98,15 @@ fn converse(edit connection: listener.Connection, lab: LabId) {
     if protocol.is_blank(line) { continue }
 
     // A reply comes after the reads that were published before its command, and before the rest.
+    // A replay sends those itself, since its first reads could be dropped during a wait here.
     reply = respond(lab, line)
-    send_backlog(edit connection, lab)
+    if reply is not some(:replay(_, _)) { send_backlog(edit connection, lab) }
 
     // After a line that isn't a command, the client may be speaking some other protocol.
     match reply else fail Farewell.not_a_command {
       :text(text) => connection.send(text)
       :unknowns(report) => send_unknowns(edit connection, lab, report)
+      :replay(name, after) => send_replay(edit connection, lab, name, after)
     }
   }
 }
@@ -173,7 +176,7 @@ fn take_batch(lab: LabId, max_reads: Size) -> Batch {
   shared_state.change(Broker, (state, _) => state.take_batch(lab, max_reads))
 }
 
-type Reply = text(Text) | unknowns(UnknownReport)
+type Reply = text(Text) | unknowns(UnknownReport) | replay(Name, after: Size)
 
 // Returns none if the line isn't a command.
 fn respond(lab: LabId, line: [u8]) -> Reply? {
@@ -185,6 +188,10 @@ fn respond(lab: LabId, line: [u8]) -> Reply? {
 fn run(lab: LabId, command: Command) -> Reply {
   match command {
     :subscribe(wanted) => apply(state => state.subscribe(lab, wanted))
+    :resume(wanted, from) => :replay(
+      wanted.name,
+      shared_state.change(Broker, (state, _) => state.resume(lab, wanted, from)),
+    )
     :unsubscribe(name) => apply(state => state.unsubscribe(lab, name))
     :remove(name) => apply(state => state.remove_sample(name))
     :stats => :text(shared_state.read(Broker, state => protocol.stats_reply(state.tally)))
@@ -197,6 +204,29 @@ fn run(lab: LabId, command: Command) -> Reply {
 fn apply(change: pure fn(edit State) fails Refusal) -> Reply {
   shared_state.change(Broker, (state, _) => change(edit state))
   :text("OK\n")
+}
+
+// Sends the reads that the laboratory is owed, as fast as it takes them, and then the reply.
+fn send_replay(edit connection: listener.Connection, lab: LabId, name: Name, after: Size) {
+  loop {
+    // Once it has caught up, the sample's new reads go to the outbox, and have to follow these. So
+    // there's no wait before send_backlog counts the other samples' reads.
+    step = catch_up(lab, name)
+    send_backlog(edit connection, lab)
+    replayed = step else fail Farewell.too_slow
+    connection.send(replayed.bytes)
+    if replayed.through is some(newest) {
+      return connection.send(protocol.resume_reply(after, newest))
+    }
+
+    connection.flush()
+    if not tasks.yield_now() { fail listener.EndReason.draining }
+    fail_if_shutting_down()
+  }
+}
+
+fn catch_up(lab: LabId, name: Name) -> Replayed? {
+  shared_state.change(Broker, (state, _) => state.catch_up(lab, name))
 }
 
 // The hints can take seconds, so they're worked out on another thread while the run goes on.
