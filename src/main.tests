@@ -6,8 +6,16 @@ import ./model { Lab, Model, Step, report_commands }
 
 with scenarios
 
-fn with_server(scenario: fn()) {
-  scenarios.run(main, settings: ["--listen", "127.0.0.1:8090", "--tag-length", "4"], scenario)
+fn with_server(keep_bytes: Int = 0, scenario: fn()) {
+  options: List<Str> = [
+    "--listen",
+    "127.0.0.1:8090",
+    "--tag-length",
+    "4",
+    "--keep-bytes",
+    "{keep_bytes}",
+  ]
+  scenarios.run(main, settings: options, scenario)
 }
 
 // The tags have the default length, and "lab" subscribes to oak.
@@ -869,9 +877,17 @@ test "wherever a machine pauses or sends a blank line, each read is counted and 
 
 type Steps = List<Step> where it.size <= 16
 
-test "the broker agrees with a plain model" (steps: Steps) {
+// A round of the model's reads adds from 25 to 1,600 bytes.
+table Keeping | bytes: Int {
+  nothing     | 0
+  a_few       | 100
+  a_round     | 1_000
+  everything  | 1_000_000
+}
+
+test "the broker agrees with a plain model" (steps: Steps, keeping: Keeping) {
   set_time_limit(120s)
-  compare_with_model(steps)
+  compare_with_model(steps, keeping)
 }
 
 // Random steps seldom get two samples registered when one of them allows the most errors.
@@ -889,9 +905,28 @@ test "it agrees when a sample allows three errors" {
   ])
 }
 
-fn compare_with_model(steps: [Step]) {
-  with_server(() => {
-    var plain = Model()
+test "it agrees when laboratories resume around a removal" {
+  compare_with_model(
+    [
+      :resume(:ann, :oak, :c0, 1, 0),
+      :resume(:bo, :elm, :c4, 1, none),
+      :disconnect(:ann),
+      :resume(:ann, :oak, :c0, 0, 12),
+      :resume(:cy, :oak, :c0, 2, none),
+      :disconnect(:bo),
+      :remove(:bo, :elm),
+      :resume(:bo, :elm, :c4, 0, -1),
+      :resume(:bo, :elm, :c4, 0, 0),
+      :resume(:cy, :elm, :c4, 1, none),
+      :share(:cy, :elm, 0),
+    ],
+    each(Keeping.all),
+  )
+}
+
+fn compare_with_model(steps: [Step], keeping: Keeping = :nothing) {
+  with_server(keeping.bytes, () => {
+    var plain = Model(keeping.bytes)
     for lab in Lab.all { expect send(lab.name, "SAMPLES\n") == "OK 0\n" }
     for step in steps {
       if plain.take_step(step) is some(exchange) {

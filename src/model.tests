@@ -14,16 +14,28 @@ pub table Tag | text: Str {
 
 pub type Allowance = Int where 0 <= it <= 3
 
+// How far before the sample's newest number to resume from.
+pub type Back = Int where -1 <= it <= 12
+
 pub type Step =
   | subscribe(Lab, Plant, Tag, Tag, Allowance)
   | share(Lab, Plant, Allowance)  // Subscribes with the tags that the sample already has.
+  | resume(Lab, Plant, Tag, Allowance, Back?)  // The tag is for a new sample, and none is `oldest`.
   | unsubscribe(Lab, Plant)
   | remove(Lab, Plant)
   | disconnect(Lab)
 
 data Sample { plant: Plant, first: Text, second: Text, errors: Int, reads: Int = 0 }
 
+// Every read that has been assigned. It has no plant once its sample has been removed.
+data Past { plant: Plant?, number: Int, errors: Int, line: Text }
+
+fn Past.numbered(self) -> Text { @line.replace("\n", " {@number}\n") }
+
 pub type Model {
+  keep_bytes: Int,
+  past: List<Past> = [],
+  resumed: Set<(Lab, Plant)> = Set(),
   samples: List<Sample> = [],
   allowances: Map<(Lab, Plant), Int> = Map(),
   assigned: Int = 0,
@@ -33,7 +45,7 @@ pub type Model {
   unknown_pairs: Map<(Text, Text), Int> = Map(),
 }
 
-pub fn Model.new() -> Model { Model {} }
+pub fn Model.new(keep_bytes: Int) -> Model { Model { keep_bytes } }
 
 fn wrong_letters(a: Str, b: Str) -> Int { [0, 1, 2, 3].count(at => a[at] != b[at]) }
 
@@ -57,7 +69,13 @@ pub fn Model.take_step(edit self, step: Step) -> Exchange? {
       sample = try @samples.first_where(each => each.plant == plant)
       @subscribe(lab, Sample { ..sample, errors })
     }
+    :resume(lab, plant, tag, errors, back) => {
+      sample = @samples.first_where(each => each.plant == plant)
+        else Sample { plant, first: tag.text, second: tag.text, errors }
+      @resume(lab, Sample { ..sample, errors }, back.map(count => max(sample.reads - count, 0)))
+    }
     :unsubscribe(lab, plant) => {
+      @resumed.swap_remove((lab, plant))
       reply = if @allowances.swap_remove((lab, plant)) is none {
         "ERR not_subscribed\n"
       } else {
@@ -69,6 +87,7 @@ pub fn Model.take_step(edit self, step: Step) -> Exchange? {
     :remove(lab, plant) => Exchange { lab, line: "REMOVE {plant.name}", reply: @remove(plant) }
     :disconnect(lab) => {
       @allowances.retain((key, _) => key.0 != lab)
+      @resumed.retain(key => key.0 != lab)
       none
     }
   }
@@ -85,6 +104,43 @@ fn Model.subscribe(edit self, lab: Lab, wanted: Sample) -> Exchange {
 
   @allowances[(lab, wanted.plant)] = wanted.errors
   Exchange { lab, line, reply: "OK\n" }
+}
+
+fn Model.resume(edit self, lab: Lab, wanted: Sample, number: Int?) -> Exchange {
+  word = number.map(given => "{given}") else "oldest"
+  line = "RESUME {wanted.plant.name} {wanted.first} {wanted.second} {wanted.errors} {word}"
+  oldest = @oldest(wanted.plant)
+  after = number else oldest
+  if @refusal(wanted) is some(reply) { return Exchange { lab, line, reply } }
+  if @allowances.has((lab, wanted.plant)) {
+    return Exchange { lab, line, reply: "ERR already_subscribed\n" }
+  }
+
+  if after > wanted.reads {
+    return Exchange { lab, line, reply: "ERR ahead {wanted.reads}\n" }
+  }
+
+  if after < oldest { return Exchange { lab, line, reply: "ERR gone {oldest}\n" } }
+
+  _ = @subscribe(lab, wanted)
+  @resumed.add((lab, wanted.plant))
+  owed = @past.filter(each => {
+    each.plant == wanted.plant and each.number > after and each.errors <= wanted.errors
+  })
+
+  replayed = owed.map(each => each.numbered()).join("")
+  Exchange { lab, line, reply: "{replayed}OK after={after} through={wanted.reads}\n" }
+}
+
+// The highest number of the plant's that isn't kept, or 0.
+fn Model.oldest(self, plant: Plant) -> Int {
+  var bytes = 0
+  for each in reverse @past {
+    bytes += each.line.size
+    if bytes > @keep_bytes and each.plant == plant { return each.number }
+  }
+
+  0
 }
 
 fn Model.refusal(self, wanted: Sample) -> Text? {
@@ -106,6 +162,10 @@ fn Model.remove(edit self, plant: Plant) -> Text {
   if not @samples.any(each => each.plant == plant) { return "ERR no_such_sample\n" }
   if @subscribers(plant) > 0 { return "ERR has_subscribers\n" }
   @samples.retain(each => each.plant != plant)
+  for edit each in @past {
+    if each.plant == plant { each.plant = none }
+  }
+
   "OK\n"
 }
 
@@ -135,9 +195,13 @@ fn Model.publish(edit self, edit round: Round, first: Str, second: Str) {
     if max(a, b) > sample.errors { continue }
     owners += 1
     sample.reads += 1
+    line = "READ {sample.plant.name} {id} {a} {b} GTN efg\n"
+    past = Past { plant: sample.plant, number: sample.reads, errors: max(a, b), line }
+    @past.push(past)
     for lab in Lab.all {
       if @allowances.get((lab, sample.plant)) is some(allowed) and max(a, b) <= allowed {
-        round.delivered[Int(lab)].add("READ {sample.plant.name} {id} {a} {b} GTN efg\n")
+        is_numbered = @resumed.has((lab, sample.plant))
+        round.delivered[Int(lab)].add(if is_numbered { past.numbered() } else { line })
       }
     }
   }
