@@ -718,6 +718,134 @@ test "a removed sample's reads are never replayed, and its name starts again fro
   })
 }
 
+// ## Catching up
+
+// Publishes that many large reads of oak, whose ids are their numbers. "lab" then resumes from 0
+// and sends `later`, but isn't reading.
+fn stall_in_replay(count: Int, later: Str = "") {
+  register("oak AAAA CCCC")
+  publish_large(1, count + 1, () => {})
+  _ = write_bytes_until("lab", "RESUME oak AAAA CCCC 0 0\n{later}", 0s, _ => true)
+  wait(1s)
+}
+
+// Returns each read's sample and last word, and any other line whole.
+fn last_words(text: Str) -> List<Text> {
+  text.lines().map(line => match line.words().list() {
+    ["READ", sample, .., last] => "{sample} {last}"
+    else => Text(line)
+  })
+}
+
+fn oak_numbers(from: Int, through: Int) -> List<Text> {
+  List.filled_by(through - from + 1, at => "oak {from + at}")
+}
+
+test "a laboratory that's catching up is a subscriber, and may be owed more than an outbox holds" {
+  set_time_limit(120s)
+  with_server(30_000_000, () => {
+    stall_in_replay(3, later: "UNSUBSCRIBE oak\n")
+    publish_large(4, 41, () => {})
+    expect send("monitor", "REMOVE oak\nSAMPLES\n")
+      == "ERR has_subscribers\nOK 1\nSAMPLE oak AAAA CCCC errors=1 reads=40 subscribers=1\n"
+    expect last_words(receive("lab")) == oak_numbers(1, 40) + ["OK after=0 through=40", "OK"]
+  })
+}
+
+test "its other samples' reads keep coming" {
+  with_server(30_000_000, () => {
+    expect send("lab", "SUBSCRIBE elm GGGG TTTT 0\n") == "OK\n"
+    stall_in_replay(3)
+    publish(["GGGGATTTT"])
+    expect last_words(receive("lab"))
+      == ["oak 1", "elm I", "oak 2", "oak 3", "OK after=0 through=3"]
+  })
+}
+
+test "its stream ends where a read that it's owed has been dropped" {
+  with_server(2_000_000, () => {
+    expect send("lab", "SUBSCRIBE elm GGGG TTTT 0\n") == "OK\n"
+    stall_in_replay(3)
+    publish_large(4, 6, () => { publish(["GGGGATTTT"]) })
+    expect last_words(receive("lab")) == ["oak 1", "elm I", "elm I", "BYE too_slow"]
+    expect send("again", "RESUME oak AAAA CCCC 0 1\n") == "ERR gone 2\n"
+  })
+}
+
+test "it carries on if only reads that it has been sent are dropped" {
+  with_server(2_000_000, () => {
+    stall_in_replay(3)
+    publish_large(4, 5, () => {})
+    expect last_words(receive("lab")) == oak_numbers(1, 4) + ["OK after=0 through=4"]
+  })
+}
+
+test "a shutdown ends its replay early" {
+  with_server(30_000_000, () => {
+    stall_in_replay(3)
+    tasks.all(send_sigterm, () => {
+      wait(1s)
+      expect last_words(receive("lab")) == ["oak 1", "BYE shutdown"]
+    })
+  })
+}
+
+test "once it has caught up it can fall too far behind, and then resume again" {
+  set_time_limit(120s)
+  with_server(30_000_000, () => {
+    expect send("lab", "RESUME oak AAAA CCCC 0 0\n") == "OK after=0 through=0\n"
+    publish_large(1, 37, () => {})
+    expect last_words(receive("lab")) == oak_numbers(1, 34) + ["BYE too_slow"]
+    expect last_words(send("again", "RESUME oak AAAA CCCC 0 34\n"))
+      == oak_numbers(35, 36) + ["OK after=34 through=36"]
+  })
+}
+
+test "laboratories that resume while the machine publishes get each read once" {
+  set_time_limit(120s)
+  with_server(1_000_000, () => {
+    register("oak AAAA CCCC")
+    line = "READ r AAAA{"G".repeat(20_000)}CCCC {"I".repeat(20_008)}\n"
+    confirm(line.repeat(3))
+    for lab in ["lab-0", "lab-1"] { _ = send(lab, "STATS\n") }
+    (starts, _) = simulate(
+      only: [],
+      () => tasks.all(
+        () => tasks.map_index(2, after => send("lab-{after}", "RESUME oak AAAA CCCC 0 {after}\n")),
+        () => confirm(line.repeat(3)),
+      ),
+    )
+
+    for after, start in starts {
+      received = last_words(start + receive("lab-{after}"))
+      expect [3, 4, 5, 6].any(through => {
+        received
+          == oak_numbers(after + 1, through)
+            + ["OK after={after} through={through}"]
+            + oak_numbers(through + 1, 6)
+      })
+    }
+  })
+}
+
+test "with nothing kept, a resume that races with a read is either refused or sent it" {
+  with_oak_subscriber(() => {
+    expect send("resumer", "SUBSCRIBE {elm} 0\n") == "OK\n"
+    confirm("")
+    (start, _) = simulate(
+      only: [],
+      () => tasks.all(
+        () => send("resumer", "{elm_read("e")}RESUME {oak} 1 0\n"),
+        () => confirm(oak_read("a")),
+      ),
+    )
+
+    received = last_words(start + receive("resumer"))
+    expect received == ["elm ABCDEFG", "ERR gone 1"]
+      or received == ["elm ABCDEFG", "OK after=0 through=0", "oak 1"]
+  })
+}
+
 // ## Connections
 
 test "a line that isn't a command closes the connection" {
