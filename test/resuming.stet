@@ -1,0 +1,133 @@
+// Has laboratories resume during runs of real size.
+import tasks
+import ./client { Client, with_broker }
+
+const oak = "oak ACGTACGA TTGGCCAC"
+const elm = "elm GGGGTTTT CCCCAAAA"
+const letters = "GATTACAGAT".repeat(15)
+const scores = "ABCDEFGHIJ".repeat(15)
+
+fn main() {
+  with_broker(8, keep_bytes: 400_000_000, resume_after_cut_off)
+  with_broker(8, keep_bytes: 50_000_000, lose_owed_reads)
+  with_broker(8, keep_bytes: 1_000_000_000, replay_a_gigabyte)
+}
+
+// Each read's id is its number. The machine has sent nothing else.
+fn publish_oak(edit machine: Client, from: Int, through: Int) {
+  for first in from..=through by 1_000 {
+    var lines = ""
+    for id in first..=min(first + 999, through) {
+      lines.add("READ {id} ACGTACGA{letters}TTGGCCAC IIIIIIII{scores}IIIIIIII\n")
+    }
+
+    machine.send(lines)
+  }
+
+  machine.ask(
+    "STATS",
+    "OK received={through} assigned={through} unassigned=0 unknown=0 short=0 malformed=0",
+  )
+}
+
+fn numbered(number: Int) -> Text { "READ oak {number} 0 0 {letters} {scores} {number}" }
+
+// Takes the reads after `after`, up to the first line that isn't the next one. Returns the last
+// number, and that line.
+fn take_unbroken(edit lab: Client, after: Int) -> (Int, Text) {
+  var last = after
+  loop {
+    line = lab.next_line()
+    if line != numbered(last + 1) { return (last, line) }
+    last += 1
+  }
+}
+
+fn take_until_cut_off(edit lab: Client, after: Int) -> Int {
+  (last, line) = take_unbroken(edit lab, after)
+  if line != "BYE too_slow" { panic("after read {last} came {line.first_bytes(40)}") }
+  last
+}
+
+fn register_oak(edit client: Client) {
+  client.ask("SUBSCRIBE {oak} 1", "OK")
+  client.ask("UNSUBSCRIBE oak", "OK")
+}
+
+fn resume_after_cut_off() {
+  var machine = Client(), lab = Client()
+  lab.ask("RESUME {oak} 1 0", "OK after=0 through=0")
+  publish_oak(edit machine, 1, 500_000)
+  after = take_until_cut_off(edit lab, 0)
+  if after == 0 { panic("it got no reads") }
+
+  tasks.all(
+    () => publish_oak(edit machine, 500_001, 1_000_000),
+    () => resume_with_pause(after, last: 1_000_000),
+  )
+}
+
+fn resume_with_pause(after: Int, last: Int) {
+  var lab = Client()
+  lab.ask("RESUME {oak} 1 {after}", numbered(after + 1))
+  _ = tasks.sleep(5s)
+  (through, reply) = take_unbroken(edit lab, after + 1)
+  if reply != "OK after={after} through={through}" {
+    panic("after read {through} came {reply.first_bytes(40)}")
+  }
+
+  for number in through + 1..=last { lab.expect_line(numbered(number)) }
+  lab.ask("UNSUBSCRIBE oak", "OK")
+}
+
+fn lose_owed_reads() {
+  var machine = Client(), lab = Client(), again = Client()
+  register_oak(edit machine)
+  publish_oak(edit machine, 1, 150_000)
+  lab.ask("RESUME {oak} 1 0", numbered(1))
+  publish_oak(edit machine, 150_001, 450_000)
+  last = take_until_cut_off(edit lab, 1)
+
+  // Without their numbers, the latest lines are all this long.
+  kept = 50_000_000 / "READ oak 450000 0 0 {letters} {scores}\n".size
+  again.ask("RESUME {oak} 1 {last}", "ERR gone {450_000 - kept}")
+}
+
+// A laboratory is owed just the last read that's kept, and then all the others, which are then
+// removed. Nobody else waits for any of that.
+fn replay_a_gigabyte() {
+  var machine = Client(), lab = Client()
+  count = 3_200_000
+  register_oak(edit machine)
+  tasks.cancel_when(() => {
+    publish_oak(edit machine, 1, count)
+    machine.ask("SUBSCRIBE {elm} 0", "OK")
+    machine.ask("READ e GGGGTTTTGCCCCAAAA IIIIIIIIIIIIIIIII", "READ elm e 0 0 G I")
+    lab.ask("RESUME {elm} 0 0", "READ elm e 0 0 G I 1")
+    lab.expect_line("OK after=0 through=1")
+
+    lab.send("RESUME {oak} 1 oldest\n")
+    first = lab.next_line().words().last()?.to_int() else panic("the read has no number")
+    if first == 1 or first > 200_000 { panic("a gigabyte back isn't at {first}") }
+    if take_unbroken(edit lab, first) != (count, "OK after={first - 1} through={count}") {
+      panic("the replay has a gap")
+    }
+
+    lab.ask("UNSUBSCRIBE oak", "OK")
+    lab.ask("REMOVE oak", "OK")
+  }, watch_for_pauses)
+}
+
+fn watch_for_pauses() {
+  var monitor = Client() catch _ { panic("the monitor couldn't connect") }
+  while tasks.sleep(10ms) is :woke {
+    asked_at = Clock.monotonic()
+    monitor.ask("UNKNOWN", "OK 0") catch reason {
+      if tasks.is_canceled() { return }
+      panic("the monitor's connection ended: {reason}")
+    }
+
+    pause = Clock.monotonic() - asked_at
+    if pause > 333ms { panic("a client was held up for {pause}") }
+  }
+}
