@@ -55,12 +55,16 @@ pub spec fn with_number(line: [u8], number: Int) -> [u8] {
 }
 
 pub fn Delivery.numbered_line(self, number: Size) -> Frozen<List<u8>> {
+  claim result.value == with_number(@line.value, number)
+
   var bytes = List<u8>()
   add_numbered(edit bytes, @line.value, number)
   Frozen.of(bytes)
 }
 
 pub fn add_numbered(edit bytes: List<u8>, line: [u8], number: Size) {
+  claim bytes == old bytes + with_number(line, number)
+
   bytes.extend(line[..line.size - 1])
   bytes.extend(" {number}\n")
 }

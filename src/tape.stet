@@ -25,6 +25,27 @@ pub fn Page.line(self, entry: Entry) -> [u8] {
   @lines[entry.offset..Int(entry.offset) + entry.size]
 }
 
+// Whether the page has just the reads that are at its positions in `history`.
+pub spec fn Page.agrees_with(self, history: [Assigned]) -> Bool {
+  @start + @entries.size <= history.size
+    and every at in 0..@entries.size { is_packed(history[@start + at], @entries[at], @lines) }
+}
+
+pub spec fn is_packed(assigned: Assigned, entry: Entry, lines: [u8]) -> Bool {
+  entry.describes(assigned)
+    and entry.offset + entry.size <= lines.size
+    and lines[entry.offset..entry.offset + entry.size] == assigned.line.value
+}
+
+pub spec fn Entry.describes(self, assigned: Assigned) -> Bool {
+  @series == assigned.series
+    and @number == assigned.number
+    and @errors == assigned.errors
+    and @size == assigned.line.value.size
+}
+
+pub spec fn size_of(reads: [Assigned]) -> Int { reads.sum(each => each.line.value.size) }
+
 pub type Tape {
   // The reads at these positions are kept, and their lines come to this many bytes.
   pub readonly start: Size = 0,
@@ -39,16 +60,36 @@ pub type Tape {
   loose: Table<Size, Assigned> = Table(),
   next_page: Size = 0,
   loose_bytes: Size = 0,
+
+  // Every read that has been pushed.
+  pub readonly history: ProofOnly<List<Assigned>> = proof_only([]),
+}
+  claim @first_page <= @start <= @end == @history.size and @next_page <= @end
+  claim @bytes == size_of(@history[@start..])
+  claim every position in @next_page..@end { @loose.get(position) == @history[position] }
+  claim every position: Size {
+    if @pages.get(position) is some(page) {
+      page.start == position and page.value.agrees_with(@history)
+    }
+  }
+
+pub fn Tape.new() -> Tape {
+  claim result.history.is_empty()
+
+  Tape {}
 }
 
-pub fn Tape.new() -> Tape { Tape {} }
-
 pub fn Tape.visit_tables(edit self, edit visitor: Visitor) {
+  claim @history == old @history and @start == old @start
+
   @pages.visit(edit visitor)
   @loose.visit(edit visitor)
 }
 
 pub fn Tape.push(edit self, assigned: Assigned) {
+  claim @history == old @history + [assigned] and @start == old @start
+
+  @history = proof_only(@history + [assigned])
   @loose.put(@end, assigned)
   @end += 1
   @bytes += assigned.line.value.size
@@ -62,10 +103,17 @@ pub fn Tape.push(edit self, assigned: Assigned) {
 }
 
 fn Tape.pack_loose(self) -> Page {
+  claim result.start == @next_page and result.agrees_with(@history)
+
   var entries = List<Entry>(), lines = List<u8>()
   entries.reserve(@end - @next_page)
   lines.reserve(@loose_bytes)
   for position in @next_page..@end {
+    invariant entries.size == position - @next_page
+    invariant every at in 0..entries.size {
+      is_packed(@history[@next_page + at], entries[at], lines)
+    }
+
     assigned = @loose.at(position)
     entries.push(assigned.entry(offset: u16(lines.size)))
     lines.extend(assigned.line.value)
@@ -87,6 +135,8 @@ fn Assigned.entry(self, offset: u16) -> Entry {
 // Stops keeping the oldest read, and returns it. Its page is freed along with its last read.
 pub fn Tape.drop_oldest(edit self) -> Entry {
   require @start < @end
+  claim @history == old @history and @start == old @start + 1
+  claim result.describes(@history[old @start])
 
   oldest = if @start >= @next_page {
     @loose.at(@start).entry(offset: 0)
@@ -107,6 +157,8 @@ pub fn Tape.drop_oldest(edit self) -> Entry {
 // Returns the page that starts at `position`, which is 0 or where an earlier page ended. If that
 // page has been freed, it returns the oldest one. The newest page may not be full, or may be empty.
 pub fn Tape.page_from(self, position: Size) -> Frozen<Page> {
+  claim result.value.agrees_with(@history) and result.start <= max(position, @start)
+
   start = max(position, @first_page)
   if start == @next_page { Frozen.of(@pack_loose()) } else { @pages.at(start) }
 }
