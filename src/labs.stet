@@ -186,6 +186,8 @@ pub fn Labs.deliver(edit self, edit tx: Tx, name: Name, delivery: Delivery, numb
       }
     }
 
+    invariant if numbered is some(line) { line.value == with_number(delivery.line.value, number) }
+
     if delivery.errors > subscription.errors { continue }
     match subscription.feed {
       :plain => @outboxes.at_to_edit(lab).add(delivery.line)

@@ -1,14 +1,14 @@
 // The state that all connections share. A change runs on a draft, so if it fails or panics, the
 // state stays as it was and the other connections carry on.
 import shared_state { SharedState, Tx, Visitor }
-import ./archive { Archive, Cursor, Stretch }
+import ./archive { Archive, Cursor, Stretch, owed }
 import ./delivery { Delivery, line_for }
 import ./labs { Feed, LabId, Labs, Subscription }
 import ./outbox { Batch }
 import ./reads { Read }
 import ./refusal { Refusal }
 import ./samples { Name, Registry, Sample, belongs }
-import ./tags { TagLength, differences, max_errors }
+import ./tags { Errors, TagLength, differences, max_errors }
 import ./tally { Tally }
 import ./unknowns { Unknowns }
 
@@ -44,6 +44,15 @@ pub type State {
   // A new sample's count starts at 0.
   claim every name: Name { @registry.samples.has(name) or @archive.newest(name) == 0 }
 
+  // A laboratory that's catching up hasn't passed over the next read that it needs.
+  claim every lab: LabId {
+    every name: Name {
+      if @labs.subscription(lab, name)?.feed is some(:catching_up(cursor)) {
+        cursor.is_within(@archive.reads(name), @archive.end())
+      }
+    }
+  }
+
   // The table of unknown tags has been given just the reads that were counted as unknown.
   claim @unknowns.history.size == @tally.unknown and @unknowns.capacity == 10_000
 
@@ -60,6 +69,10 @@ pub type State {
   }
   claim every method except [publish, remove_sample] {
     every name: Name { @read_count(name) == (old self).read_count(name) }
+  }
+
+  claim every method except [publish, remove_sample] {
+    every name: Name { @archive.reads(name) == (old @archive).reads(name) }
   }
 
 pub fn State.new(tag_length: TagLength, keep_bytes: Size) -> State {
@@ -112,6 +125,15 @@ pub fn State.publish(edit self, edit tx: Tx, parsed: Read?) {
         + Int(parsed is some(whole) and is_near(whole, sample, sample.errors))
   }
 
+  // A replay would have the same line, for just the same laboratories, and only of that sample.
+  claim every name, sample in @registry.samples {
+    if parsed is some(whole) and is_near(whole, sample, sample.errors) {
+      @has_archived(old self, whole, sample)
+    } else {
+      @archive.reads(name) == (old @archive).reads(name)
+    }
+  }
+
   // The tags are counted as unknown exactly when they match no sample.
   claim if parsed is some(whole)
       and whole.tags(@registry.tag_length) is some(seen)
@@ -154,6 +176,16 @@ spec fn State.asked_for(self, lab: LabId, sample: Sample, whole: Read) -> Bool {
     and is_near(whole, sample, allowed)
 }
 
+spec fn State.has_archived(self, earlier: State, whole: Read, sample: Sample) -> Bool {
+  reads = @archive.reads(sample.name)
+  reads.last() is some(newest)
+    and reads == earlier.archive.reads(sample.name) + [newest]
+    and newest.line == line_for(whole, sample)
+    and every allowed: Errors {
+      (newest.errors <= allowed) == is_near(whole, sample, allowed)
+    }
+}
+
 pub fn State.take_batch(edit self, lab: LabId, max_reads: Size) -> Batch {
   claim @labs.has_taken(old @labs, lab, result)
   claim every other: LabId { other == lab or @labs.keeps_outbox(old @labs, other) }
@@ -182,12 +214,12 @@ pub fn State.leave(edit self, lab: LabId) {
 pub fn State.subscribe(edit self, lab: LabId, wanted: Sample) fails Refusal {
   claim succeeds == (old @registry).value.can_register(wanted)
   claim if fails { identical(self, old self) }
+  claim if succeeds { @has_subscribed(old self, lab, wanted) }
+
+  // Only a laboratory that has resumed gets numbers, and it goes on getting them.
   claim if succeeds {
-    @labs.allowance(lab, wanted.name) == wanted.errors
-      and @registry.samples.get(wanted.name) is some(sample)
-      and sample.tags == wanted.tags
-      and sample.errors
-        == max(wanted.errors, (old @registry).samples.get(wanted.name)?.errors else 0)
+    @labs.subscription(lab, wanted.name)?.feed
+      == ((old @labs).subscription(lab, wanted.name)?.feed else :plain)
   }
 
   claim @labs.keeps_others(old @labs, lab, wanted.name)
@@ -196,6 +228,14 @@ pub fn State.subscribe(edit self, lab: LabId, wanted: Sample) fails Refusal {
   @registry = registry_with(@registry, wanted)
   feed = @labs.subscription(lab, wanted.name)?.feed else :plain
   @labs.subscribe(lab, wanted.name, Subscription { errors: wanted.errors, feed })
+}
+
+spec fn State.has_subscribed(self, earlier: State, lab: LabId, wanted: Sample) -> Bool {
+  @labs.allowance(lab, wanted.name) == wanted.errors
+    and @registry.samples.get(wanted.name) is some(sample)
+    and sample.tags == wanted.tags
+    and sample.errors
+      == max(wanted.errors, earlier.registry.samples.get(wanted.name)?.errors else 0)
 }
 
 fn registry_with(take registry: Frozen<Registry>, wanted: Sample) -> Frozen<Registry>
@@ -231,7 +271,8 @@ spec fn State.keeps_other_samples(self, earlier: State, name: Name) -> Bool {
   every other: Name {
     other == name
       or (@registry.samples.get(other) == earlier.registry.samples.get(other)
-        and @read_count(other) == earlier.read_count(other))
+        and @read_count(other) == earlier.read_count(other)
+        and @archive.reads(other) == earlier.archive.reads(other))
   }
 }
 
@@ -245,6 +286,22 @@ pub type After = number(Int) | oldest
 
 // Subscribes the laboratory, which then has to catch up. Returns the number that `from` stands for.
 pub fn State.resume(edit self, lab: LabId, wanted: Sample, from: After) -> Size fails Refusal {
+  claim succeeds
+    == ((old @registry).value.can_register(wanted)
+      and (old @labs).allowance(lab, wanted.name) is none
+      and (from is not :number(number) or (old self).can_resume(wanted.name, number)))
+  claim if fails { identical(self, old self) }
+  claim if fails :ahead(newest) { newest == @read_count(wanted.name) }
+  claim if fails :gone(oldest) { @is_oldest(wanted.name, oldest) }
+  claim if succeeds {
+    @has_subscribed(old self, lab, wanted)
+      and @replayed_through(lab, wanted.name) == result
+      and if from is :number(number) { result == number } else { @is_oldest(wanted.name, result) }
+  }
+
+  claim @labs.keeps_others(old @labs, lab, wanted.name)
+  claim @keeps_other_samples(old self, wanted.name)
+
   registry = registry_with(@registry, wanted)
   if @labs.subscription(lab, wanted.name) is not none { fail :already_subscribed }
 
@@ -264,12 +321,48 @@ pub fn State.resume(edit self, lab: LabId, wanted: Sample, from: After) -> Size 
   after
 }
 
+spec fn State.can_resume(self, name: Name, after: Int) -> Bool {
+  0 <= after <= @read_count(name) and @archive.keeps_after(name, max_errors, after)
+}
+
+spec fn State.is_oldest(self, name: Name, after: Int) -> Bool {
+  @can_resume(name, after) and not @can_resume(name, after - 1)
+}
+
+// This is none unless the laboratory is catching up.
+spec fn State.replayed_through(self, lab: LabId, name: Name) -> Size? {
+  if @labs.subscription(lab, name)?.feed is some(:catching_up(cursor)) {
+    cursor.after
+  } else {
+    none
+  }
+}
+
 // The next lines of a replay. If they're its last, `through` is the sample's newest number.
 pub data Replayed { bytes: List<u8>, through: Size? }
 
 // Returns none if a read that the laboratory is owed is no longer kept. The step that catches up
 // also makes the subscription live, so that no read can come between the two.
 pub fn State.catch_up(edit self, lab: LabId, name: Name) -> Replayed? {
+  spec after = (old self).replayed_through(lab, name) else 0
+  spec allowed = (old @labs).allowance(lab, name) else 0
+  claim (result is not none) == @archive.keeps_after(name, allowed, after)
+
+  // It's sent just what it's owed from where it was to where it now is.
+  claim if result is some(replayed) {
+    through = @replayed_through(lab, name) else @read_count(name)
+    after <= through and replayed.bytes == owed(@archive.reads(name), allowed, after, through)
+  }
+
+  // It's told that it has caught up exactly when its reads begin to come live, with their numbers.
+  claim if result?.through is some(newest) {
+    newest == @read_count(name) and @labs.subscription(lab, name)?.feed is some(:numbered)
+  } else {
+    @replayed_through(lab, name) is not none
+  }
+
+  claim @labs.allowance(lab, name) == allowed and @labs.keeps_others(old @labs, lab, name)
+
   some(Subscription { errors, feed: :catching_up(from) }) = @labs.subscription(lab, name)
     else panic("only the laboratory's own task changes its subscriptions")
 

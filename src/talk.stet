@@ -54,6 +54,7 @@ pub fn handle_connection(edit connection: listener.Connection) {
   // There's no way around the claims on these functions and their callers.
   claim never uses State.publish except [publish]
   claim never uses State.take_batch except [send_backlog]
+  claim never uses State.catch_up except [send_replay]
 
   member = Member { lab: shared_state.change(Broker, (state, _) => state.join()) }
   converse_until_shutdown(edit connection, member.lab) catch Farewell(reason) {
@@ -65,6 +66,8 @@ pub fn handle_connection(edit connection: listener.Connection) {
 fn converse_until_shutdown(edit connection: listener.Connection, lab: LabId) {
   // A connection never changes another's subscriptions, or takes another's reads.
   claim before State.subscribe(_, subscriber, _) { subscriber == lab }
+  claim before State.resume(_, subscriber, _, _) { subscriber == lab }
+  claim before State.catch_up(_, subscriber, _) { subscriber == lab }
   claim before State.unsubscribe(_, subscriber, _) { subscriber == lab }
   claim before State.take_batch(_, taker, _) { taker == lab }
 
@@ -208,21 +211,47 @@ fn apply(change: pure fn(edit State) fails Refusal) -> Reply {
 
 // Sends the reads that the laboratory is owed, as fast as it takes them, and then the reply.
 fn send_replay(edit connection: listener.Connection, lab: LabId, name: Name, after: Size) {
+  // Each step's lines are sent as they are, once, before the next step or the reply.
+  claim before send_step(_, bytes) {
+    last catch_up returned some(replayed) and bytes == replayed.bytes
+  }
+
+  claim before catch_up(_, _) { send_step.calls.size == catch_up.calls.size }
+  claim before protocol.resume_reply(_, through) {
+    send_step.calls.size == catch_up.calls.size
+      and last catch_up returned some(replayed)
+      and replayed.through == through
+  }
+
+  // The stream ends unless it has caught up.
+  claim if succeeds { protocol.resume_reply called and send_step never failed }
+
   loop {
     // Once it has caught up, the sample's new reads go to the outbox, and have to follow these. So
     // there's no wait before send_backlog counts the other samples' reads.
     step = catch_up(lab, name)
     send_backlog(edit connection, lab)
     replayed = step else fail Farewell.too_slow
-    connection.send(replayed.bytes)
+    send_step(edit connection, replayed.bytes)
     if replayed.through is some(newest) {
       return connection.send(protocol.resume_reply(after, newest))
     }
 
-    connection.flush()
     if not tasks.yield_now() { fail listener.EndReason.draining }
     fail_if_shutting_down()
   }
+}
+
+// Nothing is held back, since the next step that has any lines may be a long way off.
+fn send_step(edit connection: listener.Connection, bytes: [u8]) {
+  claim if succeeds {
+    listener.Connection.send.calls.size == 1 and listener.Connection.send never failed
+  }
+
+  claim before listener.Connection.send(_, sent) { sent == bytes }
+
+  connection.send(bytes)
+  connection.flush()
 }
 
 fn catch_up(lab: LabId, name: Name) -> Replayed? {
