@@ -3,7 +3,7 @@ import shared_state { Table, Visitor }
 import ./delivery { Delivery, add_numbered, with_number }
 import ./samples { Name }
 import ./tags { Errors, max_errors }
-import ./tape { Assigned, Entry, Page, SeriesId, Tape, is_packed, size_of }
+import ./tape { Assigned, Page, SeriesId, Tape, size_of }
 
 // A stretch of a replay ends once it suits one write, or has looked through this many pages. So it
 // takes under a millisecond.
@@ -57,6 +57,7 @@ pub type Archive {
 // Without a store, every read is at position 0.
 spec fn Archive.first_kept(self) -> Int { @store?.tape.start else 1 }
 
+// Whether `dropped` is what its comment says, if the tape's reads are kept from `first_kept` on.
 spec fn Series.knows_dropped(self, first_kept: Int) -> Bool {
   every allowed in 0..=max_errors {
     newest = @dropped[allowed]
@@ -69,6 +70,7 @@ spec fn Series.knows_dropped(self, first_kept: Int) -> Bool {
   }
 }
 
+// Whether ids and names lead to each other, and the next position is free to be a new series' id.
 spec fn Store.is_indexed_by(self, all: Table<Name, Series>) -> Bool {
   (every name: Name {
     if all.get(name) is some(series) {
@@ -144,7 +146,6 @@ proof fn kept_from_start(archive: Archive, name: Name) {
         == (position >= store.tape.start)
     } by {
       later_is_smaller(store.tape.history, position, store.tape.start - 1)
-      later_is_smaller(store.tape.history, store.tape.start, position)
     }
   }
 }
@@ -380,6 +381,7 @@ pub fn Archive.replay(self, name: Name, errors: Errors, from: Cursor) -> Stretch
   stretch
 }
 
+// Adds what the page has of the series. `first` is the number that the stretch began after.
 fn Stretch.add_page(
   edit self,
   page: Page,
@@ -399,10 +401,10 @@ fn Stretch.add_page(
     invariant old @cursor.after <= @cursor.after <= series.reads.size
     invariant @cursor.after == series.reads.size
       or page.start + at <= series.reads[@cursor.after].position
-    invariant @bytes == owed(series.reads, errors, first, @cursor.after)
 
-    prove is_packed(history[page.start + at], entry, page.lines)
     if entry.series != series.id or entry.number <= @cursor.after { continue }
+
+    // There's no gap, since the series is in order and its next read isn't before this position.
     prove entry.number == @cursor.after + 1
     if entry.errors <= errors { add_numbered(edit @bytes, page.line(entry), entry.number) }
     @cursor.after = entry.number

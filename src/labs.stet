@@ -203,7 +203,7 @@ pub fn Labs.deliver(edit self, edit tx: Tx, name: Name, delivery: Delivery, numb
   }
 }
 
-spec fn Labs.wants(self, lab: LabId, name: Name, errors: Int) -> Bool {
+pub spec fn Labs.wants(self, lab: LabId, name: Name, errors: Int) -> Bool {
   @is_live(lab, name) and @allowance(lab, name) is some(allowed) and errors <= allowed
 }
 

@@ -153,6 +153,16 @@ pub fn State.publish(edit self, edit tx: Tx, parsed: Read?) {
   @tally.count(:assigned)
   delivery = Delivery(whole, seen, sample)
   number = @archive.add(sample.name, delivery)
+
+  // The read is near no other sample, so only this one's subscribers asked for it.
+  prove every lab: LabId {
+    every _, other in @registry.samples {
+      if @asked_for(lab, other, whole) {
+        other == sample and @labs.wants(lab, sample.name, delivery.errors)
+      }
+    }
+  }
+
   @labs.deliver(edit tx, sample.name, delivery, number)
 }
 

@@ -31,7 +31,7 @@ pub spec fn Page.agrees_with(self, history: [Assigned]) -> Bool {
     and every at in 0..@entries.size { is_packed(history[@start + at], @entries[at], @lines) }
 }
 
-pub spec fn is_packed(assigned: Assigned, entry: Entry, lines: [u8]) -> Bool {
+spec fn is_packed(assigned: Assigned, entry: Entry, lines: [u8]) -> Bool {
   entry.describes(assigned)
     and entry.offset + entry.size <= lines.size
     and lines[entry.offset..entry.offset + entry.size] == assigned.line.value
@@ -110,9 +110,6 @@ fn Tape.pack_loose(self) -> Page {
   lines.reserve(@loose_bytes)
   for position in @next_page..@end {
     invariant entries.size == position - @next_page
-    invariant every at in 0..entries.size {
-      is_packed(@history[@next_page + at], entries[at], lines)
-    }
 
     assigned = @loose.at(position)
     entries.push(assigned.entry(offset: u16(lines.size)))
