@@ -1,11 +1,11 @@
 # Sequencer reads by barcode
 
-A broker that sorts a sequencer's live output among laboratories. Each read begins with one tag and ends with another, and the pair says which sample it's from. The broker finds the sample in spite of a few wrong letters, trims the tags, and copies the read to that sample's subscribers. It refuses a subscription whose tags could be confused with another sample's.
+A broker that sorts a sequencer's live output among laboratories. Each read begins with one tag and ends with another, and the pair says which sample it's from. The broker finds the sample in spite of a few wrong letters, trims the tags, and copies the read to that sample's subscribers. It refuses a subscription whose tags could be confused with another sample's. A laboratory that drops can resume where it left off.
 
     stet build
-    tmp/main --listen 127.0.0.1:7000 --tag-length 8
+    tmp/main --listen 127.0.0.1:7000 --tag-length 8 --keep-bytes 100000000
 
-Tags have 4 to 32 letters, and 8 by default. Nothing is saved. There's no sign-in, so listen only where you trust everyone who can connect.
+Tags have 4 to 32 letters, and 8 by default. `--keep-bytes` is how much of the latest reads to keep in memory for resuming, and is 0 by default. Nothing is saved. There's no sign-in, so listen only where you trust everyone who can connect.
 
 Connect the machine first, before the laboratories. It has no port or reserved place of its own, so a full broker would turn it away.
 
@@ -39,21 +39,58 @@ Everything is a line of text, over TCP. Any client may send any of these. A line
 |-|-|
 | `READ id letters scores` | Publishes a read. The letters are A, C, G, T or N, and each has a score, which is one printable character as in FASTQ. It never gets a reply, so send `STATS` to confirm that your reads were taken. |
 | `SUBSCRIBE sample first second errors` | Subscribes this connection, and registers the sample if it's new. `errors` is how many letters of each tag may be wrong, from 0 to 3. |
+| `RESUME sample first second errors after` | Subscribes in the same way, but first sends the reads numbered above `after`. See [Resuming](#resuming). |
 | `UNSUBSCRIBE sample` | Stops that sample's reads. So does closing the connection. The sample stays registered. |
 | `REMOVE sample` | Frees the name and tags of a sample that has no subscribers. |
 | `STATS` | Counts the reads. An unassigned one is `unknown` (its tags match no sample), `short` (it has no letters between its tags) or `malformed`. |
 | `SAMPLES` | Replies `OK n`, and then n lines of `SAMPLE name first second errors=… reads=… subscribers=…`. |
 | `UNKNOWN [n]` | Replies `OK n`, and then the commonest unknown pairs as `UNKNOWN first second reads=… at_most=… hint`. It lists up to 20, or up to n, which may be from 1 to 10,000. `UNKNOWN 10000` lists every pair that the broker keeps. |
 
-A subscriber is sent `READ sample id first_errors second_errors letters scores` for each read that's within the errors it allowed. A reply comes after the reads that were published before its command, and before the rest. The one exception is a long `UNKNOWN` list: if 50,000 reads or 8 MiB pile up for the asker while it's being made, they're sent ahead of it. A client that both publishes and subscribes has to keep reading while it sends.
+A subscriber is sent `READ sample id first_errors second_errors letters scores` for each read that's within the errors it allowed. A reply comes after the reads that were published before its command, and before the rest. There are two exceptions. `RESUME` replies once it has caught up. And with a long `UNKNOWN` list, if 50,000 reads or 8 MiB pile up for the asker while it's being made, they're sent ahead of it. A client that both publishes and subscribes has to keep reading while it sends.
 
 A refused command gets `ERR` and a reason, and changes nothing:
 - `confusable other first second`: a read with those tags would match both your sample and `other`. To be told apart, two samples need one tag that differs in more letters than their errors added together.
 - `other_tags first second`: the name is registered with those tags.
+- `already_subscribed`, `ahead T` and `gone G`, which are for `RESUME`.
 - `tag_length n`, `too_many_samples`, `not_subscribed`, `no_such_sample` and `has_subscribers`.
-- `bad_arguments`, `bad_name`, `bad_tags`, `bad_errors` and `bad_limit`.
+- `bad_arguments`, `bad_name`, `bad_tags`, `bad_errors`, `bad_number` and `bad_limit`.
 
 When the broker ends a connection, it sends `BYE` and one of `too_slow`, `not_a_command`, `too_long`, `full` and `shutdown`, if the client is still reading. Silence never ends a connection, but a client that reads nothing for 60 seconds while output is waiting is dropped.
+
+### Resuming
+Each sample's assigned reads are numbered from 1, so the newest has the number that `SAMPLES` gives as `reads=`. With `--keep-bytes N`, a read is kept while it and all later assigned reads, of any sample, come to N bytes at most. Each counts as the line that `SUBSCRIBE` would deliver, with its newline.
+
+In `RESUME`, `after` is the last number that you have, or 0, or `oldest` for the lowest that would be accepted. You're sent the later reads that are within your errors, including those that arrive meanwhile, then `OK after=A through=T`, and then live reads. Each has its number as one more word, until you unsubscribe. A later `SUBSCRIBE` only changes the errors. So begin with `RESUME … 0`, to have a number if you drop.
+
+Following on from the example above, this misses two reads, and gets them on a new connection:
+
+    cat >&3 <<'END'
+    UNSUBSCRIBE oak
+    READ r3 ACGTACGAGATTACATTGGCCAC IIIIIIIIABCDEFGIIIIIIII
+    READ r4 ACGTACGAGATTACATTGGCCAC IIIIIIIIABCDEFGIIIIIIII
+    STATS
+    END
+    head -n 2 <&3 >/dev/null
+    exec 3<>/dev/tcp/127.0.0.1/7000
+    echo 'RESUME oak ACGTACGA TTGGCCAC 1 1' >&3
+    head -n 3 <&3
+
+That prints:
+
+    READ oak r3 0 0 GATTACA ABCDEFG 2
+    READ oak r4 0 0 GATTACA ABCDEFG 3
+    OK after=1 through=3
+
+**After a restart, or once a sample has been removed, its old numbers mean nothing.** It starts again from 1, and the broker can't tell an old number from a new one, so resuming from one could skip reads without a word. Resume from 0 then. A removed sample's reads are never replayed, though they still count toward N.
+
+A refusal sends no reads. The first of these that applies is given:
+1. A badly written argument. `bad_number` means that `after` is neither `oldest` nor 1 to 18 digits.
+2. The other refusals of `SUBSCRIBE`.
+3. `already_subscribed`, if this connection subscribes to the sample.
+4. `ahead T`, if `after` is above the newest number, T.
+5. `gone G`, if any read above `after` is no longer kept, whatever its errors. G is the lowest number that would be accepted.
+
+While you catch up you count as a subscriber. Your later lines wait, but your other samples' reads keep coming. The reads that you're owed don't count toward the limit on falling behind, but if one stops being kept before its turn, your stream ends there with `BYE too_slow`. A shutdown may end it with `BYE shutdown` and no `OK`.
 
 ### Hints about unknown tags
 | Hint | The tags look like |
@@ -73,12 +110,16 @@ A run has up to 10,000 samples. A line has up to 1 MiB, a read's id 256 characte
 
 The broker takes one connection for each 60 MiB of its memory limit, or of the machine's memory, so 17 in 1 GiB. Any more get `BYE full`, even if one is the machine.
 
+`--keep-bytes N` sets aside five times N first, so the broker needs at least 5 × N + 120 MiB, which is a little over 5 GB to keep a gigabyte. An N that leaves room for fewer than two connections is a bad option. The five is for the shortest reads, which take about three times N, and some headroom. Reads of 150 letters take about 1.2 times N. To set the memory limit, use the environment variable `STET_MEMORY`, as in `STET_MEMORY=8G`.
+
+With a gigabyte kept, replaying all of it took about a second, and paused the other clients for a few milliseconds. A `RESUME` that's owed anything looks through the kept reads from the oldest, which takes about 10 ms a gigabyte, or 250 ms if they have one letter each.
+
 With 384 samples and reads of about 160 letters, it sorted about 200,000 reads a second on one core, in under 10 MB. With 10,000 samples, tags of 32 letters and 3 errors, it sorted 60,000, and registering them all took 15 seconds. `UNKNOWN 10000` then takes about three seconds on a second thread, and pauses the other clients for about 10 ms. The asker's own later lines wait for it, so don't ask on the machine's connection.
 
 ## What's proved
 **Samples**
 - Whatever a read's tags are, they match at most one registered sample.
-- A subscription with tags of the right length is accepted exactly when no possible read could match both it and another sample, its name isn't taken by other tags, and there's room. A removal is accepted exactly when the sample is registered and has no subscribers. A refusal changes nothing, and no change touches another sample or another laboratory's subscriptions.
+- A `SUBSCRIBE` with tags of the right length is accepted exactly when no possible read could match both it and another sample, its name isn't taken by other tags, and there's room. A removal is accepted exactly when the sample is registered and has no subscribers. A refusal changes nothing, and no change touches another sample or another laboratory's subscriptions.
 - A subscriber's sample is always registered, keeps its tags, and allows at least the errors that the subscriber was granted.
 - The index never misses: a well-formed read with letters between its tags is counted as assigned exactly when its tags match a registered sample. Looking one up never panics.
 
@@ -90,9 +131,17 @@ With 384 samples and reads of about 160 letters, it sorted about 200,000 reads a
 - The line that's made for subscribers is exactly the one described above, with the sample's name, the read's id, each tag's errors, the letters between the tags, and the scores from those same places. Nothing in a read can make it two lines.
 
 **Delivery**
-- A read is offered once to the outbox of each laboratory that subscribes to its sample and allows that many errors, and to no other. Nothing else adds to an outbox.
+- A read is offered once to the outbox of each laboratory that subscribes to its sample and allows that many errors, unless it's still catching up, and to no other. It has its number added for those that resumed. Nothing else adds to an outbox.
 - It goes at the end, unless that would pass 100,000 reads or 16 MiB. After that the outbox takes no more. Reads leave from the front, so what leaves has no gap, repeat or change of order.
 - A connection takes only from its own outbox, and passes each batch whole to its socket before it takes the next.
+
+**Resuming**
+- An assigned read gets its sample's next number, and is recorded for that sample alone, with the line and the errors that it has live. A removed sample's record starts again empty.
+- A `RESUME` is accepted exactly when `SUBSCRIBE` would be, the connection doesn't subscribe to the sample, `after` isn't above the newest number, and every later read is kept by the rule above. The numbers in `ahead` and `gone`, and for `oldest`, are the ones described. A refusal changes nothing.
+- Each step of a replay gives exactly the lines of the sample's reads that are within the errors, from where the last step ended, in order and with their numbers. It fails exactly when one that's still owed is no longer kept.
+- The step that reaches the newest number also starts the live reads, so none is missed or repeated between the two. Two steps or replays that meet at a number add up to just what one would have sent.
+- A connection passes each step's lines whole to its socket before it takes the next step or words the `OK`. That the live reads come after those is only tested.
+- Replaying changes no count.
 
 **Unknown tags**
 - For each pair that's listed, the true count is between `reads` and `at_most`, and `reads` is short by less than one in 10,000 of the unknown reads.
@@ -103,15 +152,17 @@ With 384 samples and reads of about 160 letters, it sorted about 200,000 reads a
 They start from a line that has been read, and end with the bytes that are passed to the socket, or with the numbers that a reply is made from. They take it on trust that Stet's `shared_state` commits each change whole and one at a time, and that its listener reads and sends bytes faithfully. Apart from parsing a read and looking up its sample, they don't rule out a panic, such as at a memory limit. A panic ends that connection, and drops the change that it was making.
 
 ## What's checked at run time
-A laboratory has to be connected when it subscribes, has to have no subscriptions left when it's forgotten, and can't take more reads than are waiting. The table of unknown pairs has to give as many pairs as it holds, which the proof about `UNKNOWN 10000` relies on. Only a bug could break those, and it would panic.
+A laboratory has to be connected when it subscribes, has to have no subscriptions left when it's forgotten, and can't take more reads than are waiting. The table of unknown pairs has to give as many pairs as it holds, which the proof about `UNKNOWN 10000` relies on. A replay has to belong to a laboratory that's catching up, and the kept read or page that's looked up has to be there. Only a bug could break those, and it would panic.
 
 ## What's only tested
 - Parsing commands, wording replies and goodbyes, and passing each parsed line to the right change.
 - That a laboratory is woken and sent all that's waiting, that replies come in order among its reads, and that its stream ends once it's cut off.
+- Which refusal `RESUME` gives when several apply, that a replay comes to an end and holds nobody up, and that other samples' reads and a shutdown get through during one.
+- The memory that kept reads take, and the connections that are left.
 - That a list describes one moment, holds nobody else up, and lets the asker's reads past when they pile up.
 - That a slow laboratory holds nobody up, and that the index leaves only a few samples to compare.
 - The hints, the order of ties in `UNKNOWN` and that it lists no pair twice, and the order and subscriber counts in `SAMPLES`.
 - That a silent client keeps its connection, even when the broker is full, and doesn't delay a shutdown.
 - Long lines, dropping a client that doesn't read, cleaning up after a connection, and sending the waiting reads at a shutdown.
 
-A test compares the whole broker with a plain model, over random subscriptions and good, short and malformed reads, including `UNKNOWN` and its hints. Others have clients act at the same time. The scripts in test/ put a noisy run and the largest sizes through the built program, overflow its table of unknown pairs, ask for the longest list during a run, and fill it with connections.
+A test compares the whole broker with a plain model, over random subscriptions, resumes and good, short and malformed reads, including `UNKNOWN` and its hints. Others have clients act at the same time. The scripts in test/ put a noisy run and the largest sizes through the built program, overflow its table of unknown pairs, ask for the longest list during a run, fill it with connections and with kept reads, and resume in runs of a million reads and with a gigabyte kept.

@@ -620,6 +620,19 @@ test "a laboratory that drops resumes where it left off, and others see no diffe
   })
 }
 
+test "README.md's example of resuming works" {
+  with_keeping(100_000_000, () => {
+    _ = send("first", "SUBSCRIBE {oak} 1\n{oak_read("r1")}")
+    expect send("first", "UNSUBSCRIBE oak\n{oak_read("r3")}{oak_read("r4")}STATS\n").lines().size
+      == 2
+    expect send("second", "RESUME oak ACGTACGA TTGGCCAC 1 1\n").lines() == [
+      "READ oak r3 0 0 GATTACA ABCDEFG 2",
+      "READ oak r4 0 0 GATTACA ABCDEFG 3",
+      "OK after=1 through=3",
+    ]
+  })
+}
+
 test "a replay has only assigned reads that are within the laboratory's errors" {
   with_keeping(() => {
     confirm(oak_read("z"))
