@@ -815,10 +815,19 @@ test "once it has caught up it can fall too far behind, and then resume again" {
 }
 
 test "laboratories that resume while the machine publishes get each read once" {
+  race_resumes_with_reads(1)
+}
+
+// This takes longer, so it's tried in fewer orders.
+test "they do when their replays take several steps" {
   set_time_limit(120s)
+  race_resumes_with_reads(20_000)
+}
+
+fn race_resumes_with_reads(letters: Size) {
   with_server(1_000_000, () => {
     register("oak AAAA CCCC")
-    line = "READ r AAAA{"G".repeat(20_000)}CCCC {"I".repeat(20_008)}\n"
+    line = "READ r AAAA{"G".repeat(letters)}CCCC {"I".repeat(letters + 8)}\n"
     confirm(line.repeat(3))
     for lab in ["lab-0", "lab-1"] { _ = send(lab, "STATS\n") }
     (starts, _) = simulate(
