@@ -1,7 +1,7 @@
 # Notes
 
 ## Open questions about the spec
-None.
+- Is `ERR confusable` the right answer to a `RETAG` whose tags could be confused with another sample's? The ticket lists no such refusal, but accepting those tags would break rule 1, and SPEC.md. So it's refused as `SUBSCRIBE` would be, after the ticket's own refusals. Two samples therefore can't exchange tags in one step.
 
 ## Rules that must always hold
 1. A read belongs to at most one sample, so I never get another sample's read.
@@ -15,13 +15,16 @@ None.
 9. However often I drop and resume from my last number, I get each of my sample's reads within my errors exactly once and in order, or I'm refused. There's never a silent gap or repeat.
 10. A replayed read is exactly what I'd have been sent live, and never another sample's.
 11. Keeping reads never runs the broker out of memory.
+12. Correcting my sample's tags never ends my subscription, and never loses, repeats, renumbers or alters a read that was already assigned.
+13. Every read published after a `RETAG`'s `OK` is sorted by the new tags.
 
 ## Other rules
 - The first tag is a read's first letters, and the second is its last. All tags in a run have one length.
 - Errors are allowed for each tag, and not for the pair. An error is a wrong letter or an N. A missing or extra letter isn't looked for.
 - Scores don't affect matching. They're only carried along with their letters.
-- A sample outlives its subscribers, so its tags stay reserved until someone removes it.
-- A sample allows the most errors that any subscription to it has been granted, until it's removed. That decides which reads count as assigned, and which other samples are refused.
+- A sample outlives its subscribers, so its tags stay reserved until someone removes it or retags it.
+- Only `RETAG` changes a registered sample's tags. The new ones are kept apart from the other samples' by the sample's own errors, even if no subscriber allows that many now. They may be as near its old ones as you like.
+- A sample allows the most errors that any subscription to it has been granted, until it's removed. That decides which reads count as assigned, and which other samples and retags are refused.
 - Subscribing to a sample again on the same connection replaces that connection's errors. It still gets each read once.
 - A read that matches a sample is assigned even if no subscriber is there to take it. It's numbered and kept like any other.
 - A read is kept while it and all later assigned reads, of any sample, come to `--keep-bytes` at most. So one that's larger than that leaves nothing kept.
@@ -34,7 +37,7 @@ None.
 - Names and ids are printable ASCII with no spaces. Commands and letters are upper case, and a sample's tags have no N.
 - A line that's empty, or has only spaces, tabs and carriage returns, is skipped. It gets no reply, and counts nowhere. Any other line that isn't a command ends the connection. So does any line over 1 MiB that isn't a `READ`, even a blank one.
 - Silence never ends a connection, before, within or after its first line. A full broker turns the newcomer away, however long the others have been silent. A client that reads nothing for 60 seconds while output is waiting is dropped.
-- There's no sign-in. Anyone who can connect may publish, subscribe to any sample, or remove one that has no subscribers.
+- There's no sign-in. Anyone who can connect may publish, subscribe to or retag any sample, or remove one that has no subscribers.
 - The machine has no port or reserved place of its own, so laboratories can take every place before it connects.
 - A client that both publishes and subscribes has to keep reading. Otherwise, after a few megabytes, each side waits for the other, and it's dropped a minute later.
 - Closing just the sending side of a connection ends it, so a laboratory has to keep both sides open.
@@ -43,4 +46,4 @@ None.
 - `SAMPLES` lists samples in the order they were registered. `UNKNOWN` breaks ties alphabetically.
 - A list's counts and hints all describe the moment at which it was asked for. Even with 10,000 samples, the longest mustn't hold up the machine or another laboratory for over a third of a second. The asker's own later lines wait for it.
 - A shutdown abandons a list of over 50 pairs that isn't ready. The asker gets its waiting reads, and then `BYE shutdown`.
-- Hints go by the samples that are registered when the list is asked for, and allow each sample's own errors. The one that needs the fewest wrong letters is given. A tie goes to a reversal before a mispairing, and a tag that several samples share is put down to the earliest. Reversals tie in the order of the table in src/hints.stet, which has complements first.
+- Hints go by the samples that are registered when the list is asked for, with the tags that they have then, and allow each sample's own errors. The one that needs the fewest wrong letters is given. A tie goes to a reversal before a mispairing, and a tag that several samples share is put down to the earliest. Reversals tie in the order of the table in src/hints.stet, which has complements first.
