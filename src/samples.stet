@@ -91,6 +91,19 @@ pub fn Registry.register(edit self, wanted: Sample) fails Refusal {
   @samples[wanted.name] = wanted
 }
 
+// Gives a sample these tags in place of its old ones. It keeps its errors and its place.
+pub fn Registry.retag(edit self, name: Name, corrected: Pair) fails Refusal {
+  registered = @samples.get(name) else fail :no_such_sample
+  if registered.tags == corrected { return }
+  if corrected.first.size != @tag_length { fail :tag_length(@tag_length) }
+
+  wanted = Sample { ..registered, tags: corrected }
+  @check_apart(wanted)
+  @index.remove(name)
+  @index.add(name, wanted.tags, wanted.errors)
+  @samples[name] = wanted
+}
+
 // Frees a sample's name and tags.
 pub fn Registry.remove(edit self, name: Name) fails Refusal {
   claim succeeds == (old @samples).has(name)

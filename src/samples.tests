@@ -70,3 +70,34 @@ test "the other samples are still found after a removal" {
   expect registry.owner("AAAA", "CCCC") == "nobody"
   expect registry.owner("GGGA", "TTTT") == "elm"
 }
+
+test "a retagged sample is found by just its new tags, and keeps its errors and its place" {
+  var registry = Registry(4)
+  registry.register(sample("oak", "AAAA", "CCCC", 1))
+  registry.register(sample("elm", "GGGG", "TTTT", 0))
+  registry.retag("oak", pair("AAAA", "GGGG"))
+  expect registry.owner("AAAN", "GGGT") == "oak"
+  expect registry.owner("AAAA", "CCCC") == "nobody"
+  expect registry.samples.values()
+    == [sample("oak", "AAAA", "GGGG", 1), sample("elm", "GGGG", "TTTT", 0)]
+}
+
+test "new tags may be near the sample's old ones, but not near another sample's" {
+  var registry = Registry(4)
+  registry.register(sample("oak", "AAAA", "CCCC", 1))
+  registry.register(sample("elm", "TTTT", "CCCC", 1))
+  registry.retag("oak", pair("AAAT", "CCCC"))
+  expect registry.retag("oak", pair("AATT", "CCCC")) fails :confusable("elm", seen)
+    and seen == pair("TATT", "CCCC")
+  expect registry.owner("AAAA", "CCCC") == "oak"
+  expect registry.owner("TATT", "CCCC") == "elm"
+}
+
+// Keys that were left behind would give no wrong answer, but would slow the sorting.
+test "retagging leaves nothing of the old tags in the index" {
+  var registry = Registry(4), fresh = Registry(4)
+  for errors in 0..=3 { registry.register(sample("oak", "AAAA", "CCCC", errors)) }
+  registry.retag("oak", pair("GGGG", "TTTT"))
+  fresh.register(sample("oak", "GGGG", "TTTT", 3))
+  expect registry.index == fresh.index
+}
