@@ -197,6 +197,7 @@ test "an argument that isn't UTF-8 is refused like any other bad one" {
       ("SUBSCRIBE caf", " AAAA CCCC 0", "bad_name"),
       ("SUBSCRIBE oak AAA", " CCCC 0", "bad_tags"),
       ("UNSUBSCRIBE caf", "", "bad_name"),
+      ("RETAG caf", " AAAA CCCC", "bad_name"),
       ("REMOVE caf", "", "bad_name"),
       ("UNKNOWN ", "", "bad_limit"),
       ("STATS ", "", "bad_arguments"),
@@ -865,6 +866,119 @@ test "with nothing kept, a resume that races with a read is either refused or se
     received = last_words(start + receive("resumer"))
     expect received == ["elm ABCDEFG", "ERR gone 1"]
       or received == ["elm ABCDEFG", "OK after=0 through=0", "oak 1"]
+  })
+}
+
+// ## Correcting tags
+
+const old_tags = "ACGTACGA TTGGCCAC"
+const new_tags = "ACGTACGA GTGGCCAA"
+
+// `pair` is the two tags, with a space between them.
+fn tagged(id: Str, pair: Str) -> Text {
+  "READ {id} {pair.replace(" ", "GATTACA")} IIIIIIIIABCDEFGIIIIIIII\n"
+}
+
+fn retag(arguments: Str) -> Text { send("corrector", "RETAG {arguments}\n") }
+
+test "after a retag, later reads and the hints go by the new tags, and no count changes" {
+  with_keeping(() => {
+    expect send("lab", "SUBSCRIBE oak {old_tags} 1\n") == "OK\n"
+    confirm(tagged("a", old_tags) + tagged("b", new_tags))
+    expect retag("oak {new_tags}") == "OK\n"
+    confirm(tagged("c", new_tags) + tagged("d", old_tags))
+    expect receive("lab") == oak_delivery("a") + oak_delivery("c")
+    expect send("monitor", "STATS\nSAMPLES\nUNKNOWN\n").lines() == [
+      "OK received=4 assigned=2 unassigned=2 unknown=2 short=0 malformed=0",
+      "OK 1",
+      "SAMPLE oak {new_tags} errors=1 reads=2 subscribers=1",
+      "OK 2",
+      "UNKNOWN {new_tags} reads=1 at_most=1 registered_late oak",
+      "UNKNOWN {old_tags} reads=1 at_most=1 second_reverse_complement oak",
+    ]
+  })
+}
+
+test "a laboratory resumes across a retag with the new tags, and earlier reads keep their errors" {
+  with_keeping(() => {
+    expect send("lab", "RESUME oak {old_tags} 1 0\n") == "OK after=0 through=0\n"
+    confirm(tagged("a", old_tags))
+    expect receive("lab") == numbered("a", 1)
+    close("lab")
+    confirm(tagged("b", "ACGTACGN TTGGCCAC"))
+    expect retag("oak {new_tags}") == "OK\n"
+    confirm(tagged("c", "ACGTACGA GTGGCCAN"))
+    for line in ["RESUME oak {old_tags} 1 1\n", "SUBSCRIBE oak {old_tags} 1\n"] {
+      expect send("lab", line) == "ERR other_tags {new_tags}\n"
+    }
+
+    expect send("lab", "RESUME oak {new_tags} 1 1\n").lines() == [
+      "READ oak b 1 0 GATTACA ABCDEFG 2",
+      "READ oak c 0 1 GATTACA ABCDEFG 3",
+      "OK after=1 through=3",
+    ]
+  })
+}
+
+test "subscribers carry on with their own errors, and a retag may be repeated" {
+  with_keeping(() => {
+    expect send("strict", "SUBSCRIBE oak {old_tags} 0\n") == "OK\n"
+    expect send("loose", "RESUME oak {old_tags} 1 0\n") == "OK after=0 through=0\n"
+    for _ in 0..2 { expect retag("oak {new_tags}") == "OK\n" }
+    confirm(tagged("a", "ACGTACGN GTGGCCAA") + tagged("b", new_tags))
+    expect receive("strict") == oak_delivery("b")
+    expect receive("loose") == "READ oak a 1 0 GATTACA ABCDEFG 1\n" + numbered("b", 2)
+  })
+}
+
+test "a sample with no subscribers can be retagged, which frees its old tags and keeps its place" {
+  with_keeping(() => {
+    expect send("lab", "SUBSCRIBE oak {old_tags} 1\nSUBSCRIBE {elm} 1\nUNSUBSCRIBE oak\n")
+      == "OK\nOK\nOK\n"
+    expect retag("oak CATGCATG AGAGTGTG") == "OK\n"
+    expect send("lab", "SUBSCRIBE ash {old_tags} 1\n") == "OK\n"
+    confirm(tagged("a", old_tags) + tagged("b", "CATGCATG AGAGTGTG"))
+    expect receive("lab") == "READ ash a 0 0 GATTACA ABCDEFG\n"
+    expect send("monitor", "SAMPLES\n").lines() == [
+      "OK 3",
+      "SAMPLE oak CATGCATG AGAGTGTG errors=1 reads=1 subscribers=0",
+      "SAMPLE {elm} errors=1 reads=0 subscribers=1",
+      "SAMPLE ash {old_tags} errors=1 reads=1 subscribers=1",
+    ]
+  })
+}
+
+test "a retag is refused for the first reason that applies, and changes nothing" {
+  with_keeping(() => {
+    expect send("lab", "SUBSCRIBE oak {old_tags} 1\n") == "OK\n"
+    for (arguments, reason) in [
+      ("oak ACGTACGA", "bad_arguments"),
+      ("oak {new_tags} 1", "bad_arguments"),
+      ("{"x".repeat(65)} {new_tags}", "bad_name"),
+      ("o\x1bk ACGTACGN GTGGCCAA", "bad_name"),
+      ("elm ACGTACGN GTGGCCAA", "bad_tags"),
+      ("oak ACGTACGA GTGG", "bad_tags"),
+      ("elm ACGT GTGG", "no_such_sample"),
+      ("elm {old_tags}", "no_such_sample"),
+      ("oak ACGT GTGG", "tag_length 8"),
+    ] {
+      expect retag(arguments) == "ERR {reason}\n"
+    }
+
+    expect send("monitor", "SAMPLES\n")
+      == "OK 1\nSAMPLE oak {old_tags} errors=1 reads=0 subscribers=1\n"
+  })
+}
+
+test "a retag that could be confused is refused, by errors that no subscriber still has" {
+  with_keeping(() => {
+    register(oak)
+    expect send("lab", "SUBSCRIBE {oak} 0\nSUBSCRIBE {elm} 1\n") == "OK\nOK\n"
+    expect retag("oak GGGGTTTT CCCCAAAA") == "ERR confusable {elm}\n"
+    expect retag("oak GGGGTTAA CCCCAAAA") == "ERR confusable elm GGGGTTTA CCCCAAAA\n"
+    confirm(oak_read("a") + elm_read("b"))
+    expect receive("lab") == oak_delivery("a") + "READ elm b 0 0 GATTACA ABCDEFG\n"
+    expect retag("oak GGGGTAAA CCCCAAAA") == "OK\n"
   })
 }
 

@@ -21,6 +21,7 @@ pub type Command =
   | subscribe(Sample)
   | resume(Sample, After)
   | unsubscribe(Name)
+  | retag(Name, Pair)
   | remove(Name)
   | stats
   | samples
@@ -68,13 +69,16 @@ pub fn parse_command(line: [u8]) -> Command? fails Refusal {
     ["RESUME", name, first, second, errors, after] =>
       :resume(parse_sample(name, first, second, errors), parse_after(after) else fail :bad_number)
     ["UNSUBSCRIBE", name] => :unsubscribe(parse_name(name))
+    ["RETAG", name, first, second] => :retag(parse_name(name), parse_tags(first, second))
     ["REMOVE", name] => :remove(parse_name(name))
     ["STATS"] => :stats
     ["SAMPLES"] => :samples
     ["UNKNOWN"] => :unknown(default_limit)
     ["UNKNOWN", limit] => :unknown(parse_limit(limit) else fail :bad_limit)
-    ["SUBSCRIBE" | "RESUME" | "UNSUBSCRIBE" | "REMOVE" | "STATS" | "SAMPLES" | "UNKNOWN", ..] =>
-      fail :bad_arguments
+    [
+      "SUBSCRIBE" | "RESUME" | "UNSUBSCRIBE" | "RETAG" | "REMOVE" | "STATS" | "SAMPLES" | "UNKNOWN",
+      ..,
+    ] => fail :bad_arguments
     else => none
   }
 }

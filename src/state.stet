@@ -8,7 +8,7 @@ import ./outbox { Batch }
 import ./reads { Read }
 import ./refusal { Refusal }
 import ./samples { Name, Registry, Sample, belongs }
-import ./tags { Errors, TagLength, differences, max_errors }
+import ./tags { Errors, Pair, TagLength, differences, max_errors }
 import ./tally { Tally }
 import ./unknowns { Unknowns }
 
@@ -30,14 +30,10 @@ pub type State {
     }
   }
 
-  // A subscriber's sample never has its tags changed.
-  claim every method {
-    every lab: LabId {
-      every name: Name {
-        if (old @labs).allowance(lab, name) is not none {
-          @registry.samples.get(name)?.tags == (old @registry).samples.get(name)?.tags
-        }
-      }
+  // Only a retag changes a registered sample's tags.
+  claim every method except [retag] {
+    every name, sample in @registry.samples {
+      if (old @registry).samples.get(name) is some(was) { sample.tags == was.tags }
     }
   }
 
@@ -64,7 +60,7 @@ pub type State {
   claim every method except [subscribe, resume, catch_up, unsubscribe] {
     @labs.keeps_subscriptions(old @labs)
   }
-  claim every method except [subscribe, resume, remove_sample] {
+  claim every method except [subscribe, resume, retag, remove_sample] {
     identical(@registry, old @registry)
   }
   claim every method except [publish, remove_sample] {
@@ -260,6 +256,11 @@ pub fn State.unsubscribe(edit self, lab: LabId, name: Name) fails Refusal {
   claim @labs.allowance(lab, name) is none and @labs.keeps_others(old @labs, lab, name)
 
   @labs.unsubscribe(lab, name)
+}
+
+// Subscriptions and kept reads go by the sample's name, so they carry on as they are.
+pub fn State.retag(edit self, name: Name, corrected: Pair) fails Refusal {
+  @registry.edit_value(registry => registry.retag(name, corrected))
 }
 
 // The sample's reads stay in the tally.

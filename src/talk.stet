@@ -196,6 +196,7 @@ fn run(lab: LabId, command: Command) -> Reply {
       shared_state.change(Broker, (state, _) => state.resume(lab, wanted, from)),
     )
     :unsubscribe(name) => apply(state => state.unsubscribe(lab, name))
+    :retag(name, corrected) => apply(state => state.retag(name, corrected))
     :remove(name) => apply(state => state.remove_sample(name))
     :stats => :text(shared_state.read(Broker, state => protocol.stats_reply(state.tally)))
     :samples => :text(shared_state.read(Broker, state => protocol.samples_reply(state)))
