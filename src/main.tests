@@ -1188,6 +1188,25 @@ test "it agrees when laboratories resume around a removal" {
   )
 }
 
+test "it agrees when two samples exchange their tags, by way of a third pair" {
+  compare_with_model(
+    [
+      :resume(:ann, :oak, :c0, 1, 0),
+      :subscribe(:bo, :elm, :c4, :c4, 0),
+      :retag(:cy, :oak, :c4, :c4),
+      :retag(:cy, :oak, :c0, :c4),
+      :retag(:bo, :elm, :c0, :c0),
+      :retag(:ann, :oak, :c4, :c4),
+      :subscribe(:cy, :elm, :c4, :c4, 0),
+      :share(:cy, :elm, 2),
+      :retag(:cy, :elm, :c1, :c1),
+      :resume(:bo, :oak, :c0, 1, none),
+      :retag(:cy, :ash, :c0, :c4),
+    ],
+    each(Keeping.all),
+  )
+}
+
 fn compare_with_model(steps: [Step], keeping: Keeping = :nothing) {
   with_server(keeping.bytes, () => {
     var plain = Model(keeping.bytes)

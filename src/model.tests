@@ -22,6 +22,7 @@ pub type Step =
   | share(Lab, Plant, Allowance)  // Subscribes with the tags that the sample already has.
   | resume(Lab, Plant, Tag, Allowance, Back?)  // The tag is for a new sample, and none is `oldest`.
   | unsubscribe(Lab, Plant)
+  | retag(Lab, Plant, Tag, Tag)
   | remove(Lab, Plant)
   | disconnect(Lab)
 
@@ -83,6 +84,10 @@ pub fn Model.take_step(edit self, step: Step) -> Exchange? {
       }
 
       Exchange { lab, line: "UNSUBSCRIBE {plant.name}", reply }
+    }
+    :retag(lab, plant, first, second) => {
+      line = "RETAG {plant.name} {first.text} {second.text}"
+      Exchange { lab, line, reply: @retag(plant, first.text, second.text) }
     }
     :remove(lab, plant) => Exchange { lab, line: "REMOVE {plant.name}", reply: @remove(plant) }
     :disconnect(lab) => {
@@ -150,12 +155,24 @@ fn Model.refusal(self, wanted: Sample) -> Text? {
     }
   }
 
+  @confusion(wanted)
+}
+
+fn Model.confusion(self, wanted: Sample) -> Text? {
   clash = try @samples.first_where(
     other => other.plant != wanted.plant
       and some_tag_fits(wanted.first, wanted.errors, other.first, other.errors)
       and some_tag_fits(wanted.second, wanted.errors, other.second, other.errors)
   )
   "ERR confusable {clash.plant.name} "
+}
+
+fn Model.retag(edit self, plant: Plant, first: Str, second: Str) -> Text {
+  at = @samples.find_where(each => each.plant == plant) else return "ERR no_such_sample\n"
+  corrected = Sample { ..@samples[at], first, second }
+  if @confusion(corrected) is some(reply) { return reply }
+  @samples[at] = corrected
+  "OK\n"
 }
 
 fn Model.remove(edit self, plant: Plant) -> Text {
