@@ -982,6 +982,55 @@ test "a retag that could be confused is refused, by errors that no subscriber st
   })
 }
 
+test "a laboratory that's catching up carries on through a retag" {
+  with_server(30_000_000, () => {
+    stall_in_replay(3)
+    expect retag("oak GGGG TTTT") == "OK\n"
+    publish(["AAAAGCCCC", "GGGGATTTT"])
+    expect last_words(receive("lab")) == oak_numbers(1, 4) + ["OK after=0 through=4"]
+    publish(["AAAAGCCCC", "GGGGATTTT"])
+    expect receive("lab") == "READ oak r 0 0 A I 5\n"
+  })
+}
+
+test "a retag that races with reads takes effect at one point among them, where its OK comes" {
+  with_keeping(() => {
+    expect send("lab", "RESUME oak {old_tags} 1 0\n") == "OK after=0 through=0\n"
+    confirm("")
+
+    // These match both pairs, and their errors show which they were sorted by.
+    lines = [1, 2, 3].map(id => tagged("{id}", "ACGTACGA TTGGCCAA"))
+    moved = "ACGTACGT TTGGCCAA"
+    (start, _) = simulate(
+      only: [],
+      () => tasks.all(
+        () => send("lab", "RETAG oak {moved}\n"),
+        () => {
+          for line in lines { confirm(line) }
+        },
+      ),
+    )
+
+    received = start + receive("lab")
+    by_old = [1, 2, 3].map(id => "READ oak {id} 0 1 GATTACA ABCDEFG {id}\n")
+    by_new = [1, 2, 3].map(id => "READ oak {id} 1 0 GATTACA ABCDEFG {id}\n")
+    expect [0, 1, 2, 3].any(
+      at => received == by_old[..at].join("") + "OK\n" + by_new[at..].join("")
+    )
+  })
+}
+
+test "of retags and a subscription that want the same tags at once, exactly one is accepted" {
+  with_keeping(() => {
+    for sample in [oak, elm] { register(sample) }
+    free = "CATGCATG AGAGTGTG"
+    lines = ["RETAG oak {free}\n", "RETAG elm {free}\n", "SUBSCRIBE ash {free} 1\n"]
+    replies = simulate(only: [], () => tasks.map_index(3, i => send("lab-{i}", lines[i])))
+    expect replies.count(reply => reply == "OK\n") == 1
+    expect replies.count(reply => reply.starts_with("ERR confusable ")) == 2
+  })
+}
+
 // ## Connections
 
 test "a line that isn't a command closes the connection" {
