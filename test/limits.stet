@@ -30,6 +30,7 @@ fn main() {
 
     list_most_unknowns(edit machine, tags)
     find_pair_in_noise(edit machine, edit rng, tags[1])
+    retag_when_full(edit machine, edit labs, tags)
     labs.clear()
     remove_once_free(edit machine, "s0")
   })
@@ -67,6 +68,17 @@ fn find_pair_in_noise(edit machine: Client, edit rng: random.Rng, sample: (Text,
   machine.send(lines)
   machine.ask("UNKNOWN 1", "OK 1")
   machine.expect_line("UNKNOWN {second} {first} reads=20 at_most=21 swapped s1")
+}
+
+// The first sample is refused the last one's tags, and then has its own swapped.
+fn retag_when_full(edit machine: Client, edit labs: List<Client>, tags: [(Text, Text)]) {
+  (first, second) = tags[0]
+  taken = "{tags[sample_count - 1].0} {tags[sample_count - 1].1}"
+  machine.ask("RETAG s0 {taken}", "ERR confusable s{sample_count - 1} {taken}")
+  machine.ask("RETAG s0 {second} {first}", "OK")
+  scores = "I".repeat(65)
+  machine.send("READ a {first}G{second} {scores}\nREAD b NNN{second[3..]}G{first} {scores}\n")
+  for edit lab in labs { lab.expect_line("READ s0 b 3 0 G I") }
 }
 
 // This only succeeds once every laboratory's subscriptions have been cleaned up.
