@@ -93,6 +93,15 @@ pub fn Registry.register(edit self, wanted: Sample) fails Refusal {
 
 // Gives a sample these tags in place of its old ones. It keeps its errors and its place.
 pub fn Registry.retag(edit self, name: Name, corrected: Pair) fails Refusal {
+  claim succeeds == (old self).can_retag(name, corrected)
+  claim if fails or (old @samples).get(name)?.tags == corrected { identical(self, old self) }
+  claim if succeeds { @has_retagged(old self, name, corrected) }
+  claim every other: Name {
+    other == name or @samples.get(other) == (old @samples).get(other)
+  }
+
+  claim @samples.keys() == (old @samples).keys()
+
   registered = @samples.get(name) else fail :no_such_sample
   if registered.tags == corrected { return }
   if corrected.first.size != @tag_length { fail :tag_length(@tag_length) }
@@ -135,4 +144,16 @@ pub spec fn Registry.can_register(self, wanted: Sample) -> Bool {
     and every name, other in @samples {
       if name == wanted.name { other.tags == wanted.tags } else { are_apart(wanted, other) }
     }
+}
+
+pub spec fn Registry.can_retag(self, name: Name, corrected: Pair) -> Bool {
+  @samples.get(name) is some(sample)
+    and corrected.first.size == @tag_length
+    and every other_name, other in @samples {
+      other_name == name or are_apart(Sample { ..sample, tags: corrected }, other)
+    }
+}
+
+pub spec fn Registry.has_retagged(self, earlier: Registry, name: Name, corrected: Pair) -> Bool {
+  earlier.samples.get(name) is some(was) and @samples.get(name) == Sample { ..was, tags: corrected }
 }

@@ -260,6 +260,21 @@ pub fn State.unsubscribe(edit self, lab: LabId, name: Name) fails Refusal {
 
 // Subscriptions and kept reads go by the sample's name, so they carry on as they are.
 pub fn State.retag(edit self, name: Name, corrected: Pair) fails Refusal {
+  claim succeeds == (old @registry).value.can_retag(name, corrected)
+  claim if fails or (old @registry).samples.get(name)?.tags == corrected {
+    identical(self, old self)
+  }
+
+  claim if succeeds {
+    @registry.value.has_retagged((old @registry).value, name, corrected)
+  }
+
+  claim @keeps_other_samples(old self, name)
+  claim @registry.samples.keys() == (old @registry).samples.keys()
+
+  // No subscription or replay is disturbed, and no count or read, whether it's waiting or kept.
+  claim identical(self, State { ..old self, registry: @registry })
+
   @registry.edit_value(registry => registry.retag(name, corrected))
 }
 
