@@ -1,6 +1,6 @@
 # Sequencer reads by barcode
 
-A broker that sorts a sequencer's live output among laboratories. Each read begins with one tag and ends with another, and the pair says which sample it's from. The broker finds the sample in spite of a few wrong letters, trims the tags, and copies the read to that sample's subscribers. It refuses a subscription whose tags could be confused with another sample's. A laboratory that drops can resume where it left off.
+A broker that sorts a sequencer's live output among laboratories. Each read begins with one tag and ends with another, and the pair says which sample it's from. The broker finds the sample in spite of a few wrong letters, trims the tags, and copies the read to that sample's subscribers. It refuses a subscription whose tags could be confused with another sample's. A laboratory that drops can resume where it left off, and a sample's tags can be corrected during a run.
 
     stet build
     tmp/main --listen 127.0.0.1:7000 --tag-length 8 --keep-bytes 100000000
@@ -41,6 +41,7 @@ Everything is a line of text, over TCP. Any client may send any of these. A line
 | `SUBSCRIBE sample first second errors` | Subscribes this connection, and registers the sample if it's new. `errors` is how many letters of each tag may be wrong, from 0 to 3. |
 | `RESUME sample first second errors after` | Subscribes in the same way, but first sends the reads numbered above `after`. See [Resuming](#resuming). |
 | `UNSUBSCRIBE sample` | Stops that sample's reads. So does closing the connection. The sample stays registered. |
+| `RETAG sample first second` | Gives a registered sample those tags in place of its old ones. See [Correcting a sample's tags](#correcting-a-samples-tags). |
 | `REMOVE sample` | Frees the name and tags of a sample that has no subscribers. |
 | `STATS` | Counts the reads. An unassigned one is `unknown` (its tags match no sample), `short` (it has no letters between its tags) or `malformed`. |
 | `SAMPLES` | Replies `OK n`, and then n lines of `SAMPLE name first second errors=… reads=… subscribers=…`. |
@@ -100,10 +101,43 @@ While you catch up you count as a subscriber. Your later lines wait, but your ot
 | `swapped S` | S's, in each other's places |
 | `read_backward S`, `other_strand S` | S's, if the whole read were reversed, or reverse complemented |
 | `mispaired S T` | S's first tag and T's second |
-| `registered_late S` | S's, but the reads came before S was registered to match them |
+| `registered_late S` | S's, but the reads came before S was registered or retagged to match them |
 | `unexplained` | none of those |
 
 A list's counts and hints all describe the moment at which it was asked for. The broker keeps count of 10,000 unknown pairs at a time. A pair's true count is between `reads` and `at_most`, and any pair that makes up more than one in 10,000 of the unknown reads is among those kept.
+
+### Correcting a sample's tags
+In the first example, `UNKNOWN` listed:
+
+    UNKNOWN ACGTACGA GTGGCCAA reads=1 at_most=1 second_reverse_complement oak
+
+The two tags are the ones on the reads, and the hint names the sample. So if the sample sheet is wrong, give `RETAG` that name and those tags, just as they're listed. Following on from the example of resuming:
+
+    cat >&3 <<'END'
+    RETAG oak ACGTACGA GTGGCCAA
+    READ r5 ACGTACGAGATTACAGTGGCCAA IIIIIIIIABCDEFGIIIIIIII
+    UNKNOWN
+    END
+    head -n 4 <&3
+
+That prints:
+
+    OK
+    READ oak r5 0 0 GATTACA ABCDEFG 4
+    OK 1
+    UNKNOWN ACGTACGA GTGGCCAA reads=1 at_most=1 registered_late oak
+
+A hint is only a guess, so check it against the sample sheet first. If several pairs have the same hint, take the commonest, since the others probably have misread letters. `mispaired` names two samples, and doesn't say that either is wrong.
+
+Every read that's published after the `OK` is matched, and has its errors counted, by the new tags, and the old ones are free for another sample. Earlier reads aren't sorted again, so r2 stays unknown. The sample keeps its errors, its count, its numbering, its kept reads and its place in `SAMPLES`. Giving the tags that it already has is `OK`, and changes nothing.
+
+Its subscribers carry on, even if they're catching up, and are sent no notice. But `SUBSCRIBE` and `RESUME` need the new tags from then on. A laboratory that comes back with the old ones gets `ERR other_tags` and the new ones, and can resume with those from the same number.
+
+The first of these refusals that applies is given:
+1. `bad_arguments`, `bad_name` or `bad_tags`.
+2. `no_such_sample`.
+3. `tag_length n`.
+4. `confusable other first second`, going by the errors that `SAMPLES` gives for each. So to exchange two samples' tags, first move one of them to a spare pair.
 
 ### Limits
 A run has up to 10,000 samples. A line has up to 1 MiB, a read's id 256 characters, and a sample's name 64. A laboratory that falls 100,000 reads or 16 MiB behind gets the reads that were waiting, and then `BYE too_slow`.
@@ -114,13 +148,15 @@ The broker takes one connection for each 60 MiB of its memory limit, or of the m
 
 With a gigabyte kept, replaying all of it took about a second, and paused the other clients for a few milliseconds. A `RESUME` that's owed anything looks through the kept reads from the oldest, which takes about 10 ms a gigabyte, or 250 ms if they have one letter each.
 
-With 384 samples and reads of about 160 letters, it sorted about 200,000 reads a second on one core, in under 10 MB. With 10,000 samples, tags of 32 letters and 3 errors, it sorted 60,000, and registering them all took 15 seconds. `UNKNOWN 10000` then takes about three seconds on a second thread, and pauses the other clients for about 10 ms. The asker's own later lines wait for it, so don't ask on the machine's connection.
+With 384 samples and reads of about 160 letters, it sorted about 200,000 reads a second on one core, in under 10 MB. With 10,000 samples, tags of 32 letters and 3 errors, it sorted 60,000, and registering them all took 15 seconds. `UNKNOWN 10000` then takes about three seconds on a second thread, and pauses the other clients for about 10 ms. The asker's own later lines wait for it, so don't ask on the machine's connection. A `RETAG` takes about 5 ms with that many samples.
 
 ## What's proved
 **Samples**
 - Whatever a read's tags are, they match at most one registered sample.
 - A `SUBSCRIBE` with tags of the right length is accepted exactly when no possible read could match both it and another sample, its name isn't taken by other tags, and there's room. A removal is accepted exactly when the sample is registered and has no subscribers. A refusal changes nothing, and no change touches another sample or another laboratory's subscriptions.
-- A subscriber's sample is always registered, keeps its tags, and allows at least the errors that the subscriber was granted.
+- A subscriber's sample is always registered, and allows at least the errors that the subscriber was granted.
+- A `RETAG` is accepted exactly when the sample is registered, the tags have the right length, and no possible read could match both them and another sample. Nothing else changes a registered sample's tags.
+- It gives the sample those tags, by which later reads are matched and have their errors counted. It leaves alone the sample's errors, the other samples and their order, and every subscription, replay, count and waiting or kept read. A refusal changes nothing, and nor does giving the same tags.
 - The index never misses: a well-formed read with letters between its tags is counted as assigned exactly when its tags match a registered sample. Looking one up never panics.
 
 **Reads**
@@ -158,6 +194,7 @@ A laboratory has to be connected when it subscribes, has to have no subscription
 - Parsing commands, wording replies and goodbyes, and passing each parsed line to the right change.
 - That a laboratory is woken and sent all that's waiting, that replies come in order among its reads, and that its stream ends once it's cut off.
 - Which refusal `RESUME` gives when several apply, that a replay comes to an end and holds nobody up, and that other samples' reads and a shutdown get through during one.
+- Which refusal `RETAG` gives when several apply, that its `OK` is sent only once the tags have changed, and that the index forgets the old ones.
 - The memory that kept reads take, and the connections that are left.
 - That a list describes one moment, holds nobody else up, and lets the asker's reads past when they pile up.
 - That a slow laboratory holds nobody up, and that the index leaves only a few samples to compare.
@@ -165,4 +202,4 @@ A laboratory has to be connected when it subscribes, has to have no subscription
 - That a silent client keeps its connection, even when the broker is full, and doesn't delay a shutdown.
 - Long lines, dropping a client that doesn't read, cleaning up after a connection, and sending the waiting reads at a shutdown.
 
-A test compares the whole broker with a plain model, over random subscriptions, resumes and good, short and malformed reads, including `UNKNOWN` and its hints. Others have clients act at the same time. The scripts in test/ put a noisy run and the largest sizes through the built program, overflow its table of unknown pairs, ask for the longest list during a run, fill it with connections and with kept reads, and resume in runs of a million reads and with a gigabyte kept.
+A test compares the whole broker with a plain model, over random subscriptions, resumes, retags and good, short and malformed reads, including `UNKNOWN` and its hints. Others have clients act at the same time. The scripts in test/ put a noisy run and the largest sizes through the built program, overflow its table of unknown pairs, ask for the longest list during a run, retag a sample to and fro during one, fill it with connections and with kept reads, and resume in runs of a million reads and with a gigabyte kept.

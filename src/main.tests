@@ -899,6 +899,25 @@ test "after a retag, later reads and the hints go by the new tags, and no count 
   })
 }
 
+test "README.md's example of correcting tags works" {
+  with_keeping(100_000_000, () => {
+    register(oak)
+    confirm(oak_read("r1") + tagged("r2", new_tags) + oak_read("r3") + oak_read("r4"))
+    expect send("lab", "RESUME {oak} 1 1\n").ends_with("OK after=1 through=3\n")
+    lines = [
+      "RETAG oak ACGTACGA GTGGCCAA",
+      "READ r5 ACGTACGAGATTACAGTGGCCAA IIIIIIIIABCDEFGIIIIIIII",
+      "UNKNOWN",
+    ]
+    expect send("lab", lines.join("\n") + "\n").lines() == [
+      "OK",
+      "READ oak r5 0 0 GATTACA ABCDEFG 4",
+      "OK 1",
+      "UNKNOWN ACGTACGA GTGGCCAA reads=1 at_most=1 registered_late oak",
+    ]
+  })
+}
+
 test "a laboratory resumes across a retag with the new tags, and earlier reads keep their errors" {
   with_keeping(() => {
     expect send("lab", "RESUME oak {old_tags} 1 0\n") == "OK after=0 through=0\n"
