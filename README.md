@@ -151,49 +151,68 @@ With a gigabyte kept, replaying all of it took about a second, and paused the ot
 With 384 samples and reads of about 160 letters, it sorted about 200,000 reads a second on one core, in under 10 MB. With 10,000 samples, tags of 32 letters and 3 errors, it sorted 60,000, and registering them all took 15 seconds. `UNKNOWN 10000` then takes about three seconds on a second thread, and pauses the other clients for about 10 ms. The asker's own later lines wait for it, so don't ask on the machine's connection. A `RETAG` takes about 5 ms with that many samples.
 
 ## What's proved
+These rules are proved one step at a time: parsing a read, each change to the broker's state, and sending. The code that joins the steps is only tested, as [Where the proofs stop](#where-the-proofs-stop) explains.
+
 **Samples**
 - Whatever a read's tags are, they match at most one registered sample.
-- A `SUBSCRIBE` with tags of the right length is accepted exactly when no possible read could match both it and another sample, its name isn't taken by other tags, and there's room. A removal is accepted exactly when the sample is registered and has no subscribers. A refusal changes nothing, and no change touches another sample or another laboratory's subscriptions.
+- A `SUBSCRIBE` with tags of the right length is accepted exactly when no possible read could match both it and another sample, its name isn't taken by other tags, and there's room.
+- A `REMOVE` is accepted exactly when the sample is registered and has no subscribers.
+- A `RETAG` is accepted exactly when the sample is registered, the tags have the right length, and no possible read could match both them and another sample.
+- None of those changes anything if it's refused, or touches another sample or another laboratory's subscriptions.
+- After a `RETAG`, reads are matched and have their errors counted by the new tags. The sample keeps its errors and its place, and no subscription, replay, count, or waiting or kept read changes. Giving the same tags changes nothing.
+- Only `RETAG` changes a registered sample's tags.
 - A subscriber's sample is always registered, and allows at least the errors that the subscriber was granted.
-- A `RETAG` is accepted exactly when the sample is registered, the tags have the right length, and no possible read could match both them and another sample. Nothing else changes a registered sample's tags.
-- It gives the sample those tags, by which later reads are matched and have their errors counted. It leaves alone the sample's errors, the other samples and their order, and every subscription, replay, count and waiting or kept read. A refusal changes nothing, and nor does giving the same tags.
-- The index never misses: a well-formed read with letters between its tags is counted as assigned exactly when its tags match a registered sample. Looking one up never panics.
 
 **Reads**
-- A `READ` line is parsed exactly when it's well formed, and gives the id, letters and scores that were written.
-- Each line that's recognized as a read is counted once, before the connection's next line, unless the connection ends there. None is counted without a check that the broker isn't shutting down.
-- A blank line is never answered as a command, or as a line that isn't one. That the connection carries on after it is only tested.
+- A `READ` line within the limit on length is parsed exactly when it's well formed, and gives the id, letters and scores that were written.
+- A connection hands on each `READ` line once to be counted, before its next line, unless it ends there. It first checks that the broker isn't shutting down.
+- A blank line is never taken for a command, or refused for not being one.
+- A well-formed read with letters between its tags is counted as assigned exactly when its tags match a registered sample.
 - Assigned and unassigned reads add up exactly to those received, and a sample's own count is of just the reads that matched it.
-- The line that's made for subscribers is exactly the one described above, with the sample's name, the read's id, each tag's errors, the letters between the tags, and the scores from those same places. Nothing in a read can make it two lines.
+- The line that's made for subscribers has exactly the sample's name, the read's id, each tag's errors, the letters between the tags, and the scores from those same places. Nothing in a read can make it two lines.
 
 **Delivery**
-- A read is offered once to the outbox of each laboratory that subscribes to its sample and allows that many errors, unless it's still catching up, and to no other. It has its number added for those that resumed. Nothing else adds to an outbox.
-- It goes at the end, unless that would pass 100,000 reads or 16 MiB. After that the outbox takes no more. Reads leave from the front, so what leaves has no gap, repeat or change of order.
-- A connection takes only from its own outbox, and passes each batch whole to its socket before it takes the next.
+
+Each laboratory has an outbox, where its reads wait to be sent.
+- A read is offered once to the outbox of each laboratory that subscribes to its sample and allows that many errors, and to no other. One that resumed gets it with its number, and one that's still catching up gets it in its replay instead. Nothing else adds to an outbox.
+- The read goes at the end, unless the outbox would then pass 100,000 reads or 16 MiB. After that the outbox takes no more. Reads leave from the front, so what leaves has no gap, repeat or change of order.
+- A connection takes only from its own outbox. It passes each batch of reads that it's given whole to its socket before it asks for the next.
 
 **Resuming**
-- An assigned read gets its sample's next number, and is recorded for that sample alone, with the line and the errors that it has live. A removed sample's record starts again empty.
-- A `RESUME` is accepted exactly when `SUBSCRIBE` would be, the connection doesn't subscribe to the sample, `after` isn't above the newest number, and every later read is kept by the rule above. The numbers in `ahead` and `gone`, and for `oldest`, are the ones described. A refusal changes nothing.
-- Each step of a replay gives exactly the lines of the sample's reads that are within the errors, from where the last step ended, in order and with their numbers. It fails exactly when one that's still owed is no longer kept.
-- The step that reaches the newest number also starts the live reads, so none is missed or repeated between the two. Two steps or replays that meet at a number add up to just what one would have sent.
-- A connection passes each step's lines whole to its socket before it takes the next step or words the `OK`. That the live reads come after those is only tested.
+
+A replay sends the reads that a laboratory missed, in steps.
+- An assigned read gets its sample's next number. It's recorded for that sample alone, with the same line and errors as when it's sent live. A removed sample's record starts again empty.
+- A `RESUME` is accepted exactly when `SUBSCRIBE` would be, the connection doesn't already subscribe to the sample, `after` isn't above the newest number, and every later read is still kept. A refusal changes nothing.
+- Which reads are kept, what `oldest` means, and the numbers in `ahead` and `gone` are as [Resuming](#resuming) describes.
+- Each step gives exactly the sample's reads that are within the laboratory's errors, from where the last step ended, in order and with their numbers. It fails exactly when one that's still owed is no longer kept.
+- Live reads start only with a step that reaches the newest number, so none is missed or repeated between the two. Two steps or replays that meet at a number add up to just what one would have sent.
+- A connection passes each step that it's given whole to its socket before it asks for the next, or makes the `OK`.
 - Replaying changes no count.
 
 **Unknown tags**
-- For each pair that's listed, the true count is between `reads` and `at_most`, and `reads` is short by less than one in 10,000 of the unknown reads.
-- Every pair that makes up more than one in 10,000 of them is in the list that's made for `UNKNOWN 10000`.
-- A shorter list only leaves such a pair out if it's full of pairs whose `reads` are at least its own true count, less that margin. The list is in order of `reads`.
+
+A pair's true count is how many reads had it while it matched no sample. It's common if that's more than one in 10,000 of the unknown reads.
+- For each pair that's listed, the true count is between `reads` and `at_most`.
+- Every common pair is in the list that's made for `UNKNOWN 10000`.
+- In the broker's ranking of pairs, `reads` is short by less than one in 10,000 of the unknown reads, and the highest comes first. That each list is the top of that ranking is only tested.
 
 ### Where the proofs stop
-They start from a line that has been read, and end with the bytes that are passed to the socket, or with the numbers that a reply is made from. They take it on trust that Stet's `shared_state` commits each change whole and one at a time, and that its listener reads and sends bytes faithfully. Apart from parsing a read and looking up its sample, they don't rule out a panic, such as at a memory limit. A panic ends that connection, and drops the change that it was making.
+They don't follow a read all the way from the machine to a laboratory. It's only tested that:
+- each line that a connection hands on causes the right change to the state, just once
+- each batch or step that's taken from the state is given to the connection
+- the state is set up with the `--tag-length` and `--keep-bytes` that you gave
+- a reply is worded from the right numbers, and a list has all its lines
+
+The proofs take it on trust that Stet's `shared_state` commits each change whole and one at a time, and that its listener reads and sends bytes faithfully. They rule out a panic only in parsing a read and looking up its sample, and never one at a memory limit. A panic ends that connection, and drops the change that it was making.
 
 ## What's checked at run time
 A laboratory has to be connected when it subscribes, has to have no subscriptions left when it's forgotten, and can't take more reads than are waiting. The table of unknown pairs has to give as many pairs as it holds, which the proof about `UNKNOWN 10000` relies on. A replay has to belong to a laboratory that's catching up, and the kept read or page that's looked up has to be there. Only a bug could break those, and it would panic.
 
 ## What's only tested
-- Parsing commands, wording replies and goodbyes, and passing each parsed line to the right change.
+- Parsing commands, wording goodbyes, and the joins that are listed under [Where the proofs stop](#where-the-proofs-stop).
+- That a connection carries on after a blank line, and that a shutdown can't begin between the check for one and the counting of a read.
 - That a laboratory is woken and sent all that's waiting, that replies come in order among its reads, and that its stream ends once it's cut off.
-- Which refusal `RESUME` gives when several apply, that a replay comes to an end and holds nobody up, and that other samples' reads and a shutdown get through during one.
+- Which refusal `RESUME` gives when several apply, that a replay comes to an end and holds nobody up, that live reads are sent after it, and that other samples' reads and a shutdown get through during one.
 - Which refusal `RETAG` gives when several apply, that its `OK` is sent only once the tags have changed, and that the index forgets the old ones.
 - The memory that kept reads take, and the connections that are left.
 - That a list describes one moment, holds nobody else up, and lets the asker's reads past when they pile up.
