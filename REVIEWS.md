@@ -30,3 +30,38 @@ All of it was against the built program.
 - 10,000 samples with the longest names and tags in 256 MiB, with the longest lists asked for during retags and reads of a megabyte.
 - The least memory that README.md allows for `--keep-bytes`, with reads of changing sizes. 16 stalled laboratories in 1 GiB, with and without numbers, and 380 on one sample.
 - Laboratories that kept up with a machine at 1 GB/s, and ones that were cut off while they sent blank lines or `STATS`.
+
+## 2027-01-09, of 222e5ff
+This one looked where the review above didn't. I found no wrong answer or panic, and two bugs, of which the first loses reads. Both need many clients that each subscribe to thousands of samples. That's within README.md's limits, though 250 connections need a memory limit of about 15 GiB. Below, "the samples" are 9,999 with random tags of 8 letters and 0 errors.
+
+### The bugs
+**1. At a shutdown, other clients' subscriptions cost a fast laboratory its waiting reads.**
+- **Input:** A laboratory sends `RESUME oak OLD 0 0`. Then 250 other clients each subscribe to all the samples, none of which gets a read. The machine sends 40,000 reads of oak, with 150 letters between the tags, and `STATS` confirms them. The broker gets SIGTERM, and 50 ms later the laboratory starts to read, as fast as it can.
+- **Right answer:** All 40,000, and `BYE shutdown`. NOTES.md gives a laboratory about three seconds to take its waiting reads. This one takes them in 0.06 s if the same 250 are connected, but only one subscribes.
+- **What it did:** The laboratory got 1,644 reads, and was reset after about 4.2 s with no `BYE`, in five runs of five. The broker exited with 0. With 200 other clients it got them all, but only after 3.1 s. With 370 clients on 10,000 samples, the broker took 8 to 10 s to exit.
+
+**2. Slow laboratories hold up the machine for seconds when they're dropped.** Ones that disconnect together do too.
+- **Input:** 250 laboratories each subscribe to all the samples, and stop reading. The machine sends 40,000 reads of one sample, with 150 letters between the tags. For the next 75 s, a client that's already connected sends a read and `STATS` every 5 ms.
+- **Right answer:** No long wait, since rule 6 in NOTES.md says that a slow laboratory never holds up the machine. If each subscribes to just that one sample, the longest wait is 0.04 s.
+- **What it did:** The laboratories were dropped, and the longest wait was 4.1 s. When they all closed their connections instead, it was 3.9 to 4.5 s, in three runs. It was 0.5 s for 60 laboratories, which is about the size of test/limits.stet. For 370, it was 0.15 s with 384 samples, 1 s with 1,536 and 5.8 s with 10,000.
+
+### For the owner to decide
+I saw each of these, and the review above doesn't list them.
+- **A machine that closes with a reply unread loses its last reads, with no error.** It sent `STATS` and 100,000 reads, and closed. Only 89,000 to 93,000 were counted. TCP resets such a connection, so the broker may be unable to help, but README.md doesn't warn of it. With no command before them, all of 300,000 were counted.
+- **A last read with no newline vanishes.** Of three reads and a clean close, two were received, and none was counted as malformed. NOTES.md says so, but README.md doesn't.
+- **Exchanging two samples' tags loses reads.** It takes three `RETAG`s, by way of a spare pair. After each of the first two, one sample's read was counted as unknown. This bears on the open question in NOTES.md.
+- **Mistakes that have been put right can fill `UNKNOWN`.** 24 samples were registered after 1,000 reads each. Plain `UNKNOWN` then listed 20 pairs as `registered_late`, and left out a swapped pair that had since had 500 reads.
+- **A laboratory that closes just its sending side gets `OK`, and then the end, with no `BYE`.** NOTES.md says that this ends the connection, but README.md doesn't.
+- **Tags that all share every other letter slow the sorting.** With 10,000 such samples, tags of 32 letters and 1 error, it sorted 10,000 reads a second.
+
+### What I tried, and found right
+All of it was against the built program.
+- Four machines at once, with 6,000 retags, another sample removed and registered 3,000 times, and four laboratories that each resumed over 120 times. All four got the same 400,000 reads in the same order.
+- Resuming from 20 MB back behind one to four machines at full speed, with reads of up to 10,000 letters. Reconnecting 500 times to the last free place.
+- A long run of 48,000 connections, 160,000 samples that were registered, retagged and removed, and 2.4 million unknown reads. Memory stayed at 17 to 20 MB.
+- 16 stalled laboratories in 1 GiB, with reads of 20 sizes, and 7 beside 110 MB of the shortest kept reads. 370 stalled on one sample's shortest reads.
+- 160 laboratories that were live or catching up at a shutdown, and began to read up to 3.6 s late. None got a gap or a garbled line, though those that were reset ended partway through one.
+- A subscriber that asked for `UNKNOWN 10000` during a run at full speed, behind up to 100 other askers. It was never cut off.
+- A connection for each batch of reads, replies in the middle of a machine's stream, and lists and replays for a client that had closed its sending side.
+- Pauses of 70 s within lines, stopping the process for 65 s, SIGINT and other signals, restarting on the same port, and odd options and memory limits.
+- First lines that resemble HTTP. Only malformed ones, such as `READ a HTTP/1.1`, were taken for it.
