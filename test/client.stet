@@ -21,6 +21,12 @@ pub fn with_broker<E>(
   env: List<exec.Variable> = [],
   scene: fn() fails E,
 ) {
+  server = start_broker(tag_length, keep_bytes, env)
+  scene()
+  stop_broker(server)
+}
+
+pub fn start_broker(tag_length: Int, keep_bytes: Int?, env: List<exec.Variable>) -> exec.Child {
   var options: List<Text> = ["--tag-length", "{tag_length}"]
   if keep_bytes is some(bytes) { options.append(["--keep-bytes", "{bytes}"]) }
   :started(server) = exec.start(broker_command(options), exec.Start {
@@ -30,8 +36,10 @@ pub fn with_broker<E>(
   }) else panic("the broker didn't start")
 
   if Exec.stream(server, :output)?.next() is none { panic("the broker didn't start") }
+  server
+}
 
-  scene()
+pub fn stop_broker(server: exec.Child) {
   if exec.stop(server, :term, 10s) is not :exited(0) { panic("the broker didn't stop cleanly") }
 }
 

@@ -1,0 +1,85 @@
+// What the scripts with hundreds of clients share. Their tags have 8 letters.
+import exec
+import random
+import tasks
+import ./client { Client, random_letters, stop_broker }
+
+// This lets in 370 connections beside a gigabyte of kept reads. Far less of it is used.
+pub fn room_for_a_crowd() -> List<exec.Variable> {
+  [exec.Variable { name: "STET_MEMORY", value: "32G" }]
+}
+
+pub data Sample { name: Text, first: Text, second: Text }
+
+pub const oak = Sample { name: "oak", first: "ACGTACGA", second: "TTGGCCAC" }
+
+// Their tags differ from each other's and from oak's.
+pub fn make_samples(count: Size) -> List<Sample> {
+  var rng = random.new(1), taken = Set.of([oak.first + oak.second]), samples = List<Sample>()
+  while samples.size < count {
+    (first, second) = (random_letters(edit rng, 8), random_letters(edit rng, 8))
+    if taken.add(first + second) { samples.push(Sample { name: "s{samples.size}", first, second }) }
+  }
+
+  samples
+}
+
+const letters = "GATTACAGAT".repeat(15)
+const scores = "ABCDEFGHIJ".repeat(15)
+
+pub fn Sample.long_read(self) -> Text {
+  "READ r {@first}{letters}{@second} IIIIIIII{scores}IIIIIIII\n"
+}
+
+pub fn Sample.numbered(self, number: Int) -> Text {
+  "READ {@name} r 0 0 {letters} {scores} {number}"
+}
+
+pub fn Sample.subscription(self) -> Text { "SUBSCRIBE {@name} {@first} {@second} 0\n" }
+
+pub fn Sample.resumption(self, after: Int) -> Text {
+  "RESUME {@name} {@first} {@second} 0 {after}\n"
+}
+
+// Sends the lines, and waits until the broker has carried them out.
+pub fn confirm(edit client: Client, lines: Str) {
+  client.send("{lines}STATS\n")
+  if not client.next_line().starts_with("OK received=") { panic("STATS got the wrong reply") }
+}
+
+// Connects that many laboratories, which each subscribe to all the samples.
+pub fn subscribe_to_all(lab_count: Size, samples: [Sample]) -> List<Client> {
+  lines = samples.map(sample => sample.subscription()).join("")
+  List.filled_by(lab_count, _ => {
+    var lab = Client()
+    lab.send(lines)
+    for _ in samples { lab.expect_line("OK") }
+    lab
+  })
+}
+
+// Returns a laboratory that isn't reading, and has 40,000 reads of oak waiting.
+pub fn fall_behind() -> Client {
+  var lab = Client(), machine = Client()
+  lab.send(oak.resumption(0))
+  lab.expect_line("OK after=0 through=0")
+  confirm(edit machine, oak.long_read().repeat(40_000))
+  lab
+}
+
+// Stops the broker. A moment later, a laboratory from `fall_behind` starts to read.
+pub fn expect_reads_at_shutdown(server: exec.Child, edit lab: Client) {
+  tasks.all(
+    () => {
+      _ = tasks.sleep(50ms)
+      for number in 1..=40_000 { lab.expect_line(oak.numbered(number)) }
+      lab.expect_line("BYE shutdown")
+    },
+    () => {
+      signaled_at = Clock.monotonic()
+      stop_broker(server)
+      exit_time = Clock.monotonic() - signaled_at
+      if exit_time > 5s { panic("the broker took {exit_time} to exit") }
+    },
+  )
+}
