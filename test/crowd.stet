@@ -83,3 +83,46 @@ pub fn expect_reads_at_shutdown(server: exec.Child, edit lab: Client) {
     },
   )
 }
+
+// Waits until no sample has a subscriber, and then removes one.
+pub fn expect_samples_freed(samples: [Sample], time_limit: Duration = 30s) {
+  var client = Client()
+  deadline = Clock.monotonic() + time_limit
+  loop {
+    client.ask("SAMPLES", "OK {samples.size}")
+    if samples.map(_ => client.next_line()).all(line => line.ends_with(" subscribers=0")) { break }
+    if Clock.monotonic() > deadline { panic("the subscriptions haven't ended") }
+    _ = tasks.sleep(200ms)
+  }
+
+  client.ask("REMOVE {samples[0].name}", "OK")
+}
+
+// ## Watching
+
+// Runs `scene`, and panics if another client has to wait over a third of a second meanwhile.
+pub fn with_watcher<E>(scene: fn() fails E) {
+  tasks.cancel_when(() => {
+    _ = tasks.sleep(500ms)
+    scene()
+    _ = tasks.sleep(500ms)
+  }, () => {
+    watch() catch reason {
+      if not tasks.is_canceled() { panic("the watcher's connection ended: {reason}") }
+    }
+  })
+}
+
+fn watch() {
+  var watcher = Client()
+  while tasks.sleep(5ms) is :woke {
+    expect_no_wait(() => confirm(edit watcher, "READ r NNNNNNNNGNNNNNNNN IIIIIIIIIIIIIIIII\n"))
+  }
+}
+
+pub fn expect_no_wait<E>(exchange: fn() fails E) {
+  began_at = Clock.monotonic()
+  exchange()
+  pause = Clock.monotonic() - began_at
+  if pause > 333ms { panic("a client was held up for {pause}") }
+}

@@ -1,0 +1,16 @@
+// Has 250 laboratories with 9,999 samples each stop reading, until they're dropped a minute later.
+// The gate doesn't run this, so after `stet build`:
+//
+//     PROGRAM=tmp/main PORT=7000 stet run slow/dropping.stet
+import ../test/client { Client, with_broker }
+import ../test/crowd { room_for_a_crowd, with_watcher }
+
+fn main() {
+  with_broker(8, env: room_for_a_crowd(), () => {
+    samples = crowd.make_samples(9_999)
+    var labs = crowd.subscribe_to_all(250, samples), machine = Client()
+    crowd.confirm(edit machine, samples[0].long_read().repeat(40_000))
+    with_watcher(() => crowd.expect_samples_freed(samples, 60s + 30s))
+    labs.clear()
+  })
+}
