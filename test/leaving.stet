@@ -1,0 +1,64 @@
+// Has a crowd of laboratories leave together, in each way that doesn't take a minute. Nobody may
+// wait for them, and a shutdown that comes just then mustn't cost anyone their reads.
+import random
+import tasks
+import ./client { Client, start_broker, with_broker }
+import ./crowd { room_for_a_crowd, with_watcher }
+
+const lab_count = 370
+const sample_count = 1_536
+
+type Way = closing | resetting | not_a_command | too_long
+
+fn main() {
+  for way in Way.all { leave_during_a_run(way) }
+  leave_at_a_shutdown()
+}
+
+// Returns the laboratory's connection if it's for the broker to end.
+fn leave(take lab: Client, way: Way) -> Client? {
+  match way {
+    :closing => return none
+    :resetting => {
+      lab.send("STATS\n")  // TCP resets a connection that's closed before its reply is read.
+      return none
+    }
+    :not_a_command => lab.send("GOODBYE\n")
+    :too_long => lab.send("x".repeat(1_100_000))
+  }
+
+  lab
+}
+
+fn leave_during_a_run(way: Way) {
+  with_broker(8, env: room_for_a_crowd(), () => {
+    samples = crowd.make_samples(sample_count)
+    var labs = crowd.subscribe_to_all(lab_count, samples)
+    with_watcher(() => {
+      var ended = List<Client>()
+      while labs.pop() is some(lab) {
+        if leave(lab, way) is some(open) { ended.push(open) }
+        _ = tasks.yield_now()
+      }
+
+      for edit lab in ended {
+        crowd.expect_no_wait(() => lab.expect_line("BYE {way.name}"))
+      }
+
+      crowd.expect_samples_freed(samples)
+    })
+  })
+}
+
+// Each laboratory's way is drawn.
+fn leave_at_a_shutdown() {
+  server = start_broker(8, none, room_for_a_crowd())
+  samples = crowd.make_samples(sample_count)
+  var labs = crowd.subscribe_to_all(lab_count, samples), behind = crowd.fall_behind()
+  var rng = random.new(1), ended = List<Client>()
+  while labs.pop() is some(lab) {
+    if leave(lab, Way.all[rng.below(Way.all.size)]) is some(open) { ended.push(open) }
+  }
+
+  crowd.expect_reads_at_shutdown(server, edit behind)
+}
