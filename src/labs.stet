@@ -75,6 +75,19 @@ pub spec fn Labs.keeps_others(self, earlier: Labs, lab: LabId, name: Name) -> Bo
   }
 }
 
+// Whether these laboratories' subscriptions to the sample have ended, and no other has changed.
+pub spec fn Labs.has_unsubscribed(self, earlier: Labs, leavers: Set<LabId>, name: Name) -> Bool {
+  every lab: LabId {
+    every each: Name {
+      if leavers.has(lab) and each == name {
+        @subscription(lab, each) is none
+      } else {
+        @subscription(lab, each) == earlier.subscription(lab, each)
+      }
+    }
+  }
+}
+
 // Whether this line, and nothing else, was added to the laboratory's outbox.
 pub spec fn Labs.has_added(self, earlier: Labs, lab: LabId, line: [u8]) -> Bool {
   earlier.outbox(lab) is some(was) and @outbox(lab) is some(now) and now.is_after_adding(was, line)
@@ -113,22 +126,35 @@ pub fn Labs.join(edit self) -> LabId {
   LabId(@last_id)
 }
 
-pub fn Labs.leave(edit self, lab: LabId) {
-  require @samples_of(lab).is_empty()
-  claim @outbox(lab) is none
-  claim every other: LabId { other == lab or @keeps_outbox(old self, other) }
+pub fn Labs.leave(edit self, leavers: Set<LabId>) {
+  require @samples_of(leavers).is_empty()
+  claim every lab: LabId {
+    if leavers.has(lab) { @outbox(lab) is none } else { @keeps_outbox(old self, lab) }
+  }
+
   claim @keeps_subscriptions(old self)
 
-  @outboxes.remove(lab)
+  for lab in leavers { @outboxes.remove(lab) }
 }
 
 pub fn Labs.connected(self) -> List<LabId> { @outboxes.keys() }
 
-pub fn Labs.samples_of(self, lab: LabId) -> List<Name> {
-  claim every name in result { @allowance(lab, name) is not none }
-  claim every name: Name { @allowance(lab, name) is none or result.has(name) }
+// The samples that any of these laboratories subscribes to.
+pub fn Labs.samples_of(self, group: Set<LabId>) -> List<Name> {
+  claim every name in result {
+    any lab in group { @allowance(lab, name) is not none }
+  }
 
-  @subscribers.keys_where((_, subscribers) => subscribers.has(lab))
+  claim every name: Name {
+    every lab in group { @allowance(lab, name) is none or result.has(name) }
+  }
+
+  // Either side may have hundreds, so this goes through the smaller.
+  @subscribers.keys_where((_, subscribers) => if group.size <= subscribers.size {
+    group.any(lab => subscribers.has(lab))
+  } else {
+    subscribers.any((lab, _) => group.has(lab))
+  })
 }
 
 // This replaces any subscription that the laboratory has to the sample.
@@ -148,6 +174,14 @@ pub fn Labs.unsubscribe(edit self, lab: LabId, name: Name) {
   if @subscribers.get(name)?.has(lab) != true { fail Refusal.not_subscribed }
   edit subscribers = @subscribers.at_to_edit(name)
   subscribers.swap_remove(lab)
+  if subscribers.is_empty() { @subscribers.remove(name) }
+}
+
+pub fn Labs.unsubscribe_all(edit self, leavers: Set<LabId>, name: Name) {
+  claim @has_unsubscribed(old self, leavers, name) and @keeps_outboxes(old self)
+
+  edit subscribers = @subscribers.get_to_edit(name) else return
+  subscribers.retain((lab, _) => not leavers.has(lab))
   if subscribers.is_empty() { @subscribers.remove(name) }
 }
 

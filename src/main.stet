@@ -7,6 +7,7 @@ import net
 import runtime
 import tasks
 import server/listener
+import ./departures { Departures }
 import ./memory
 import ./state { Broker }
 import ./tags { TagLength }
@@ -25,7 +26,7 @@ fn main() {
   options = memory.leave_room(talk.options, keep_bytes, memory_limit)
     else fail cli.invalid("broker", "--keep-bytes leaves memory for fewer than two connections")
 
-  with Broker = state.new(tag_length, keep_bytes) {
+  with Broker = state.new(tag_length, keep_bytes), Departures = departures.new() {
     has_listened = listener.serve(
       address.host,
       address.port,
@@ -33,8 +34,12 @@ fn main() {
       port => Console.line("listening on {address.line_with_port(port)}"),
       connection => talk.handle_connection(edit connection),
       talk.send_goodbye,
-      background: talk.wake_everyone_at_shutdown,
+      background: () => {
+        _ = tasks.all(departures.clean_up, talk.wake_everyone_at_shutdown)
+      },
     )
-    if not has_listened { tasks.quit(1) }
+
+    // Freeing hundreds of full outboxes would take seconds.
+    tasks.quit(if has_listened { 0 } else { 1 })
   }
 }

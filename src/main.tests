@@ -377,6 +377,26 @@ test "laboratories that come and go during a run get an unbroken part of it" {
   })
 }
 
+test "laboratories that leave together take just their own subscriptions with them" {
+  with_server(() => {
+    both = "SUBSCRIBE oak AAAA CCCC 0\nSUBSCRIBE elm GGGG TTTT 0\n"
+    for lab in ["lab-0", "lab-1", "lab-2"] { _ = send(lab, both) }
+    _ = send("steady", "SUBSCRIBE oak AAAA CCCC 0\n")
+    _ = simulate(
+      only: [],
+      () => tasks.all(
+        () => tasks.each_index(3, i => close("lab-{i}")),
+        () => send("lab-3", "SUBSCRIBE elm GGGG TTTT 0\n"),
+      ),
+    )
+
+    publish(["AAAAGCCCC", "GGGGATTTT"])
+    expect receive("steady") == "READ oak r 0 0 G I\n"
+    expect receive("lab-3") == "READ elm r 0 0 A I\n"
+    expect send("monitor", "SAMPLES\n").count(" reads=1 subscribers=1\n") == 2
+  })
+}
+
 // ## Unknown tags
 
 test "unknown tags are listed, the commonest first" {

@@ -57,7 +57,7 @@ pub type State {
     @tally == old @tally and @unknowns.history == old @unknowns.history
   }
   claim every method except [publish, take_batch, join, leave] { @labs.keeps_outboxes(old @labs) }
-  claim every method except [subscribe, resume, catch_up, unsubscribe] {
+  claim every method except [subscribe, resume, catch_up, unsubscribe, unsubscribe_all] {
     @labs.keeps_subscriptions(old @labs)
   }
   claim every method except [subscribe, resume, retag, remove_sample] {
@@ -209,12 +209,13 @@ pub fn State.join(edit self) -> LabId {
   @labs.join()
 }
 
-// Unsubscribe the laboratory from all its samples first.
-pub fn State.leave(edit self, lab: LabId) {
-  claim @labs.outbox(lab) is none
-  claim every other: LabId { other == lab or @labs.keeps_outbox(old @labs, other) }
+// Unsubscribe the laboratories from all their samples first.
+pub fn State.leave(edit self, leavers: Set<LabId>) {
+  claim every lab: LabId {
+    if leavers.has(lab) { @labs.outbox(lab) is none } else { @labs.keeps_outbox(old @labs, lab) }
+  }
 
-  @labs.leave(lab)
+  @labs.leave(leavers)
 }
 
 pub fn State.subscribe(edit self, lab: LabId, wanted: Sample) fails Refusal {
@@ -256,6 +257,12 @@ pub fn State.unsubscribe(edit self, lab: LabId, name: Name) fails Refusal {
   claim @labs.allowance(lab, name) is none and @labs.keeps_others(old @labs, lab, name)
 
   @labs.unsubscribe(lab, name)
+}
+
+pub fn State.unsubscribe_all(edit self, leavers: Set<LabId>, name: Name) {
+  claim @labs.has_unsubscribed(old @labs, leavers, name)
+
+  @labs.unsubscribe_all(leavers, name)
 }
 
 // Subscriptions and kept reads go by the sample's name, so they carry on as they are.

@@ -4,6 +4,7 @@ import net
 import shared_state
 import tasks
 import server/listener
+import ./departures { Departures }
 import ./labs { LabId }
 import ./outbox { Backlog, Batch, max_waiting_bytes, max_waiting_reads }
 import ./protocol { Command, UnknownReport }
@@ -30,19 +31,7 @@ pub const options: listener.Options = listener.Options {
 }
 
 // However the connection ends, even in a panic, its Member is dropped, and that runs the cleanup.
-unique type Member { lab: LabId } cleanup leave(lab)
-
-fn leave(lab: LabId) {
-  // A change copies each row that it edits, so one change for thousands of well-subscribed samples
-  // would pass the connection's memory limit.
-  for name in shared_state.read(Broker, state => state.labs.samples_of(lab)) {
-    shared_state.change(Broker, (state, _) => state.unsubscribe(lab, name)) catch _ {
-      panic("only the laboratory's own task changes its subscriptions")
-    }
-  }
-
-  shared_state.change(Broker, (state, _) => state.leave(lab))
-}
+unique type Member { lab: LabId } cleanup Departures.add(lab)
 
 // A reason of the broker's own to end a connection. The client gets "BYE" and the case's name.
 type Farewell = not_a_command | too_slow
@@ -55,6 +44,7 @@ pub fn handle_connection(edit connection: listener.Connection) {
   claim never uses State.publish except [publish]
   claim never uses State.take_batch except [send_backlog]
   claim never uses State.catch_up except [send_replay]
+  claim never uses State.unsubscribe_all
 
   member = Member { lab: shared_state.change(Broker, (state, _) => state.join()) }
   converse_until_shutdown(edit connection, member.lab) catch Farewell(reason) {

@@ -18,7 +18,9 @@ pub fn make_samples(count: Size) -> List<Sample> {
   var rng = random.new(1), taken = Set.of([oak.first + oak.second]), samples = List<Sample>()
   while samples.size < count {
     (first, second) = (random_letters(edit rng, 8), random_letters(edit rng, 8))
-    if taken.add(first + second) { samples.push(Sample { name: "s{samples.size}", first, second }) }
+    if taken.add(first + second) {
+      samples.push(Sample { name: "s{samples.size}", first, second })
+    }
   }
 
   samples
@@ -102,15 +104,18 @@ pub fn expect_samples_freed(samples: [Sample], time_limit: Duration = 30s) {
 
 // Runs `scene`, and panics if another client has to wait over a third of a second meanwhile.
 pub fn with_watcher<E>(scene: fn() fails E) {
-  tasks.cancel_when(() => {
-    _ = tasks.sleep(500ms)
-    scene()
-    _ = tasks.sleep(500ms)
-  }, () => {
-    watch() catch reason {
-      if not tasks.is_canceled() { panic("the watcher's connection ended: {reason}") }
-    }
-  })
+  tasks.cancel_when(
+    () => {
+      _ = tasks.sleep(500ms)
+      scene()
+      _ = tasks.sleep(500ms)
+    },
+    () => {
+      watch() catch reason {
+        if not tasks.is_canceled() { panic("the watcher's connection ended: {reason}") }
+      }
+    },
+  )
 }
 
 fn watch() {
