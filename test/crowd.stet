@@ -60,6 +60,22 @@ pub fn subscribe_to_all(lab_count: Size, samples: [Sample]) -> List<Client> {
   })
 }
 
+// Registers the samples, and publishes that many reads of each in turn.
+pub fn publish_each(samples: [Sample], count: Size) {
+  var machine = Client()
+  for sample in samples {
+    machine.send("{sample.subscription()}UNSUBSCRIBE {sample.name}\n")
+    for _ in 0..2 { machine.expect_line("OK") }
+    confirm(edit machine, sample.long_read().repeat(count))
+  }
+}
+
+// Takes the reply to `resumption(after)`.
+pub fn expect_replay(edit lab: Client, sample: Sample, after: Int, through: Int) {
+  for number in after + 1..=through { lab.expect_line(sample.numbered(number)) }
+  lab.expect_line("OK after={after} through={through}")
+}
+
 // Returns a laboratory that isn't reading, and has 40,000 reads of oak waiting.
 pub fn fall_behind() -> Client {
   var lab = Client(), machine = Client()
