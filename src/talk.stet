@@ -23,6 +23,8 @@ pub const options: listener.Options = listener.Options {
   // may only listen. Neither loses its place for that. TCP keepalive drops a dead one.
   idle_timeout: forever,
   evict_when_full: :never,
+  // By default, a newcomer would wait for up to 5 s while an earlier one is busy.
+  queues_new_callers: false,
   shutdown_timeout: 4s,
   files_per_connection: 0,
   // A waiting read takes about 100 bytes besides its line.

@@ -118,7 +118,8 @@ pub fn expect_samples_freed(samples: [Sample], time_limit: Duration = 30s) {
 
 // ## Watching
 
-// Runs `scene`, and panics if another client has to wait over a third of a second meanwhile.
+// Runs `scene`, and panics if another client has to wait over a third of a second meanwhile,
+// whether it's already connected or a newcomer.
 pub fn with_watcher<E>(scene: fn() fails E) {
   tasks.cancel_when(
     () => {
@@ -127,8 +128,8 @@ pub fn with_watcher<E>(scene: fn() fails E) {
       _ = tasks.sleep(500ms)
     },
     () => {
-      watch() catch reason {
-        if not tasks.is_canceled() { panic("the watcher's connection ended: {reason}") }
+      _ = tasks.all(watch, keep_connecting) catch reason {
+        if not tasks.is_canceled() { panic("a watcher's connection ended: {reason}") }
       }
     },
   )
@@ -139,6 +140,17 @@ fn watch() {
   while tasks.sleep(5ms) is :woke {
     expect_no_wait(() => confirm(edit watcher, "READ r NNNNNNNNGNNNNNNNN IIIIIIIIIIIIIIIII\n"))
   }
+}
+
+fn keep_connecting() {
+  while tasks.sleep(20ms) is :woke { expect_prompt_welcome() }
+}
+
+pub fn expect_prompt_welcome() {
+  expect_no_wait(() => {
+    var newcomer = Client()
+    confirm(edit newcomer, "")
+  })
 }
 
 pub fn expect_no_wait<E>(exchange: fn() fails E) {

@@ -1,4 +1,4 @@
-// Has a client connect just behind another newcomer, which has asked for seconds of work.
+// Has a client connect just behind a laboratory that has connected and asked for seconds of work.
 import ./client { Client, with_broker }
 import ./crowd { Sample, room_for_a_crowd }
 
@@ -12,20 +12,10 @@ fn main() {
   })
 }
 
-// Returns the client that sent the lines.
-fn connect_behind(lines: Str) -> Client {
-  var busy = Client()
-  busy.send(lines)
-  crowd.expect_no_wait(() => {
-    var newcomer = Client()
-    crowd.confirm(edit newcomer, "")
-  })
-
-  busy
-}
-
 fn connect_behind_replays(samples: [Sample]) {
-  var lab = connect_behind(samples.map(sample => sample.resumption(read_count - 1)).join(""))
+  var lab = Client()
+  lab.send(samples.map(sample => sample.resumption(read_count - 1)).join(""))
+  crowd.expect_prompt_welcome()
   for sample in samples {
     crowd.expect_replay(edit lab, sample, read_count - 1, read_count)
   }
