@@ -76,6 +76,28 @@ pub fn expect_replay(edit lab: Client, sample: Sample, after: Int, through: Int)
   lab.expect_line("OK after={after} through={through}")
 }
 
+// Publishes one read for each of these, which mustn't be registered.
+pub fn publish_unknowns(samples: [Sample]) {
+  var machine = Client()
+  confirm(edit machine, samples.map(sample => sample.long_read()).join(""))
+}
+
+pub fn expect_list(edit asker: Client, size: Size) {
+  asker.expect_line("OK {size}")
+  for _ in 0..size {
+    if asker.next_line().cut(' ').0 is not "SAMPLE" | "UNKNOWN" { panic("the list is broken up") }
+  }
+}
+
+// Connects that many clients, and waits until the broker has let each in.
+pub fn connect(count: Size) -> List<Client> {
+  List.filled_by(count, _ => {
+    var client = Client()
+    confirm(edit client, "")
+    client
+  })
+}
+
 // Returns a laboratory that isn't reading, and has 40,000 reads of oak waiting.
 pub fn fall_behind() -> Client {
   var lab = Client(), machine = Client()

@@ -1,0 +1,29 @@
+// Has hundreds of clients resume, or ask for a list, at the same moment. Nobody else may wait for
+// them, and each has to get its reply.
+import ./client { with_broker }
+import ./crowd { room_for_a_crowd, with_watcher }
+
+fn main() {
+  with_broker(8, keep_bytes: 300_000_000, env: room_for_a_crowd(), resume_together)
+  with_broker(8, env: room_for_a_crowd(), ask_together)
+}
+
+fn resume_together() {
+  samples = crowd.make_samples(384)
+  crowd.publish_each(samples, 2_500)
+  kept = samples.last_items(370)  // The first few samples' reads no longer fit.
+  var labs = crowd.connect(kept.size)
+  with_watcher(() => {
+    for at, edit lab in labs { lab.send(kept[at].resumption(2_499)) }
+    for at, edit lab in labs { crowd.expect_replay(edit lab, kept[at], 2_499, 2_500) }
+  })
+}
+
+fn ask_together() {
+  crowd.publish_unknowns(crowd.make_samples(9_990))
+  var askers = crowd.connect(300)
+  with_watcher(() => {
+    for edit asker in askers { asker.send("UNKNOWN\n") }
+    for edit asker in askers { crowd.expect_list(edit asker, 20) }
+  })
+}
