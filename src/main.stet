@@ -12,6 +12,7 @@ import ./memory
 import ./state { Broker }
 import ./tags { TagLength }
 import ./talk
+import ./turns { Turns }
 
 data Options is cli.Cli {
   listen: net.Address,        // where the machine and the laboratories connect
@@ -26,7 +27,9 @@ fn main() {
   options = memory.leave_room(talk.options, keep_bytes, memory_limit)
     else fail cli.invalid("broker", "--keep-bytes leaves memory for fewer than two connections")
 
-  with Broker = state.new(tag_length, keep_bytes), Departures = departures.new() {
+  with Broker = state.new(tag_length, keep_bytes),
+      Departures = departures.new(),
+      Turns = turns.new() {
     has_listened = listener.serve(
       address.host,
       address.port,

@@ -12,8 +12,12 @@ import ./reads { Read }
 import ./refusal { Refusal }
 import ./samples { Name }
 import ./state { Broker, Replayed, State }
+import ./turns { Turns, Work }
 
 const max_line_size = 1 << 20
+
+// This many bytes of unsubscriptions take about 0.1 ms, which needs no turn.
+const max_short_burst = 512
 
 // With 10,000 samples, this many hints take about 15 ms.
 const hints_per_step = 50
@@ -48,6 +52,7 @@ pub fn handle_connection(edit connection: listener.Connection) {
   claim never uses State.catch_up except [send_replay]
   claim never uses State.unsubscribe_all
 
+  Turns.count_newcomer()
   member = Member { lab: shared_state.change(Broker, (state, _) => state.join()) }
   converse_until_shutdown(edit connection, member.lab) catch Farewell(reason) {
     connection.send("BYE {reason.name}\n")
@@ -77,7 +82,7 @@ fn converse(edit connection: listener.Connection, lab: LabId) {
   }
 
   // A blank line never gets a reply, and is never taken for another protocol.
-  claim before respond(_, line) {
+  claim before respond(_, _, line) {
     line.any(byte => byte != ' ' and byte != '\t' and byte != '\r')
   }
 
@@ -94,7 +99,7 @@ fn converse(edit connection: listener.Connection, lab: LabId) {
 
     // A reply comes after the reads that were published before its command, and before the rest.
     // A replay sends those itself, since its first reads could be dropped during a wait here.
-    reply = respond(lab, line)
+    reply = respond(edit connection, lab, line)
     if reply is not some(:replay(_, _)) { send_backlog(edit connection, lab) }
 
     // After a line that isn't a command, the client may be speaking some other protocol.
@@ -174,11 +179,43 @@ fn take_batch(lab: LabId, max_reads: Size) -> Batch {
 type Reply = text(Text) | unknowns(UnknownReport) | replay(Name, after: Size)
 
 // Returns none if the line isn't a command.
-fn respond(lab: LabId, line: [u8]) -> Reply? {
-  run(lab, try protocol.parse_command(line)) catch refusal {
-    :text(protocol.refusal_reply(refusal))
+fn respond(edit connection: listener.Connection, lab: LabId, line: [u8]) -> Reply? {
+  command = try (protocol.parse_command(line) catch refusal { return refuse(refusal) })
+  work = work_of(command, connection.buffered_size()) else return answer(lab, command)
+  wait_for_turn(edit connection, lab, work)
+  turns.timed(work, () => answer(lab, command))
+}
+
+// Returns none for a command that never waits in line. `bytes_behind` is the input that follows it.
+fn work_of(command: Command, bytes_behind: Int) -> Work? {
+  match command {
+    :resume(_, _) => :resuming
+    :samples => :listing_samples
+    :unknown(_) => :listing_unknowns
+    :unsubscribe(_) if bytes_behind > max_short_burst => :unsubscribing
+    :subscribe(_) | :unsubscribe(_) | :retag(_, _) | :remove(_) | :stats => none
   }
 }
+
+// The client is sent its reads meanwhile. It steps out of line for that, since it may be slow.
+fn wait_for_turn(edit connection: listener.Connection, lab: LabId, work: Work) {
+  if not Turns.is_over(work) { return }
+  ticket = Turns.take_ticket()
+  loop {
+    if Turns.has_line(work) { connection.flush() }
+    match turns.wait(work, ticket, labs.notify_for(lab), () => not backlog_of(lab).is_empty()) {
+      :my_turn => return
+      :called_away => send_backlog(edit connection, lab)
+      :canceled => fail listener.EndReason.draining
+    }
+  }
+}
+
+fn answer(lab: LabId, command: Command) -> Reply {
+  run(lab, command) catch refusal { refuse(refusal) }
+}
+
+fn refuse(refusal: Refusal) -> Reply { :text(protocol.refusal_reply(refusal)) }
 
 fn run(lab: LabId, command: Command) -> Reply {
   match command {
@@ -219,10 +256,11 @@ fn send_replay(edit connection: listener.Connection, lab: LabId, name: Name, aft
   // The stream ends unless it has caught up.
   claim if succeeds { protocol.resume_reply called and send_step never failed }
 
+  var work: Work = :resuming
   loop {
     // Once it has caught up, the sample's new reads go to the outbox, and have to follow these. So
     // there's no wait before send_backlog counts the other samples' reads.
-    step = catch_up(lab, name)
+    step = turns.timed(work, () => catch_up(lab, name))
     send_backlog(edit connection, lab)
     replayed = step else fail Farewell.too_slow
     send_step(edit connection, replayed.bytes)
@@ -231,6 +269,8 @@ fn send_replay(edit connection: listener.Connection, lab: LabId, name: Name, aft
     }
 
     if not tasks.yield_now() { fail listener.EndReason.draining }
+    work = :replaying
+    wait_for_turn(edit connection, lab, work)
     fail_if_shutting_down()
   }
 }

@@ -24,6 +24,8 @@ fn main() {
     for request in Request.all {
       for is_connected in [true, false] { run.rush(request, is_connected) }
     }
+
+    ask_behind_crowd(run.registered[crowd_size])
   })
 
   var behind = crowd.fall_behind()
@@ -71,4 +73,45 @@ fn Run.expect_reply(self, edit client: Client, request: Request, at: Size) {
     :long_list => crowd.expect_list(edit client, 100)
     :new_sample => client.expect_line("OK after=0 through=0")
   }
+}
+
+// Two of the sample's subscribers ask for a list behind the crowd. One goes on getting its reads,
+// and the other stops reading, which mustn't stop the line.
+fn ask_behind_crowd(sample: Sample) {
+  var askers = crowd.connect(crowd_size), lab = Client(), stalled = Client()
+  lab.ask(sample.resumption(0).trim(), "OK after=0 through=0")
+  stalled.ask(sample.subscription().trim(), "OK")
+  for edit asker in askers { asker.send("UNKNOWN\n".repeat(2)) }
+  stalled.send("UNKNOWN\n")
+  lab.send("UNKNOWN 1\n")
+  tasks.all(
+    () => expect_reads_and_list(edit lab, sample, 60_000),
+    () => {
+      var machine = Client()
+      crowd.confirm(edit machine, sample.long_read().repeat(60_000))
+    },
+  )
+
+  for edit asker in askers {
+    for _ in 0..2 { crowd.expect_list(edit asker, 20) }
+  }
+}
+
+// The reads come promptly and in order, and a list of one pair comes anywhere among them.
+fn expect_reads_and_list(edit lab: Client, sample: Sample, count: Int) {
+  var received = 0, has_list = false
+  while received < count {
+    crowd.expect_no_wait(() => {
+      line = lab.next_line()
+      if line == sample.numbered(received + 1) {
+        received += 1
+      } else if line == "OK 1" and not has_list and lab.next_line().starts_with("UNKNOWN ") {
+        has_list = true
+      } else {
+        panic("after {received} reads, the laboratory got {line.first_bytes(40)}")
+      }
+    })
+  }
+
+  if not has_list { crowd.expect_list(edit lab, 1) }
 }
