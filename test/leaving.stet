@@ -15,6 +15,13 @@ fn main() {
   leave_at_a_shutdown()
 }
 
+// A long line is sent up to the limit beforehand, since just reading 370 of them takes a while.
+fn get_ready(edit lab: Client, way: Way) {
+  if way is not :too_long { return }
+  lab.send("x".repeat(1 << 20))
+  crowd.expect_prompt_welcome()
+}
+
 // Returns the laboratory's connection if it's for the broker to end.
 fn leave(take lab: Client, way: Way) -> Client? {
   match way {
@@ -24,7 +31,7 @@ fn leave(take lab: Client, way: Way) -> Client? {
       return none
     }
     :not_a_command => lab.send("GOODBYE\n")
-    :too_long => lab.send("x".repeat(1_100_000))
+    :too_long => lab.send("xx")
   }
 
   lab
@@ -34,6 +41,7 @@ fn leave_during_a_run(way: Way) {
   with_broker(8, env: room_for_a_crowd(), () => {
     samples = crowd.make_samples(sample_count)
     var labs = crowd.subscribe_to_all(lab_count, samples)
+    for edit lab in labs { get_ready(edit lab, way) }
     with_watcher(() => {
       var ended = List<Client>()
       while labs.pop() is some(lab) {
@@ -56,8 +64,10 @@ fn leave_at_a_shutdown() {
   samples = crowd.make_samples(sample_count)
   var labs = crowd.subscribe_to_all(lab_count, samples), behind = crowd.fall_behind()
   var rng = random.new(1), ended = List<Client>()
+  ways = labs.map(_ => Way.all[rng.below(Way.all.size)])
+  for at, edit lab in labs { get_ready(edit lab, ways[at]) }
   while labs.pop() is some(lab) {
-    if leave(lab, Way.all[rng.below(Way.all.size)]) is some(open) { ended.push(open) }
+    if leave(lab, ways[labs.size]) is some(open) { ended.push(open) }
   }
 
   crowd.expect_reads_at_shutdown(server, edit behind)
