@@ -96,6 +96,26 @@ test "a read that's too long is counted as malformed, and the machine carries on
   })
 }
 
+test "a read with a stray tab or space is malformed, and the machine carries on" {
+  with_oak_subscriber(() => {
+    lines = oak_read("a") + oak_read("b").replace(" ", "\t") + " {oak_read("c")}" + oak_read("d")
+    expect send("machine", lines) == ""
+    expect receive("lab") == oak_delivery("a") + oak_delivery("d")
+    expect send("machine", "STATS\n")
+      == "OK received=4 assigned=2 unassigned=2 unknown=0 short=0 malformed=2\n"
+  })
+}
+
+test "so is one that's too long or has nothing else, but another first word isn't a read" {
+  with_oak_subscriber(() => {
+    counts = "OK received=3 assigned=1 unassigned=2 unknown=0 short=0 malformed=2\n"
+    expect send("machine", "READ\t{"A".repeat(1_100_000)}\n\tREAD\t\n{oak_read("a")}") == ""
+    expect send("machine", "STATS\n") == counts
+    expect send("machine", "READY\n") == "BYE not_a_command\n"
+    expect send("lab", "STATS\n") == oak_delivery("a") + counts
+  })
+}
+
 test "a machine may pause for hours before or within its first read" {
   start = each("", "READ a ACGT")
   with_oak_subscriber(() => {
