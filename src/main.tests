@@ -1101,8 +1101,19 @@ test "a line that isn't a command closes the connection" {
   })
 }
 
+test "a web page's request is closed with no reply, and the lines in it aren't carried out" {
+  with_server(() => {
+    request = "{each("POST", "STATS")} / HTTP/1.1\r\nREAD r1 A I\r\n"
+    reply = write_bytes("browser", request, 1s)
+    expect reply.bytes() == "" and reply.is_closed()
+    expect send("stranger", "\nPOST / HTTP/1.1\n") == "BYE not_a_command\n"
+    expect stat("received") == 0
+  })
+}
+
 test "after a blank line, one that isn't a command still closes the connection" {
-  other = each("hello", " \t.", "\x0b", "\x0c", "\x00", "\u{a0}")
+  other =
+    each("hello", " READY", "READ\x0ba", "\x0cREAD a", " \t.", "\x0b", "\x0c", "\x00", "\u{a0}")
   with_oak_subscriber(() => {
     expect send("machine", "{oak_read("a")}\n{other}\n{oak_read("b")}") == "BYE not_a_command\n"
     expect send("monitor", "STATS\n")
@@ -1225,9 +1236,7 @@ test "wherever a machine pauses or sends a blank line, each read is counted and 
 ) {
   ids = List.filled_by(10, id => "{id}")
   var lines = ids.map(id => oak_read(id))
-  for blank in blanks {
-    lines[blank.before].insert(0, blank.spacing.map(each => each.text).join("") + "\n")
-  }
+  for blank in blanks { lines[blank.before].insert(0, spaced(blank.spacing) + "\n") }
 
   stream = lines.join("")
   with_oak_subscriber(() => {
@@ -1242,6 +1251,58 @@ test "wherever a machine pauses or sends a blank line, each read is counted and 
     expect send("machine", stream[sent..] + "STATS\n")
       == "OK received=10 assigned=10 unassigned=0 unknown=0 short=0 malformed=0\n"
     expect receive("lab") == ids.map(id => oak_delivery(id)).join("")
+  })
+}
+
+fn spaced(spacing: [Spacing]) -> Text { spacing.map(each => each.text).join("") }
+
+// No three of these make a well-formed read.
+table Word | text: Str {
+  id       | "r1"
+  letters  | "ACGT"
+  path     | "/"
+  version  | "HTTP/1.1"
+  command  | "STATS"
+  control  | "\x16\x03\x01"
+}
+
+type Spacings = List<Spacing> where it.size <= 2
+type Words = List<(Spacing, Word)> where it.size <= 3
+data BadRead { indent: Spacings, words: Words, ending: Spacings }
+
+fn BadRead.text(self) -> Text {
+  rest = @words.map(((spacing, word)) => spacing.text + word.text).join("")
+  "{spaced(@indent)}READ{rest}{spaced(@ending)}"
+}
+
+// The line is both the first on its connection, and one among good reads.
+fn expect_malformed(line: Str) {
+  with_oak_subscriber(() => {
+    expect send("machine", "{line}\n{oak_read("a")}{line}\n{oak_read("b")}STATS\n")
+      == "OK received=4 assigned=2 unassigned=2 unknown=0 short=0 malformed=2\n"
+    expect receive("lab") == oak_delivery("a") + oak_delivery("b")
+  })
+}
+
+test "however a read is written, it's counted, and costs the machine no other" (bad: BadRead) {
+  expect_malformed(bad.text())
+}
+
+test "that goes for one that looks like another protocol" {
+  expect_malformed("READ {each(Word.all).text} {each(Word.all).text}{each("", "\r")}")
+}
+
+test "that goes for one that's too long, wherever its blanks are" {
+  set_time_limit(120s)
+  blank = each(Spacing.all).text
+  (indent, gap) = each((0, 1), (1, 1_100_000), (1_000_000, 1))
+  expect_malformed("{blank.repeat(indent)}READ{blank.repeat(gap)}{"A".repeat(1_100_000 - gap)}")
+}
+
+test "a long line isn't a read for having READ just at the limit" {
+  with_server(() => {
+    expect send("machine", "{" ".repeat((1 << 20) - 2)}READ") == "BYE too_long\n"
+    expect stat("received") == 0
   })
 }
 

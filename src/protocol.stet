@@ -27,8 +27,18 @@ pub type Command =
   | samples
   | unknown(Limit)
 
+// Whether the line's first word is READ, and begins here.
+pub spec fn has_read_at(line: [u8], start: Int) -> Bool {
+  0 <= start <= line.size - 4
+    and line[start..start + 4] == "READ".bytes
+    and (start + 4 == line.size or line[start + 4] is ' ' | '\t' | '\r')
+    and every at in 0..start { line[at] is ' ' | '\t' | '\r' }
+}
+
 // The start of a line is enough to tell.
 pub fn is_read(line: [u8]) -> Bool {
+  claim result == any start: Int { has_read_at(line, start) }
+
   // A read is never taken for a command.
   claim if parse_read(line) is not none { result }
 

@@ -86,6 +86,11 @@ fn converse(edit connection: listener.Connection, lab: LabId) {
     line.any(byte => byte != ' ' and byte != '\t' and byte != '\r')
   }
 
+  // The same goes for a read, however badly it's written.
+  claim before respond(_, _, line) {
+    every start: Int { not protocol.has_read_at(line, start) }
+  }
+
   loop {
     send_backlog(edit connection, lab)
     line = next_line(edit connection, lab) else continue
