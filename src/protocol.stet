@@ -35,17 +35,39 @@ pub spec fn has_read_at(line: [u8], start: Int) -> Bool {
     and every at in 0..start { line[at] is ' ' | '\t' | '\r' }
 }
 
-// The start of a line is enough to tell.
 pub fn is_read(line: [u8]) -> Bool {
   claim result == any start: Int { has_read_at(line, start) }
 
   // A read is never taken for a command.
   claim if parse_read(line) is not none { result }
 
-  line.starts_with("READ ") or line == "READ"
+  rest = after_read_word(line) else return false
+  rest.is_empty() or is_spacing(rest[0])
 }
 
-pub fn is_blank(line: [u8]) -> Bool { line.all(byte => byte is ' ' | '\t' | '\r') }
+// Whether a line that begins like this is a read, however it goes on.
+pub fn begins_read(start: [u8]) -> Bool {
+  claim if any at in 0..start.size - 4 { has_read_at(start, at) } { result }
+
+  after_read_word(start)?.first() is some(next) and (next == '\n' or is_spacing(next))
+}
+
+fn after_read_word(line: [u8]) -> [u8]? {
+  indent = try line.find_where(byte => not is_spacing(byte))
+  line[indent..].strip_prefix("READ")
+}
+
+fn is_spacing(byte: u8) -> Bool { byte is ' ' | '\t' | '\r' }
+
+pub fn is_blank(line: [u8]) -> Bool { line.all(is_spacing) }
+
+// Whether the line is like "POST /path HTTP/1.1".
+pub fn is_http_request(line: [u8]) -> Bool {
+  (method, rest) = line.cut(' ')
+  (path, version) = (rest else return false).cut(' ')
+  number = version?.strip_prefix("HTTP/") else return false
+  not method.is_empty() and not path.is_empty() and number.all(byte => byte is '0'..='9' | '.')
+}
 
 // Returns none if the read is malformed.
 pub fn parse_read(line: [u8]) -> Read? {

@@ -29,6 +29,8 @@ pub const options: listener.Options = listener.Options {
   evict_when_full: :never,
   // By default, a newcomer would wait for up to 5 s while an earlier one is busy.
   queues_new_callers: false,
+  // The listener's own check would take a badly written read for HTTP, so `converse` does that.
+  http: true,
   shutdown_timeout: 4s,
   files_per_connection: 0,
   // A waiting read takes about 100 bytes besides its line.
@@ -78,7 +80,9 @@ fn converse_until_shutdown(edit connection: listener.Connection, lab: LabId) {
 fn converse(edit connection: listener.Connection, lab: LabId) {
   // Each line that's seen to be a read is published once, before the next line is read.
   claim before next_line(_, _) {
-    publish.calls.size == protocol.is_read.calls.count(call => call.result == true)
+    publish.calls.size
+      == protocol.is_read.calls.count(call => call.result == true)
+        + protocol.begins_read.calls.count(call => call.result == true)
   }
 
   // A blank line never gets a reply, and is never taken for another protocol.
@@ -91,9 +95,11 @@ fn converse(edit connection: listener.Connection, lab: LabId) {
     every start: Int { not protocol.has_read_at(line, start) }
   }
 
+  var has_spoken = false
   loop {
     send_backlog(edit connection, lab)
     line = next_line(edit connection, lab) else continue
+    is_first = not replace(edit has_spoken, true)
     if protocol.is_read(line) {
       fail_if_shutting_down()
       publish(protocol.parse_read(line))
@@ -101,6 +107,9 @@ fn converse(edit connection: listener.Connection, lab: LabId) {
     }
 
     if protocol.is_blank(line) { continue }
+
+    // A web page can make a browser send a request here, with lines of its own choosing after it.
+    if is_first and protocol.is_http_request(line) { fail listener.EndReason.closed }
 
     // A reply comes after the reads that were published before its command, and before the rest.
     // A replay sends those itself, since its first reads could be dropped during a wait here.
@@ -326,7 +335,7 @@ fn publish(parsed: Read?) {
 
 // One oversized read mustn't cost the machine its connection. Any other long line does.
 fn skip_long_read(edit connection: listener.Connection, lab: LabId) {
-  if not protocol.is_read(connection.buffered()) { fail listener.EndReason.too_long }
+  if not protocol.begins_read(connection.buffered()) { fail listener.EndReason.too_long }
   skip_line(edit connection, lab)
   fail_if_shutting_down()
   publish(none)
