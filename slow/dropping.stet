@@ -3,10 +3,11 @@
 //
 //     PROGRAM=tmp/main PORT=7000 stet run slow/dropping.stet
 import ../test/client { Client, with_broker }
-import ../test/crowd { room_for_a_crowd, with_watcher }
+import ../test/crowd { with_watcher }
 
 fn main() {
-  with_broker(8, env: room_for_a_crowd(), () => {
+  crowd.skip_if_no_room()
+  with_broker(8, () => {
     samples = crowd.make_samples(9_999)
     var labs = crowd.subscribe_to_all(250, samples), machine = Client()
     crowd.confirm(edit machine, samples[0].long_read().repeat(40_000))

@@ -26,7 +26,11 @@ pub fn with_broker<E>(
   stop_broker(server)
 }
 
-pub fn start_broker(tag_length: Int, keep_bytes: Int?, env: List<exec.Variable>) -> exec.Child {
+pub fn start_broker(
+  tag_length: Int,
+  keep_bytes: Int? = none,
+  env: List<exec.Variable> = [],
+) -> exec.Child {
   var options: List<Text> = ["--tag-length", "{tag_length}"]
   if keep_bytes is some(bytes) { options.append(["--keep-bytes", "{bytes}"]) }
   :started(server) = exec.start(broker_command(options), exec.Start {

@@ -1,12 +1,21 @@
 // What the scripts with hundreds of clients share. Their tags have 8 letters.
 import exec
+import io
 import random
+import runtime
 import tasks
 import ./client { Client, random_letters, stop_broker }
 
-// This lets in 370 connections beside a gigabyte of kept reads. Far less of it is used.
-pub fn room_for_a_crowd() -> List<exec.Variable> {
-  [exec.Variable { name: "STET_MEMORY", value: "32G" }]
+// The broker goes by the machine's memory. This lets in 370 clients and the watchers beside 300 MB
+// of kept reads, though far less of it is used.
+const memory_needed = 24_800_000_000
+
+pub fn skip_if_no_room() {
+  if (runtime.read(:memory_limit) else memory_needed) >= memory_needed { return }
+  reason = "a crowd needs a machine with 24 GiB of memory"
+  file = Env.get("SKIP_FILE") else panic("{reason}")
+  io.save("{file}", reason)
+  tasks.quit(0)
 }
 
 pub data Sample { name: Text, first: Text, second: Text }

@@ -2,7 +2,7 @@
 // else may wait for it, even at a shutdown, and each of its members has to get its reply.
 import tasks
 import ./client { Client, start_broker }
-import ./crowd { Sample, room_for_a_crowd, with_watcher }
+import ./crowd { Sample, with_watcher }
 
 const crowd_size = 370
 const read_count = 1_000
@@ -14,7 +14,8 @@ type Request = long_replay | many_resumes | samples | short_list | long_list | n
 type Run { registered: List<Sample>, unregistered: List<Sample> }
 
 fn main() {
-  server = start_broker(8, 200_000_000, room_for_a_crowd())
+  crowd.skip_if_no_room()
+  server = start_broker(8, keep_bytes: 200_000_000)
   samples = crowd.make_samples(13_000)
   run = Run { registered: copy samples[..4_000], unregistered: copy samples[4_000..] }
   crowd.publish_each(run.registered[..crowd_size], read_count)
@@ -43,6 +44,10 @@ fn Run.rush(self, request: Request, is_connected: Bool) {
   }
 
   for at, edit client in clients { @expect_reply(edit client, request, at) }
+
+  // There's only room for the next crowd once the broker has seen this one leave.
+  clients.clear()
+  crowd.expect_prompt_welcome()
 }
 
 // `at` is the client's place in the crowd.

@@ -3,7 +3,7 @@
 import random
 import tasks
 import ./client { Client, start_broker, with_broker }
-import ./crowd { room_for_a_crowd, with_watcher }
+import ./crowd { with_watcher }
 
 const lab_count = 370
 const sample_count = 1_536
@@ -11,6 +11,7 @@ const sample_count = 1_536
 type Way = closing | resetting | not_a_command | too_long
 
 fn main() {
+  crowd.skip_if_no_room()
   for way in Way.all { leave_during_a_run(way) }
   leave_at_a_shutdown()
 }
@@ -38,7 +39,7 @@ fn leave(take lab: Client, way: Way) -> Client? {
 }
 
 fn leave_during_a_run(way: Way) {
-  with_broker(8, env: room_for_a_crowd(), () => {
+  with_broker(8, () => {
     samples = crowd.make_samples(sample_count)
     var labs = crowd.subscribe_to_all(lab_count, samples)
     for edit lab in labs { get_ready(edit lab, way) }
@@ -60,7 +61,7 @@ fn leave_during_a_run(way: Way) {
 
 // Each laboratory's way is drawn.
 fn leave_at_a_shutdown() {
-  server = start_broker(8, none, room_for_a_crowd())
+  server = start_broker(8)
   samples = crowd.make_samples(sample_count)
   var labs = crowd.subscribe_to_all(lab_count, samples), behind = crowd.fall_behind()
   var rng = random.new(1), ended = List<Client>()

@@ -1,11 +1,11 @@
 // Has a client connect just behind a laboratory that has connected and asked for seconds of work.
 import ./client { Client, with_broker }
-import ./crowd { Sample, room_for_a_crowd }
+import ./crowd { Sample }
 
 const read_count = 7_812
 
 fn main() {
-  with_broker(8, keep_bytes: 1_000_000_000, env: room_for_a_crowd(), () => {
+  with_broker(8, keep_bytes: 1_000_000_000, () => {
     samples = crowd.make_samples(384)
     crowd.publish_each(samples, read_count)
     for _ in 0..5 { connect_behind_replays(samples) }

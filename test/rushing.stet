@@ -1,11 +1,12 @@
 // Has hundreds of clients resume, or ask for a list, at the same moment. Nobody else may wait for
 // them, and each has to get its reply.
 import ./client { with_broker }
-import ./crowd { room_for_a_crowd, with_watcher }
+import ./crowd { with_watcher }
 
 fn main() {
-  with_broker(8, keep_bytes: 300_000_000, env: room_for_a_crowd(), resume_together)
-  with_broker(8, env: room_for_a_crowd(), ask_together)
+  crowd.skip_if_no_room()
+  with_broker(8, keep_bytes: 300_000_000, resume_together)
+  with_broker(8, ask_together)
 }
 
 fn resume_together() {
