@@ -16,7 +16,7 @@ import ./turns { Turns, Work }
 
 const max_line_size = 1 << 20
 
-// This many bytes of unsubscriptions take about 0.1 ms, which needs no turn.
+// A burst of this many bytes has few enough subscriptions or unsubscriptions to need no turn.
 const max_short_burst = 512
 
 // With 10,000 samples, this many hints take about 15 ms.
@@ -206,6 +206,7 @@ fn work_of(command: Command, bytes_behind: Int) -> Work? {
     :resume(_, _) => :resuming
     :samples => :listing_samples
     :unknown(_) => :listing_unknowns
+    :subscribe(_) if bytes_behind > max_short_burst => :subscribing
     :unsubscribe(_) if bytes_behind > max_short_burst => :unsubscribing
     :subscribe(_) | :unsubscribe(_) | :retag(_, _) | :remove(_) | :stats => none
   }

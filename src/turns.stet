@@ -6,6 +6,7 @@ import tasks
 
 // Each kind has its own line, so that a client only waits for others who want what it does.
 pub table Work     | turn: Duration {
+  subscribing      | 1ms
   unsubscribing    | 1ms
   resuming         | 1ms  // This includes a replay's first step.
   replaying        | 5ms  // It's longer so that dozens of replays can outrun the machine.
