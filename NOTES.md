@@ -1,7 +1,7 @@
 # Notes
 
 ## Open questions about the spec
-- Is `ERR confusable` the right answer to a `RETAG` whose tags could be confused with another sample's? The ticket lists no such refusal, but accepting those tags would break rule 1, and SPEC.md. So it's refused as `SUBSCRIBE` would be, after the ticket's own refusals. Two samples therefore can't exchange tags in one step.
+- Should a shutdown take longer when hundreds of laboratories are all far behind, and all reading? They share the three seconds, in which the broker sends about 3 GB. With 251 that each had 40,000 long reads waiting, one got about 35,000. Sending them all would break the limit of 5 s on exiting once there's enough, so that limit is kept, and rule 14 has this exception.
 
 ## Rules that must always hold
 1. A read belongs to at most one sample, so I never get another sample's read.
@@ -12,11 +12,14 @@
 6. A slow laboratory never holds up the machine or another laboratory.
 7. Every common unknown pair of tags is in the reply to `UNKNOWN 10000`, without exception, and its count is never overstated. Common means more than one in 10,000 of the unknown reads.
 8. Neither a pause nor a blank line ever costs the machine a read. The limit on a line's length applies to a blank one too.
-9. However often I drop and resume from my last number, I get each of my sample's reads within my errors exactly once and in order, or I'm refused. There's never a silent gap or repeat.
+9. However often I drop and resume from my last number, I get each of my sample's reads within my errors exactly once and in order, or I'm refused. There's never a silent gap or repeat. The one exception is that old numbers mean nothing after a removal or a restart.
 10. A replayed read is exactly what I'd have been sent live, and never another sample's.
 11. Keeping reads never runs the broker out of memory.
 12. Correcting my sample's tags never ends my subscription, and never loses, repeats, renumbers or alters a read that was already assigned.
 13. Every read published after a `RETAG`'s `OK` is sorted by the new tags.
+14. At a shutdown, other clients' subscriptions never cost me my waiting reads. The time that's spent sending them their own reads can, as above.
+15. Other clients' leaving, resuming or asking for a list never holds me up for over a third of a second, even if I've only just connected. If I ask for the same thing as a crowd, I may wait for my own reply, but I get one.
+16. A badly written read never costs the machine its other reads.
 
 ## Other rules
 - The first tag is a read's first letters, and the second is its last. All tags in a run have one length.
@@ -29,21 +32,23 @@
 - A read that matches a sample is assigned even if no subscriber is there to take it. It's numbered and kept like any other.
 - A read is kept while it and all later assigned reads, of any sample, come to `--keep-bytes` at most. So one that's larger than that leaves nothing kept.
 - A laboratory that's catching up is cut off only for losing a read that it's owed, and not for one that has more errors than it allows. `ERR gone` counts both kinds.
-- Catching up mustn't hold up the machine or another laboratory for over a third of a second, even with a gigabyte kept. Replaying changes no count.
+- Replaying changes no count.
+- A command that waits in line is carried out when its turn comes. So a `RESUME` goes by what's kept then, and a list describes that moment. The machine isn't slowed to let a crowd catch up, so one that waits can lose reads that it's owed, and be refused or cut off.
 - `--keep-bytes 0` is never a bad option, even where there's memory for only one connection.
 - Removing a sample forgets its own count, but its reads stay in the totals. They're never replayed, though they go on counting toward `--keep-bytes`.
-- A `READ` line that's too long counts as malformed, and the connection carries on. A last line with no newline isn't received at all.
+- A `READ` line that's too long counts as malformed, and the connection carries on, unless it begins with about 1 MiB of blanks. A last line with no newline isn't received at all.
 - Reads with the same id are separate reads.
 - Names and ids are printable ASCII with no spaces. Commands and letters are upper case, and a sample's tags have no N.
-- A line that's empty, or has only spaces, tabs and carriage returns, is skipped. It gets no reply, and counts nowhere. Any other line that isn't a command ends the connection. So does any line over 1 MiB that isn't a `READ`, even a blank one.
+- A line that's empty, or has only spaces, tabs and carriage returns, is skipped. It gets no reply, and counts nowhere. Any other line that isn't a command ends the connection. So does any line over 1 MiB that isn't a `READ`, even a blank one. If a connection's first line is an HTTP request and not a `READ`, it's closed with no `BYE`.
 - Silence never ends a connection, before, within or after its first line. A full broker turns the newcomer away, however long the others have been silent. A client that reads nothing for 60 seconds while output is waiting is dropped.
 - There's no sign-in. Anyone who can connect may publish, subscribe to or retag any sample, or remove one that has no subscribers.
 - The machine has no port or reserved place of its own, so laboratories can take every place before it connects.
 - A client that both publishes and subscribes has to keep reading. Otherwise, after a few megabytes, each side waits for the other, and it's dropped a minute later.
+- A connection's place is free as soon as it ends. Its subscriptions end a moment later, and within 30 seconds however many leave.
 - Closing just the sending side of a connection ends it, so a laboratory has to keep both sides open.
-- Once a shutdown begins, no more reads are taken or counted, and a machine's next one gets `BYE shutdown`. It doesn't wait for a silent client, even one that's partway through a line. A laboratory has about three seconds to take the reads that were waiting for it.
+- Once a shutdown begins, no more reads are taken or counted, and a machine's next one gets `BYE shutdown`. It doesn't wait for a silent client, even one that's partway through a line. A laboratory has about three seconds to take the reads that were waiting for it, and the broker exits within five.
 - Nothing is saved. A restart forgets the samples, the counts and the kept reads.
 - `SAMPLES` lists samples in the order they were registered. `UNKNOWN` breaks ties alphabetically.
-- A list's counts and hints all describe the moment at which it was asked for. Even with 10,000 samples, the longest mustn't hold up the machine or another laboratory for over a third of a second. The asker's own later lines wait for it.
+- A list's counts and hints all describe one moment. The asker's own later lines wait for it.
 - A shutdown abandons a list of over 50 pairs that isn't ready. The asker gets its waiting reads, and then `BYE shutdown`.
-- Hints go by the samples that are registered when the list is asked for, with the tags that they have then, and allow each sample's own errors. The one that needs the fewest wrong letters is given. A tie goes to a reversal before a mispairing, and a tag that several samples share is put down to the earliest. Reversals tie in the order of the table in src/hints.stet, which has complements first.
+- Hints go by the samples that are registered at the list's moment, with the tags that they have then, and allow each sample's own errors. The one that needs the fewest wrong letters is given. A tie goes to a reversal before a mispairing, and a tag that several samples share is put down to the earliest. Reversals tie in the order of the table in src/hints.stet, which has complements first.

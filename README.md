@@ -33,14 +33,14 @@ That prints:
     UNKNOWN ACGTACGA GTGGCCAA reads=1 at_most=1 second_reverse_complement oak
 
 ## The protocol
-Everything is a line of text, over TCP. Any client may send any of these. A line that's empty, or has only spaces, tabs and carriage returns, is skipped.
+Everything is a line of text, over TCP. Any client may send any of these. A line that's empty, or has only spaces, tabs and carriage returns, is skipped. Any line whose first word is `READ` counts as a read, where those three part the words. It's well formed only with single spaces and nothing before `READ`.
 
 | Send | What happens |
 |-|-|
 | `READ id letters scores` | Publishes a read. The letters are A, C, G, T or N, and each has a score, which is one printable character as in FASTQ. It never gets a reply, so send `STATS` to confirm that your reads were taken. |
 | `SUBSCRIBE sample first second errors` | Subscribes this connection, and registers the sample if it's new. `errors` is how many letters of each tag may be wrong, from 0 to 3. |
 | `RESUME sample first second errors after` | Subscribes in the same way, but first sends the reads numbered above `after`. See [Resuming](#resuming). |
-| `UNSUBSCRIBE sample` | Stops that sample's reads. So does closing the connection. The sample stays registered. |
+| `UNSUBSCRIBE sample` | Stops that sample's reads. So does closing the connection, whose subscriptions end a moment later. The sample stays registered. |
 | `RETAG sample first second` | Gives a registered sample those tags in place of its old ones. See [Correcting a sample's tags](#correcting-a-samples-tags). |
 | `REMOVE sample` | Frees the name and tags of a sample that has no subscribers. |
 | `STATS` | Counts the reads. An unassigned one is `unknown` (its tags match no sample), `short` (it has no letters between its tags) or `malformed`. |
@@ -48,6 +48,8 @@ Everything is a line of text, over TCP. Any client may send any of these. A line
 | `UNKNOWN [n]` | Replies `OK n`, and then the commonest unknown pairs as `UNKNOWN first second reads=… at_most=… hint`. It lists up to 20, or up to n, which may be from 1 to 10,000. `UNKNOWN 10000` lists every pair that the broker keeps. |
 
 A subscriber is sent `READ sample id first_errors second_errors letters scores` for each read that's within the errors it allowed. A reply comes after the reads that were published before its command, and before the rest. There are two exceptions. `RESUME` replies once it has caught up. And with a long `UNKNOWN` list, if 50,000 reads or 8 MiB pile up for the asker while it's being made, they're sent ahead of it. A client that both publishes and subscribes has to keep reading while it sends.
+
+When many clients resume or ask for the same kind of list at once, they wait in line, so that nobody else is held up for over a third of a second. So do those that send `SUBSCRIBE` or `UNSUBSCRIBE` in long bursts. A client in line goes on getting its reads, and its command counts as made when its turn comes.
 
 A refused command gets `ERR` and a reason, and changes nothing:
 - `confusable other first second`: a read with those tags would match both your sample and `other`. To be told apart, two samples need one tag that differs in more letters than their errors added together.
@@ -150,6 +152,8 @@ With a gigabyte kept, replaying all of it took about a second, and paused the ot
 
 With 384 samples and reads of about 160 letters, it sorted about 200,000 reads a second on one core, in under 10 MB. With 10,000 samples, tags of 32 letters and 3 errors, it sorted 60,000, and registering them all took 15 seconds. `UNKNOWN 10000` then takes about three seconds on a second thread, and pauses the other clients for about 10 ms. The asker's own later lines wait for it, so don't ask on the machine's connection. A `RETAG` takes about 5 ms with that many samples.
 
+When 370 clients resumed or asked for lists at once, the others waited under 0.1 s. When 250 with 9,999 samples each left together, the others waited 20 ms, and the subscriptions had ended in 0.3 s. At a shutdown the laboratories have about three seconds to take their waiting reads, which is enough for about 3 GB among them all.
+
 ## What's proved
 These rules are proved one step at a time: parsing a read, each change to the broker's state, and sending. The code that joins the steps is only tested, as [Where the proofs stop](#where-the-proofs-stop) explains.
 
@@ -161,11 +165,13 @@ These rules are proved one step at a time: parsing a read, each change to the br
 - None of those changes anything if it's refused, or touches another sample or another laboratory's subscriptions.
 - After a `RETAG`, reads are matched and have their errors counted by the new tags. The sample keeps its errors and its place, and no subscription, replay, count, or waiting or kept read changes. Giving the same tags changes nothing.
 - Only `RETAG` changes a registered sample's tags.
+- Ending a group of laboratories' subscriptions, and forgetting them, touches no other laboratory's subscriptions or waiting reads. That the group has just those who left is only tested.
 - A subscriber's sample is always registered, and allows at least the errors that the subscriber was granted.
 
 **Reads**
 - A `READ` line within the limit on length is parsed exactly when it's well formed, and gives the id, letters and scores that were written.
-- A connection hands on each `READ` line once to be counted, before its next line, unless it ends there. It first checks that the broker isn't shutting down.
+- A line within that limit is taken for a read exactly when its first word is `READ`, and such a line is never taken for a command.
+- A connection hands on each line that it takes for a read once to be counted, before its next line, unless it ends there. It first checks that the broker isn't shutting down.
 - A blank line is never taken for a command, or refused for not being one.
 - A well-formed read with letters between its tags is counted as assigned exactly when its tags match a registered sample.
 - Assigned and unassigned reads add up exactly to those received, and a sample's own count is of just the reads that matched it.
@@ -210,15 +216,16 @@ A laboratory has to be connected when it subscribes, has to have no subscription
 
 ## What's only tested
 - Parsing commands, wording goodbyes, and the joins that are listed under [Where the proofs stop](#where-the-proofs-stop).
-- That a connection carries on after a blank line, and that a shutdown can't begin between the check for one and the counting of a read.
+- That a connection carries on after a blank line or a badly written read, that a browser's request is turned away, and that a shutdown can't begin between the check for one and the counting of a read.
 - That a laboratory is woken and sent all that's waiting, that replies come in order among its reads, and that its stream ends once it's cut off.
 - Which refusal `RESUME` gives when several apply, that a replay comes to an end and holds nobody up, that live reads are sent after it, and that other samples' reads and a shutdown get through during one.
 - Which refusal `RETAG` gives when several apply, that its `OK` is sent only once the tags have changed, and that the index forgets the old ones.
 - The memory that kept reads take, and the connections that are left.
 - That a list describes one moment, holds nobody else up, and lets the asker's reads past when they pile up.
+- That a crowd that leaves, resumes or asks for lists holds up neither those who are connected nor newcomers, that each in line gets its reads and its reply, and that a crowd's subscriptions cost nobody their reads at a shutdown.
 - That a slow laboratory holds nobody up, and that the index leaves only a few samples to compare.
 - The hints, the order of ties in `UNKNOWN` and that it lists no pair twice, and the order and subscriber counts in `SAMPLES`.
 - That a silent client keeps its connection, even when the broker is full, and doesn't delay a shutdown.
 - Long lines, dropping a client that doesn't read, cleaning up after a connection, and sending the waiting reads at a shutdown.
 
-A test compares the whole broker with a plain model, over random subscriptions, resumes, retags and good, short and malformed reads, including `UNKNOWN` and its hints. Others have clients act at the same time. The scripts in test/ put a noisy run and the largest sizes through the built program, overflow its table of unknown pairs, ask for the longest list during a run, retag a sample to and fro during one, fill it with connections and with kept reads, and resume in runs of a million reads and with a gigabyte kept.
+A test compares the whole broker with a plain model, over random subscriptions, resumes, retags and good, short and malformed reads, including `UNKNOWN` and its hints. Others have clients act at the same time. The scripts in test/ put a noisy run and the largest sizes through the built program, overflow its table of unknown pairs, ask for the longest list during a run, retag a sample to and fro during one, fill it with connections and with kept reads, and resume in runs of a million reads and with a gigabyte kept. Others have hundreds of clients leave, resume or ask for lists at once, during a run and at a shutdown. Those need a machine with 24 GiB, and are skipped on a smaller one. slow/dropping.stet takes over a minute, so it's run by hand.
