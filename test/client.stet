@@ -62,6 +62,9 @@ pub fn Client.send(edit self, text: Str) {
 
 pub fn Client.next_line(edit self) -> Text { @connection.read_line(2 << 20).utf8_lossy() }
 
+// Returns whatever has arrived, or else waits for something.
+pub fn Client.next_bytes(edit self) -> List<u8> { @connection.read_some(4 << 20) }
+
 pub fn Client.expect_line(edit self, wanted: Str) {
   line = @next_line()
   if line != wanted {
