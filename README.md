@@ -49,7 +49,7 @@ Everything is a line of text, over TCP. Any client may send any of these. A line
 
 A subscriber is sent `READ sample id first_errors second_errors letters scores` for each read that's within the errors it allowed. A reply comes after the reads that were published before its command, and before the rest. There are two exceptions. `RESUME` replies once it has caught up. And with a long `UNKNOWN` list, if 50,000 reads or 8 MiB pile up for the asker while it's being made, they're sent ahead of it. A client that both publishes and subscribes has to keep reading while it sends.
 
-When many clients resume or ask for the same kind of list at once, they wait in line, so that nobody else is held up for over a third of a second. So do those that send `SUBSCRIBE` or `UNSUBSCRIBE` in long bursts. A client in line goes on getting its reads, and its command counts as made when its turn comes.
+When many clients resume or ask for the same kind of list at once, they wait in line, so that nobody else is held up for over a third of a second. So do those that send `SUBSCRIBE` or `UNSUBSCRIBE` in long bursts. A client in line goes on getting its reads, and its command counts as made when its turn comes. Laboratories that have been cut off also take turns at their last reads.
 
 A refused command gets `ERR` and a reason, and changes nothing:
 - `confusable other first second`: a read with those tags would match both your sample and `other`. To be told apart, two samples need one tag that differs in more letters than their errors added together.

@@ -178,12 +178,22 @@ fn send_backlog(edit connection: listener.Connection, lab: LabId) {
   backlog = backlog_of(lab)
   var left = backlog.reads
   while left > 0 {
-    batch = take_batch(lab, left)
+    batch = if backlog.is_cut_off { take_in_turn(lab, left) } else { take_batch(lab, left) }
     connection.send(batch.bytes)
     left -= batch.reads
   }
 
   if backlog.is_cut_off { fail Farewell.too_slow }
+}
+
+// A laboratory that has been cut off can lose nothing more by waiting. One that hasn't could.
+fn take_in_turn(lab: LabId, max_reads: Size) -> Batch {
+  if Turns.is_over(:leaving) {
+    outcome = turns.wait(:leaving, Turns.take_ticket(), labs.notify_for(lab), () => false)
+    if outcome is not :my_turn { fail listener.EndReason.draining }
+  }
+
+  turns.timed(:leaving, () => take_batch(lab, max_reads))
 }
 
 fn take_batch(lab: LabId, max_reads: Size) -> Batch {

@@ -8,6 +8,7 @@ import tasks
 pub table Work     | turn: Duration {
   subscribing      | 1ms
   unsubscribing    | 1ms
+  leaving          | 1ms  // It's taking its last reads, having been cut off.
   resuming         | 1ms  // This includes a replay's first step.
   replaying        | 5ms  // It's longer so that dozens of replays can outrun the machine.
   listing_samples  | 1ms
