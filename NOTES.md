@@ -2,6 +2,7 @@
 
 ## Open questions about the spec
 - Should a shutdown take longer when hundreds of laboratories are all far behind, and all reading? They share the three seconds, in which the broker sends about 3 GB. With 251 that each had 40,000 long reads waiting, one got about 35,000. Sending them all would break the limit of 5 s on exiting once there's enough, so that limit is kept, and rule 14 has this exception.
+- Should laboratories that are behind, but not yet cut off, take turns too? When 370 that each had 40,000 long reads waiting all began to read, the machine waited 0.5 s, against rule 6. Making them wait instead would cut off some that keep up today, so they don't.
 
 ## Rules that must always hold
 1. A read belongs to at most one sample, so I never get another sample's read.
