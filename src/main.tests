@@ -6,27 +6,17 @@ import ./model { Lab, Model, Step, report_commands }
 
 with scenarios
 
-fn with_server(keep_bytes: Int = 0, scenario: fn()) {
-  options: List<Str> = [
-    "--listen",
-    "127.0.0.1:8090",
-    "--tag-length",
-    "4",
-    "--keep-bytes",
-    "{keep_bytes}",
-  ]
-  scenarios.run(main, settings: options, scenario)
+// An option that has its default value is left out, so that the defaults are tested too.
+fn with_broker(tag_length: Int, keep_bytes: Int = 0, scene: fn()) {
+  var options: List<Text> = ["--listen", "127.0.0.1:8090"]
+  if tag_length != 8 { options.append(["--tag-length", "{tag_length}"]) }
+  if keep_bytes != 0 { options.append(["--keep-bytes", "{keep_bytes}"]) }
+  scenarios.run(main, settings: options.map(option => option[..]), scene)
 }
 
-// The tags have the default length, and "lab" subscribes to oak.
-fn with_oak_subscriber(scenario: fn()) {
-  scenarios.run(main, settings: ["--listen", "127.0.0.1:8090"], () => {
-    expect send("lab", "SUBSCRIBE oak ACGTACGA TTGGCCAC 1\n") == "OK\n"
-    scenario()
-  })
-}
+fn subscribe_to_oak(lab: Str) { expect send(lab, "SUBSCRIBE {oak} 1\n") == "OK\n" }
 
-// One of that sample's reads, as the machine sends it and as the laboratory gets it.
+// One of oak's reads, as the machine sends it and as the laboratory gets it.
 fn oak_read(id: Str) -> Text {
   "READ {id} ACGTACGAGATTACATTGGCCAC IIIIIIIIABCDEFGIIIIIIII\n"
 }
@@ -54,7 +44,7 @@ fn stat(name: Str) -> Int {
 }
 
 test "README.md's example works, with tags of the default length" {
-  scenarios.run(main, settings: ["--listen", "127.0.0.1:8090"], () => {
+  with_broker(tag_length: 8, () => {
     lines = [
       "SUBSCRIBE oak ACGTACGA TTGGCCAC 1",
       "SUBSCRIBE elm ACGTACCT TTGGCCAC 1",
@@ -77,7 +67,7 @@ test "README.md's example works, with tags of the default length" {
 // ## Publishing
 
 test "every read is counted, and none gets a reply" {
-  with_server(() => {
+  with_broker(tag_length: 4, () => {
     _ = send("lab", "SUBSCRIBE oak AAAA CCCC 1\n")
     publish(["AAAAGCCCC", "AAANGCCCT", "AATTGCCCC", "AAAACCCC", "AAAAUCCCC"])
     expect send("machine", "READ r AAAAGCCCC IIIIIIII\nREAD\n") == ""
@@ -89,7 +79,7 @@ test "every read is counted, and none gets a reply" {
 }
 
 test "a read that's too long is counted as malformed, and the machine carries on" {
-  with_server(() => {
+  with_broker(tag_length: 4, () => {
     long = "A".repeat(600_000)
     expect send("machine", "READ r1 {long} {long}\nREAD r2 A I\n") == ""
     expect stat("received") == 2 and stat("malformed") == 1
@@ -97,7 +87,8 @@ test "a read that's too long is counted as malformed, and the machine carries on
 }
 
 test "a read with a stray tab or space is malformed, and the machine carries on" {
-  with_oak_subscriber(() => {
+  with_broker(tag_length: 8, () => {
+    subscribe_to_oak("lab")
     lines = oak_read("a") + oak_read("b").replace(" ", "\t") + " {oak_read("c")}" + oak_read("d")
     expect send("machine", lines) == ""
     expect receive("lab") == oak_delivery("a") + oak_delivery("d")
@@ -107,7 +98,8 @@ test "a read with a stray tab or space is malformed, and the machine carries on"
 }
 
 test "so is one that's too long or has nothing else, but another first word isn't a read" {
-  with_oak_subscriber(() => {
+  with_broker(tag_length: 8, () => {
+    subscribe_to_oak("lab")
     counts = "OK received=3 assigned=1 unassigned=2 unknown=0 short=0 malformed=2\n"
     expect send("machine", "READ\t{"A".repeat(1_100_000)}\n\tREAD\t\n{oak_read("a")}") == ""
     expect send("machine", "STATS\n") == counts
@@ -118,7 +110,8 @@ test "so is one that's too long or has nothing else, but another first word isn'
 
 test "a machine may pause for hours before or within its first read" {
   start = each("", "READ a ACGT")
-  with_oak_subscriber(() => {
+  with_broker(tag_length: 8, () => {
+    subscribe_to_oak("lab")
     expect send("machine", start) == ""
     wait(2h, jumps: 4)
     expect send("machine", oak_read("a")[start.size..]) == ""
@@ -127,7 +120,7 @@ test "a machine may pause for hours before or within its first read" {
 }
 
 test "a machine may pause after a first read that's too long" {
-  with_server(() => {
+  with_broker(tag_length: 4, () => {
     long = "A".repeat(600_000)
     expect send("machine", "READ r1 {long} {long}\n") == ""
     wait(61s)
@@ -137,7 +130,7 @@ test "a machine may pause after a first read that's too long" {
 }
 
 test "a machine may pause in the middle of a line, but an unfinished line isn't a read" {
-  with_server(() => {
+  with_broker(tag_length: 4, () => {
     _ = send("machine", "READ r1 A I\nREAD r2 AC")
     wait(2h, jumps: 4)
     _ = send("machine", "GT IIII\nREAD r3 A I")
@@ -147,7 +140,8 @@ test "a machine may pause in the middle of a line, but an unfinished line isn't 
 }
 
 test "a blank line is skipped, and gets no reply" {
-  with_oak_subscriber(() => {
+  with_broker(tag_length: 8, () => {
+    subscribe_to_oak("lab")
     expect send("machine", "\n{oak_read("a")}\r\n  \t\n{oak_read("b")}STATS\n")
       == "OK received=2 assigned=2 unassigned=0 unknown=0 short=0 malformed=0\n"
     expect receive("lab") == oak_delivery("a") + oak_delivery("b")
@@ -156,7 +150,7 @@ test "a blank line is skipped, and gets no reply" {
 
 // `simulate` runs this many times. With `only: []`, just the order of the server's tasks changes.
 test "machines that publish at once are all counted" {
-  with_server(() => {
+  with_broker(tag_length: 4, () => {
     _ = simulate(only: [], () => tasks.map_index(3, i => send("machine-{i}", "READ r A I\n")))
     expect stat("received") == 3
   })
@@ -165,7 +159,7 @@ test "machines that publish at once are all counted" {
 // ## Subscribing
 
 test "a subscription that could be confused is refused, and changes nothing" {
-  with_server(() => {
+  with_broker(tag_length: 4, () => {
     expect send("ann", "SUBSCRIBE oak AAAA CCCC 1\n") == "OK\n"
     expect send("bo", "SUBSCRIBE elm AATT CCCC 1\n") == "ERR confusable oak AAAT CCCC\n"
     expect send("bo", "SUBSCRIBE oak GGGG TTTT 1\n") == "ERR other_tags AAAA CCCC\n"
@@ -175,7 +169,7 @@ test "a subscription that could be confused is refused, and changes nothing" {
 }
 
 test "of several confusable subscriptions at once, exactly one is accepted" {
-  with_server(() => {
+  with_broker(tag_length: 4, () => {
     firsts = ["AAAA", "AAAC", "AAAG"]
     replies = simulate(only: [], () => tasks.map_index(3, i => {
       send("lab-{i}", "SUBSCRIBE sample-{i} {firsts[i]} CCCC 1\n")
@@ -187,7 +181,7 @@ test "of several confusable subscriptions at once, exactly one is accepted" {
 }
 
 test "a badly written command is refused, and the connection stays open" {
-  with_server(() => {
+  with_broker(tag_length: 4, () => {
     for (line, reason) in [
       ("SUBSCRIBE oak AAAA CCCC", "bad_arguments"),
       ("STATS now", "bad_arguments"),
@@ -211,7 +205,7 @@ test "a badly written command is refused, and the connection stays open" {
 }
 
 test "an argument that isn't UTF-8 is refused like any other bad one" {
-  with_server(() => {
+  with_broker(tag_length: 4, () => {
     latin_1_e = [u8(0xe9)]
     for (before, after, reason) in [
       ("SUBSCRIBE caf", " AAAA CCCC 0", "bad_name"),
@@ -231,7 +225,7 @@ test "an argument that isn't UTF-8 is refused like any other bad one" {
 // ## Delivering
 
 test "a read is trimmed, and copied to its own sample's subscribers" {
-  with_server(() => {
+  with_broker(tag_length: 4, () => {
     for lab in ["ann", "bo"] { _ = send(lab, "SUBSCRIBE oak AAAA CCCC 1\n") }
     _ = send("cy", "SUBSCRIBE elm GGGG TTTT 1\n")
     _ = send("machine", "READ r1 AAAAGNTCCCA 0123456789:\nREAD r2 GGNGATTTT abcdefghi\n")
@@ -241,7 +235,7 @@ test "a read is trimmed, and copied to its own sample's subscribers" {
 }
 
 test "each subscriber gets only the reads that are within its own errors" {
-  with_server(() => {
+  with_broker(tag_length: 4, () => {
     _ = send("loose", "SUBSCRIBE oak AAAA CCCC 1\n")
     _ = send("strict", "SUBSCRIBE oak AAAA CCCC 0\n")
     publish(["AAATGCCCC", "AAAATCCCC"])
@@ -256,7 +250,7 @@ test "each subscriber gets only the reads that are within its own errors" {
 }
 
 test "a subscriber that pauses in a read that's too long still gets its own reads" {
-  with_server(() => {
+  with_broker(tag_length: 4, () => {
     _ = send("both", "SUBSCRIBE oak AAAA CCCC 0\n")
     expect send("both", "READ r {"A".repeat(1_100_000)}") == ""
     publish(["AAAAGCCCC"])
@@ -271,7 +265,7 @@ test "wherever a subscriber pauses in a line, it gets its reads, and the line co
   size = each(20, limit, limit + 1, 2 * limit + 20)
   line = "READ {"A".repeat(size - 5)}\r\n"
   cuts = [2, 7, limit, limit + 1, limit + 2, 2 * limit + 4, size, size + 1]
-  with_server(() => {
+  with_broker(tag_length: 4, () => {
     _ = send("both", "SUBSCRIBE oak AAAA CCCC 0\n")
     var sent = 0
     for cut in cuts.filter(at => at < line.size).sorted() {
@@ -287,7 +281,8 @@ test "wherever a subscriber pauses in a line, it gets its reads, and the line co
 }
 
 test "a laboratory that sends a blank line keeps its subscriptions" {
-  with_oak_subscriber(() => {
+  with_broker(tag_length: 8, () => {
+    subscribe_to_oak("lab")
     expect send("lab", "\n") == ""
     expect send("machine", oak_read("a")) == ""
     expect receive("lab") == oak_delivery("a")
@@ -297,7 +292,7 @@ test "a laboratory that sends a blank line keeps its subscriptions" {
 }
 
 test "replies and reads come in the order that things happened" {
-  with_server(() => {
+  with_broker(tag_length: 4, () => {
     line = "READ r AAAAGCCCC IIIIIIIII\n"
     expect send("both", "{line}SUBSCRIBE oak AAAA CCCC 0\n{line}STATS now\n{line}")
       == "OK\nREAD oak r 0 0 G I\nERR bad_arguments\nREAD oak r 0 0 G I\n"
@@ -305,7 +300,7 @@ test "replies and reads come in the order that things happened" {
 }
 
 test "a sample keeps its tags and its reads after its subscribers have left" {
-  with_server(() => {
+  with_broker(tag_length: 4, () => {
     _ = send("ann", "SUBSCRIBE oak AAAA CCCC 1\n")
     close("ann")
     publish(["AAAAGCCCC"])
@@ -315,7 +310,7 @@ test "a sample keeps its tags and its reads after its subscribers have left" {
 }
 
 test "when machines publish at once, every subscriber gets the same reads in the same order" {
-  with_server(() => {
+  with_broker(tag_length: 4, () => {
     for lab in ["ann", "bo"] { _ = send(lab, "SUBSCRIBE oak AAAA CCCC 0\n") }
     _ = simulate(only: [], () => tasks.map_index(3, i => {
       send("machine-{i}", "READ {i}a AAAAGCCCC IIIIIIIII\nREAD {i}b AAAAGCCCC IIIIIIIII\n")
@@ -334,7 +329,7 @@ test "when machines publish at once, every subscriber gets the same reads in the
 // ## Leaving
 
 test "unsubscribing stops that sample's reads to that laboratory, and no others" {
-  with_server(() => {
+  with_broker(tag_length: 4, () => {
     _ = send("ann", "SUBSCRIBE oak AAAA CCCC 0\nSUBSCRIBE elm GGGG TTTT 0\n")
     _ = send("bo", "SUBSCRIBE oak AAAA CCCC 0\n")
     expect send("ann", "UNSUBSCRIBE oak\nUNSUBSCRIBE oak\n") == "OK\nERR not_subscribed\n"
@@ -346,7 +341,7 @@ test "unsubscribing stops that sample's reads to that laboratory, and no others"
 }
 
 test "a sample with no subscribers can be removed, which frees its name and its tags" {
-  with_server(() => {
+  with_broker(tag_length: 4, () => {
     _ = send("ann", "SUBSCRIBE oak AAAA CCCC 1\n")
     publish(["AAAAGCCCC"])
     expect send("bo", "REMOVE oak\n") == "ERR has_subscribers\n"
@@ -360,7 +355,7 @@ test "a sample with no subscribers can be removed, which frees its name and its 
 }
 
 test "a removal that races with a subscription never takes the subscriber's sample" {
-  with_server(() => {
+  with_broker(tag_length: 4, () => {
     _ = send("ann", "SUBSCRIBE oak AAAA CCCC 0\nUNSUBSCRIBE oak\n")
     lines = ["REMOVE oak\n", "SUBSCRIBE oak AAAA CCCC 0\n"]
     _ = simulate(only: [], () => tasks.map_index(2, i => send("lab-{i}", lines[i])))
@@ -370,7 +365,7 @@ test "a removal that races with a subscription never takes the subscriber's samp
 }
 
 test "laboratories that come and go during a run get an unbroken part of it" {
-  with_server(() => {
+  with_broker(tag_length: 4, () => {
     for lab in ["steady", "leaver", "quitter"] { _ = send(lab, "SUBSCRIBE oak AAAA CCCC 0\n") }
     for name in ["joiner", "machine"] { _ = send(name, "STATS\n") }
     published = [0, 1, 2, 3].map(id => "READ {id} AAAAGCCCC IIIIIIIII\n")
@@ -398,7 +393,7 @@ test "laboratories that come and go during a run get an unbroken part of it" {
 }
 
 test "laboratories that leave together take just their own subscriptions with them" {
-  with_server(() => {
+  with_broker(tag_length: 4, () => {
     both = "SUBSCRIBE oak AAAA CCCC 0\nSUBSCRIBE elm GGGG TTTT 0\n"
     for lab in ["lab-0", "lab-1", "lab-2"] { _ = send(lab, both) }
     _ = send("steady", "SUBSCRIBE oak AAAA CCCC 0\n")
@@ -420,7 +415,7 @@ test "laboratories that leave together take just their own subscriptions with th
 // ## Unknown tags
 
 test "unknown tags are listed, the commonest first" {
-  with_server(() => {
+  with_broker(tag_length: 4, () => {
     expect send("lab", "SUBSCRIBE oak AAAA CCCC 0\nUNKNOWN\n") == "OK\nOK 0\n"
     publish(["TATAGTATA", "NNNNGNNNN", "AAAAGCCCC", "GAGAGGAGA", "NNNNTTNNNN", "ACACACAC"])
     expect send("monitor", "UNKNOWN\n").lines() == [
@@ -435,7 +430,7 @@ test "unknown tags are listed, the commonest first" {
 }
 
 test "reversed and mispaired tags are reported, and their reads go to nobody" {
-  with_server(() => {
+  with_broker(tag_length: 4, () => {
     _ = send("lab", "SUBSCRIBE oak AAAC CCAG 0\nSUBSCRIBE elm GAGT TCTA 0\n")
     publish(["AAACGCTGG", "AAACGCTGG", "AAACGTCTA", "TTTTGTTTT"])
     expect send("lab", "SUBSCRIBE ash TTTT TTTT 0\nUNKNOWN\n").lines() == [
@@ -466,7 +461,8 @@ fn publish_unknowns(count: Size) {
 
 test "all of a plate's 1,536 unknown pairs can be listed" {
   set_time_limit(120s)
-  with_oak_subscriber(() => {
+  with_broker(tag_length: 8, () => {
+    subscribe_to_oak("lab")
     publish_unknowns(1_536)
     reply = send("monitor", "UNKNOWN 10000\n")
     lines = reply.lines()
@@ -481,7 +477,8 @@ test "all of a plate's 1,536 unknown pairs can be listed" {
 
 test "a pair that's only just common is listed, with its hint" {
   set_time_limit(120s)
-  with_oak_subscriber(() => {
+  with_broker(tag_length: 8, () => {
+    subscribe_to_oak("lab")
     expect send("machine", read_with_tags("ACGTACGA", "GTGGCCAA")) == ""
     publish_unknowns(9_998)
     reply = send("monitor", "UNKNOWN 10000\n")
@@ -493,7 +490,8 @@ test "a pair that's only just common is listed, with its hint" {
 
 test "a list describes one moment, and comes at that moment among the asker's reads" {
   set_time_limit(120s)
-  with_oak_subscriber(() => {
+  with_broker(tag_length: 8, () => {
+    subscribe_to_oak("lab")
     publish_unknowns(64)
     for client in ["elm-lab", "machine"] { _ = send(client, "STATS\n") }
 
@@ -525,7 +523,8 @@ test "a list describes one moment, and comes at that moment among the asker's re
 
 test "a laboratory that asks for a list as a shutdown comes still gets its reads" {
   set_time_limit(120s)
-  with_oak_subscriber(() => {
+  with_broker(tag_length: 8, () => {
+    subscribe_to_oak("lab")
     publish_unknowns(64)
     (start, confirmation, _) = simulate(
       only: [],
@@ -567,7 +566,7 @@ fn ids_until_closed(lab: Str) -> List<Text> {
 
 test "a laboratory that falls too far behind is cut off without a gap, and holds nobody up" {
   set_time_limit(120s)
-  with_server(() => {
+  with_broker(tag_length: 4, () => {
     for lab in ["slow", "quick"] { _ = send(lab, "SUBSCRIBE oak AAAA CCCC 0\n") }
     publish_large(0, 36, () => { expect receive("quick").lines().size == 1 })
 
@@ -582,7 +581,7 @@ test "a laboratory that falls too far behind is cut off without a gap, and holds
 }
 
 test "a laboratory that unsubscribes while it's behind gets the reads that were waiting first" {
-  with_server(() => {
+  with_broker(tag_length: 4, () => {
     _ = send("lab", "SUBSCRIBE oak AAAA CCCC 0\n")
     publish_large(0, 3, () => {})
     expect ids_in(send("lab", "UNSUBSCRIBE oak\n")) == ["0", "1", "2", "OK"]
@@ -592,7 +591,7 @@ test "a laboratory that unsubscribes while it's behind gets the reads that were 
 }
 
 test "a laboratory that reads nothing for a minute is dropped, and its subscriptions go" {
-  with_server(() => {
+  with_broker(tag_length: 4, () => {
     _ = send("stalled", "SUBSCRIBE oak AAAA CCCC 0\n")
     publish_large(0, 2, () => {})
     wait(50s)
@@ -605,7 +604,7 @@ test "a laboratory that reads nothing for a minute is dropped, and its subscript
 }
 
 test "a laboratory that's behind at a shutdown still gets the reads that were waiting" {
-  with_server(() => {
+  with_broker(tag_length: 4, () => {
     _ = send("lab", "SUBSCRIBE oak AAAA CCCC 0\n")
     publish_large(0, 3, () => {})
     tasks.all(send_sigterm, () => {
@@ -619,11 +618,6 @@ test "a laboratory that's behind at a shutdown still gets the reads that were wa
 
 const oak = "oak ACGTACGA TTGGCCAC"
 const elm = "elm GGGGTTTT CCCCAAAA"
-
-fn with_keeping(keep_bytes: Int = 1_000_000, scenario: fn()) {
-  options: List<Str> = ["--listen", "127.0.0.1:8090", "--keep-bytes", "{keep_bytes}"]
-  scenarios.run(main, settings: options, scenario)
-}
 
 fn elm_read(id: Str) -> Text {
   "READ {id} GGGGTTTTGATTACACCCCAAAA IIIIIIIIABCDEFGIIIIIIII\n"
@@ -643,9 +637,9 @@ fn confirm(lines: Str) {
 }
 
 test "a laboratory that drops resumes where it left off, and others see no difference" {
-  with_keeping(() => {
+  with_broker(tag_length: 8, keep_bytes: 1_000_000, () => {
     expect send("lab", "RESUME {oak} 1 0\n") == "OK after=0 through=0\n"
-    expect send("other", "SUBSCRIBE {oak} 1\n") == "OK\n"
+    subscribe_to_oak("other")
     confirm(oak_read("a"))
     expect receive("lab") == numbered("a", 1)
 
@@ -662,7 +656,7 @@ test "a laboratory that drops resumes where it left off, and others see no diffe
 }
 
 test "README.md's example of resuming works" {
-  with_keeping(100_000_000, () => {
+  with_broker(tag_length: 8, keep_bytes: 100_000_000, () => {
     _ = send("first", "SUBSCRIBE {oak} 1\n{oak_read("r1")}")
     expect send("first", "UNSUBSCRIBE oak\n{oak_read("r3")}{oak_read("r4")}STATS\n").lines().size
       == 2
@@ -675,7 +669,7 @@ test "README.md's example of resuming works" {
 }
 
 test "a replay has only assigned reads that are within the laboratory's errors" {
-  with_keeping(() => {
+  with_broker(tag_length: 8, keep_bytes: 1_000_000, () => {
     confirm(oak_read("z"))
     register(oak)
     confirm(oak_read("a") + oak_read("b").replace("ACGTACGA", "ACGTACGN") + oak_read("c"))
@@ -692,7 +686,7 @@ fn publish_both_samples() {
 }
 
 test "the latest reads of all the samples are kept, to the byte" {
-  with_keeping(93, () => {
+  with_broker(tag_length: 8, keep_bytes: 93, () => {
     publish_both_samples()
     expect send("lab", "RESUME {oak} 1 0\n") == "ERR gone 1\n"
     expect send("lab", "RESUME {oak} 1 oldest\n")
@@ -702,14 +696,14 @@ test "the latest reads of all the samples are kept, to the byte" {
 }
 
 test "a byte less keeps a read less" {
-  with_keeping(92, () => {
+  with_broker(tag_length: 8, keep_bytes: 92, () => {
     publish_both_samples()
     expect send("lab", "RESUME {oak} 1 1\n") == "ERR gone 2\n"
   })
 }
 
 test "with nothing kept, only the newest number is accepted, and a refusal changes nothing" {
-  scenarios.run(main, settings: ["--listen", "127.0.0.1:8090"], () => {
+  with_broker(tag_length: 8, () => {
     register(oak)
     confirm(oak_read("a") + oak_read("b"))
     expect send("lab", "RESUME {oak} 2 1\nRESUME {oak} 2 3\nRESUME {elm} 1 5\n")
@@ -722,8 +716,8 @@ test "with nothing kept, only the newest number is accepted, and a refusal chang
 }
 
 test "a resume is refused for the first reason that applies" {
-  with_keeping(() => {
-    expect send("lab", "SUBSCRIBE {oak} 1\n") == "OK\n"
+  with_broker(tag_length: 8, keep_bytes: 1_000_000, () => {
+    subscribe_to_oak("lab")
     for (arguments, reason) in [
       ("{oak} 1 7", "already_subscribed"),
       ("{oak} 1 -1", "bad_number"),
@@ -748,7 +742,7 @@ test "a resume is refused for the first reason that applies" {
 }
 
 test "subscribing after a resume keeps the numbers, until unsubscribing" {
-  with_keeping(() => {
+  with_broker(tag_length: 8, keep_bytes: 1_000_000, () => {
     expect send("lab", "SUBSCRIBE {oak} 1\nUNSUBSCRIBE oak\nRESUME {oak} 0 0\nSUBSCRIBE {oak} 1\n")
       == "OK\nOK\nOK after=0 through=0\nOK\n"
     confirm(oak_read("a") + oak_read("n").replace("ACGTACGA", "ACGTACGN"))
@@ -760,7 +754,7 @@ test "subscribing after a resume keeps the numbers, until unsubscribing" {
 }
 
 test "a removed sample's reads are never replayed, and its name starts again from 1" {
-  with_keeping(() => {
+  with_broker(tag_length: 8, keep_bytes: 1_000_000, () => {
     register(oak)
     confirm(oak_read("a") + oak_read("b"))
     expect send("lab", "REMOVE oak\nRESUME oak GGGGTTTT CCCCAAAA 1 0\n")
@@ -797,7 +791,7 @@ fn oak_numbers(from: Int, through: Int) -> List<Text> {
 
 test "a laboratory that's catching up is a subscriber, and may be owed more than an outbox holds" {
   set_time_limit(120s)
-  with_server(30_000_000, () => {
+  with_broker(tag_length: 4, keep_bytes: 30_000_000, () => {
     stall_in_replay(3, later: "UNSUBSCRIBE oak\n")
     publish_large(4, 41, () => {})
     expect send("monitor", "REMOVE oak\nSAMPLES\n")
@@ -807,7 +801,7 @@ test "a laboratory that's catching up is a subscriber, and may be owed more than
 }
 
 test "its other samples' reads keep coming" {
-  with_server(30_000_000, () => {
+  with_broker(tag_length: 4, keep_bytes: 30_000_000, () => {
     expect send("lab", "SUBSCRIBE elm GGGG TTTT 0\n") == "OK\n"
     stall_in_replay(3)
     publish(["GGGGATTTT"])
@@ -817,7 +811,7 @@ test "its other samples' reads keep coming" {
 }
 
 test "its stream ends where a read that it's owed has been dropped" {
-  with_server(2_000_000, () => {
+  with_broker(tag_length: 4, keep_bytes: 2_000_000, () => {
     expect send("lab", "SUBSCRIBE elm GGGG TTTT 0\n") == "OK\n"
     stall_in_replay(3)
     publish_large(4, 6, () => { publish(["GGGGATTTT"]) })
@@ -827,7 +821,7 @@ test "its stream ends where a read that it's owed has been dropped" {
 }
 
 test "it carries on if only reads that it has been sent are dropped" {
-  with_server(2_000_000, () => {
+  with_broker(tag_length: 4, keep_bytes: 2_000_000, () => {
     stall_in_replay(3)
     publish_large(4, 5, () => {})
     expect last_words(receive("lab")) == oak_numbers(1, 4) + ["OK after=0 through=4"]
@@ -835,7 +829,7 @@ test "it carries on if only reads that it has been sent are dropped" {
 }
 
 test "a shutdown ends its replay early" {
-  with_server(30_000_000, () => {
+  with_broker(tag_length: 4, keep_bytes: 30_000_000, () => {
     stall_in_replay(3)
     tasks.all(send_sigterm, () => {
       wait(1s)
@@ -846,7 +840,7 @@ test "a shutdown ends its replay early" {
 
 test "once it has caught up it can fall too far behind, and then resume again" {
   set_time_limit(120s)
-  with_server(30_000_000, () => {
+  with_broker(tag_length: 4, keep_bytes: 30_000_000, () => {
     expect send("lab", "RESUME oak AAAA CCCC 0 0\n") == "OK after=0 through=0\n"
     publish_large(1, 37, () => {})
     expect last_words(receive("lab")) == oak_numbers(1, 34) + ["BYE too_slow"]
@@ -866,7 +860,7 @@ test "they do when their replays take several steps" {
 }
 
 fn race_resumes_with_reads(letters: Size) {
-  with_server(1_000_000, () => {
+  with_broker(tag_length: 4, keep_bytes: 1_000_000, () => {
     register("oak AAAA CCCC")
     line = "READ r AAAA{"G".repeat(letters)}CCCC {"I".repeat(letters + 8)}\n"
     confirm(line.repeat(3))
@@ -892,7 +886,8 @@ fn race_resumes_with_reads(letters: Size) {
 }
 
 test "with nothing kept, a resume that races with a read is either refused or sent it" {
-  with_oak_subscriber(() => {
+  with_broker(tag_length: 8, () => {
+    subscribe_to_oak("lab")
     expect send("resumer", "SUBSCRIBE {elm} 0\n") == "OK\n"
     confirm("")
     (start, _) = simulate(
@@ -922,8 +917,8 @@ fn tagged(id: Str, pair: Str) -> Text {
 fn retag(arguments: Str) -> Text { send("corrector", "RETAG {arguments}\n") }
 
 test "after a retag, later reads and the hints go by the new tags, and no count changes" {
-  with_keeping(() => {
-    expect send("lab", "SUBSCRIBE oak {old_tags} 1\n") == "OK\n"
+  with_broker(tag_length: 8, keep_bytes: 1_000_000, () => {
+    subscribe_to_oak("lab")
     confirm(tagged("a", old_tags) + tagged("b", new_tags))
     expect retag("oak {new_tags}") == "OK\n"
     confirm(tagged("c", new_tags) + tagged("d", old_tags))
@@ -940,7 +935,7 @@ test "after a retag, later reads and the hints go by the new tags, and no count 
 }
 
 test "README.md's example of correcting tags works" {
-  with_keeping(100_000_000, () => {
+  with_broker(tag_length: 8, keep_bytes: 100_000_000, () => {
     register(oak)
     confirm(oak_read("r1") + tagged("r2", new_tags) + oak_read("r3") + oak_read("r4"))
     expect send("lab", "RESUME {oak} 1 1\n").ends_with("OK after=1 through=3\n")
@@ -959,7 +954,7 @@ test "README.md's example of correcting tags works" {
 }
 
 test "a laboratory resumes across a retag with the new tags, and earlier reads keep their errors" {
-  with_keeping(() => {
+  with_broker(tag_length: 8, keep_bytes: 1_000_000, () => {
     expect send("lab", "RESUME oak {old_tags} 1 0\n") == "OK after=0 through=0\n"
     confirm(tagged("a", old_tags))
     expect receive("lab") == numbered("a", 1)
@@ -980,7 +975,7 @@ test "a laboratory resumes across a retag with the new tags, and earlier reads k
 }
 
 test "subscribers carry on with their own errors, and a retag may be repeated" {
-  with_keeping(() => {
+  with_broker(tag_length: 8, keep_bytes: 1_000_000, () => {
     expect send("strict", "SUBSCRIBE oak {old_tags} 0\n") == "OK\n"
     expect send("loose", "RESUME oak {old_tags} 1 0\n") == "OK after=0 through=0\n"
     for _ in 0..2 { expect retag("oak {new_tags}") == "OK\n" }
@@ -991,7 +986,7 @@ test "subscribers carry on with their own errors, and a retag may be repeated" {
 }
 
 test "a sample with no subscribers can be retagged, which frees its old tags and keeps its place" {
-  with_keeping(() => {
+  with_broker(tag_length: 8, keep_bytes: 1_000_000, () => {
     expect send("lab", "SUBSCRIBE oak {old_tags} 1\nSUBSCRIBE {elm} 1\nUNSUBSCRIBE oak\n")
       == "OK\nOK\nOK\n"
     expect retag("oak CATGCATG AGAGTGTG") == "OK\n"
@@ -1008,8 +1003,8 @@ test "a sample with no subscribers can be retagged, which frees its old tags and
 }
 
 test "a retag is refused for the first reason that applies, and changes nothing" {
-  with_keeping(() => {
-    expect send("lab", "SUBSCRIBE oak {old_tags} 1\n") == "OK\n"
+  with_broker(tag_length: 8, keep_bytes: 1_000_000, () => {
+    subscribe_to_oak("lab")
     for (arguments, reason) in [
       ("oak ACGTACGA", "bad_arguments"),
       ("oak {new_tags} 1", "bad_arguments"),
@@ -1030,7 +1025,7 @@ test "a retag is refused for the first reason that applies, and changes nothing"
 }
 
 test "a retag that could be confused is refused, by errors that no subscriber still has" {
-  with_keeping(() => {
+  with_broker(tag_length: 8, keep_bytes: 1_000_000, () => {
     register(oak)
     expect send("lab", "SUBSCRIBE {oak} 0\nSUBSCRIBE {elm} 1\n") == "OK\nOK\n"
     expect retag("oak GGGGTTTT CCCCAAAA") == "ERR confusable {elm}\n"
@@ -1042,7 +1037,7 @@ test "a retag that could be confused is refused, by errors that no subscriber st
 }
 
 test "a laboratory that's catching up carries on through a retag" {
-  with_server(30_000_000, () => {
+  with_broker(tag_length: 4, keep_bytes: 30_000_000, () => {
     stall_in_replay(3)
     expect retag("oak GGGG TTTT") == "OK\n"
     publish(["AAAAGCCCC", "GGGGATTTT"])
@@ -1053,7 +1048,7 @@ test "a laboratory that's catching up carries on through a retag" {
 }
 
 test "a retag that races with reads takes effect at one point among them, where its OK comes" {
-  with_keeping(() => {
+  with_broker(tag_length: 8, keep_bytes: 1_000_000, () => {
     expect send("lab", "RESUME oak {old_tags} 1 0\n") == "OK after=0 through=0\n"
     confirm("")
 
@@ -1080,7 +1075,7 @@ test "a retag that races with reads takes effect at one point among them, where 
 }
 
 test "of retags and a subscription that want the same tags at once, exactly one is accepted" {
-  with_keeping(() => {
+  with_broker(tag_length: 8, keep_bytes: 1_000_000, () => {
     for sample in [oak, elm] { register(sample) }
     free = "CATGCATG AGAGTGTG"
     lines = ["RETAG oak {free}\n", "RETAG elm {free}\n", "SUBSCRIBE ash {free} 1\n"]
@@ -1093,7 +1088,7 @@ test "of retags and a subscription that want the same tags at once, exactly one 
 // ## Connections
 
 test "a line that isn't a command closes the connection" {
-  with_server(() => {
+  with_broker(tag_length: 4, () => {
     reply = write_bytes("stranger", "HELO\nREAD r1 A I\n", 1s)
     expect reply.bytes() == "BYE not_a_command\n" and reply.is_closed()
     expect send("flooder", "x".repeat(1_100_000)) == "BYE too_long\n"
@@ -1102,7 +1097,7 @@ test "a line that isn't a command closes the connection" {
 }
 
 test "a web page's request is closed with no reply, and the lines in it aren't carried out" {
-  with_server(() => {
+  with_broker(tag_length: 4, () => {
     request = "{each("POST", "STATS")} / HTTP/1.1\r\nREAD r1 A I\r\n"
     reply = write_bytes("browser", request, 1s)
     expect reply.bytes() == "" and reply.is_closed()
@@ -1114,7 +1109,8 @@ test "a web page's request is closed with no reply, and the lines in it aren't c
 test "after a blank line, one that isn't a command still closes the connection" {
   other =
     each("hello", " READY", "READ\x0ba", "\x0cREAD a", " \t.", "\x0b", "\x0c", "\x00", "\u{a0}")
-  with_oak_subscriber(() => {
+  with_broker(tag_length: 8, () => {
+    subscribe_to_oak("lab")
     expect send("machine", "{oak_read("a")}\n{other}\n{oak_read("b")}") == "BYE not_a_command\n"
     expect send("monitor", "STATS\n")
       == "OK received=1 assigned=1 unassigned=0 unknown=0 short=0 malformed=0\n"
@@ -1122,7 +1118,7 @@ test "after a blank line, one that isn't a command still closes the connection" 
 }
 
 test "a blank line may be as long as any other, and no longer" {
-  with_server(() => {
+  with_broker(tag_length: 4, () => {
     longest = " ".repeat(1 << 20)
     expect send("machine", "{longest}\nSAMPLES\n") == "OK 0\n"
     expect send("machine", "{longest} \n") == "BYE too_long\n"
@@ -1131,7 +1127,8 @@ test "a blank line may be as long as any other, and no longer" {
 }
 
 test "a client that never sends anything stays until a shutdown, which doesn't wait for it" {
-  with_oak_subscriber(() => {
+  with_broker(tag_length: 8, () => {
+    subscribe_to_oak("lab")
     expect receive("silent") == ""
     wait(2h, jumps: 4)
     since = checkpoint()
@@ -1143,7 +1140,7 @@ test "a client that never sends anything stays until a shutdown, which doesn't w
 }
 
 test "a shutdown doesn't wait for an idle client" {
-  with_server(() => {
+  with_broker(tag_length: 4, () => {
     _ = send("machine", "READ r1 A I\n")
     since = checkpoint()
     send_sigterm()
@@ -1155,7 +1152,8 @@ test "a shutdown doesn't wait for an idle client" {
 
 test "a shutdown doesn't wait for a client that has paused within a line" {
   start = each("R", "READ b ACGT", "STA", " ", "READ b {"A".repeat(1_100_000)}")
-  with_oak_subscriber(() => {
+  with_broker(tag_length: 8, () => {
+    subscribe_to_oak("lab")
     for client in ["machine", "lab"] { expect send(client, start) == "" }
     expect send("other", oak_read("a")) == ""
     since = checkpoint()
@@ -1168,7 +1166,7 @@ test "a shutdown doesn't wait for a client that has paused within a line" {
 }
 
 test "a read that comes during a shutdown isn't taken, since its laboratory may have gone" {
-  with_server(() => {
+  with_broker(tag_length: 4, () => {
     _ = send("lab", "SUBSCRIBE oak AAAA CCCC 0\n")
     _ = send("machine", "READ 1 AAAAGCCCC IIIIIIIII\nREAD 2 AAAA")
     tasks.all(send_sigterm, () => {
@@ -1201,7 +1199,7 @@ test "whenever a shutdown comes, every subscriber gets each read that STATS conf
   before: PieceSize,
   during: PieceSizes,
 ) {
-  with_server(() => {
+  with_broker(tag_length: 4, () => {
     for lab in ["lab", "machine"] { _ = send(lab, "SUBSCRIBE oak AAAA CCCC 0\n") }
     stream = List.filled_by(20, id => "READ {id} AAAAGCCCC IIIIIIIII\nSTATS\n").join("")
     earlier = send("machine", stream[..before])
@@ -1239,7 +1237,8 @@ test "wherever a machine pauses or sends a blank line, each read is counted and 
   for blank in blanks { lines[blank.before].insert(0, spaced(blank.spacing) + "\n") }
 
   stream = lines.join("")
-  with_oak_subscriber(() => {
+  with_broker(tag_length: 8, () => {
+    subscribe_to_oak("lab")
     expect receive("machine") == ""
     var sent = 0
     for (pause, size) in pieces {
@@ -1277,7 +1276,8 @@ fn BadRead.text(self) -> Text {
 
 // The line is both the first on its connection, and one among good reads.
 fn expect_malformed(line: Str) {
-  with_oak_subscriber(() => {
+  with_broker(tag_length: 8, () => {
+    subscribe_to_oak("lab")
     expect send("machine", "{line}\n{oak_read("a")}{line}\n{oak_read("b")}STATS\n")
       == "OK received=4 assigned=2 unassigned=2 unknown=0 short=0 malformed=2\n"
     expect receive("lab") == oak_delivery("a") + oak_delivery("b")
@@ -1300,7 +1300,7 @@ test "that goes for one that's too long, wherever its blanks are" {
 }
 
 test "a long line isn't a read for having READ just at the limit" {
-  with_server(() => {
+  with_broker(tag_length: 4, () => {
     expect send("machine", "{" ".repeat((1 << 20) - 2)}READ") == "BYE too_long\n"
     expect stat("received") == 0
   })
@@ -1377,7 +1377,7 @@ test "it agrees when two samples exchange their tags, by way of a third pair" {
 }
 
 fn compare_with_model(steps: [Step], keeping: Keeping = :nothing) {
-  with_server(keeping.bytes, () => {
+  with_broker(tag_length: 4, keep_bytes: keeping.bytes, () => {
     var plain = Model(keeping.bytes)
     for lab in Lab.all { expect send(lab.name, "SAMPLES\n") == "OK 0\n" }
     for step in steps {
