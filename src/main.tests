@@ -16,12 +16,24 @@ fn with_broker(tag_length: Int, keep_bytes: Int = 0, scene: fn()) {
 
 fn subscribe_to_oak(lab: Str) { expect send(lab, "SUBSCRIBE {oak} 1\n") == "OK\n" }
 
-// One of oak's reads, as the machine sends it and as the laboratory gets it.
-fn oak_read(id: Str) -> Text {
-  "READ {id} ACGTACGAGATTACATTGGCCAC IIIIIIIIABCDEFGIIIIIIII\n"
+// These are for tags of 8 letters. A sample is written as a command gives it.
+const oak_tags = "ACGTACGA TTGGCCAC"
+const elm_tags = "GGGGTTTT CCCCAAAA"
+const oak = "oak {oak_tags}"
+const elm = "elm {elm_tags}"
+
+// A read as the machine sends it. `pair` is its two tags, with a space between them.
+fn read_line(id: Str, pair: Str = oak_tags) -> Text {
+  "READ {id} {pair.replace(" ", "GATTACA")} IIIIIIIIABCDEFGIIIIIIII\n"
 }
 
-fn oak_delivery(id: Str) -> Text { "READ oak {id} 0 0 GATTACA ABCDEFG\n" }
+// That read as a subscriber gets it, if its tags have no errors.
+fn delivery(id: Str, sample: Str = "oak") -> Text { "READ {sample} {id} 0 0 GATTACA ABCDEFG\n" }
+
+// The same for a laboratory that has resumed.
+fn numbered(id: Str, number: Int, sample: Str = "oak") -> Text {
+  "{delivery(id, sample).trim_end()} {number}\n"
+}
 
 // Sends text on the named connection, which stays open, and returns what arrives within a second.
 fn send(connection: Str, text: Str) -> Text {
@@ -89,9 +101,10 @@ test "a read that's too long is counted as malformed, and the machine carries on
 test "a read with a stray tab or space is malformed, and the machine carries on" {
   with_broker(tag_length: 8, () => {
     subscribe_to_oak("lab")
-    lines = oak_read("a") + oak_read("b").replace(" ", "\t") + " {oak_read("c")}" + oak_read("d")
+    lines =
+      read_line("a") + read_line("b").replace(" ", "\t") + " {read_line("c")}" + read_line("d")
     expect send("machine", lines) == ""
-    expect receive("lab") == oak_delivery("a") + oak_delivery("d")
+    expect receive("lab") == delivery("a") + delivery("d")
     expect send("machine", "STATS\n")
       == "OK received=4 assigned=2 unassigned=2 unknown=0 short=0 malformed=2\n"
   })
@@ -101,10 +114,10 @@ test "so is one that's too long or has nothing else, but another first word isn'
   with_broker(tag_length: 8, () => {
     subscribe_to_oak("lab")
     counts = "OK received=3 assigned=1 unassigned=2 unknown=0 short=0 malformed=2\n"
-    expect send("machine", "READ\t{"A".repeat(1_100_000)}\n\tREAD\t\n{oak_read("a")}") == ""
+    expect send("machine", "READ\t{"A".repeat(1_100_000)}\n\tREAD\t\n{read_line("a")}") == ""
     expect send("machine", "STATS\n") == counts
     expect send("machine", "READY\n") == "BYE not_a_command\n"
-    expect send("lab", "STATS\n") == oak_delivery("a") + counts
+    expect send("lab", "STATS\n") == delivery("a") + counts
   })
 }
 
@@ -114,8 +127,8 @@ test "a machine may pause for hours before or within its first read" {
     subscribe_to_oak("lab")
     expect send("machine", start) == ""
     wait(2h, jumps: 4)
-    expect send("machine", oak_read("a")[start.size..]) == ""
-    expect receive("lab") == oak_delivery("a")
+    expect send("machine", read_line("a")[start.size..]) == ""
+    expect receive("lab") == delivery("a")
   })
 }
 
@@ -142,9 +155,9 @@ test "a machine may pause in the middle of a line, but an unfinished line isn't 
 test "a blank line is skipped, and gets no reply" {
   with_broker(tag_length: 8, () => {
     subscribe_to_oak("lab")
-    expect send("machine", "\n{oak_read("a")}\r\n  \t\n{oak_read("b")}STATS\n")
+    expect send("machine", "\n{read_line("a")}\r\n  \t\n{read_line("b")}STATS\n")
       == "OK received=2 assigned=2 unassigned=0 unknown=0 short=0 malformed=0\n"
-    expect receive("lab") == oak_delivery("a") + oak_delivery("b")
+    expect receive("lab") == delivery("a") + delivery("b")
   })
 }
 
@@ -284,8 +297,8 @@ test "a laboratory that sends a blank line keeps its subscriptions" {
   with_broker(tag_length: 8, () => {
     subscribe_to_oak("lab")
     expect send("lab", "\n") == ""
-    expect send("machine", oak_read("a")) == ""
-    expect receive("lab") == oak_delivery("a")
+    expect send("machine", read_line("a")) == ""
+    expect receive("lab") == delivery("a")
     expect send("monitor", "SAMPLES\n")
       == "OK 1\nSAMPLE oak ACGTACGA TTGGCCAC errors=1 reads=1 subscribers=1\n"
   })
@@ -444,18 +457,15 @@ test "reversed and mispaired tags are reported, and their reads go to nobody" {
   })
 }
 
-// The tag of eight letters that has this place in alphabetical order.
-fn nth_tag(number: Int) -> Text {
-  List.filled_by(8, at => "ACGT"[(number >> (14 - 2 * at)) & 3]).utf8_lossy()
-}
-
-fn read_with_tags(first: Str, second: Str) -> Text {
-  "READ r {first}GATTACA{second} {"I".repeat(23)}\n"
+// A read of no sample, whose first tag has this place in alphabetical order.
+fn nth_unknown(number: Int) -> Text {
+  first = List.filled_by(8, at => "ACGT"[(number >> (14 - 2 * at)) & 3]).utf8_lossy()
+  read_line("r", "{first} GGGGGGGG")
 }
 
 // Publishes one read for each of that many unknown pairs.
 fn publish_unknowns(count: Size) {
-  lines = List.filled_by(count, number => read_with_tags(nth_tag(number), "GGGGGGGG"))
+  lines = List.filled_by(count, number => nth_unknown(number))
   expect send("machine", lines.join("")) == ""
 }
 
@@ -479,7 +489,7 @@ test "a pair that's only just common is listed, with its hint" {
   set_time_limit(120s)
   with_broker(tag_length: 8, () => {
     subscribe_to_oak("lab")
-    expect send("machine", read_with_tags("ACGTACGA", "GTGGCCAA")) == ""
+    expect send("machine", read_line("r", "ACGTACGA GTGGCCAA")) == ""
     publish_unknowns(9_998)
     reply = send("monitor", "UNKNOWN 10000\n")
     lines = reply.lines()
@@ -496,13 +506,13 @@ test "a list describes one moment, and comes at that moment among the asker's re
     for client in ["elm-lab", "machine"] { _ = send(client, "STATS\n") }
 
     // Elm matches all of the list's pairs, and these reads add to its first and its last.
-    changes = [nth_tag(0), nth_tag(63)].map(tag => read_with_tags(tag, "GGGGGGGG")).join("")
+    changes = nth_unknown(0) + nth_unknown(63)
     (start, _, _) = simulate(
       only: [],
       () => tasks.all(
         () => send("lab", "UNKNOWN 10000\n"),
         () => {
-          expect send("machine", oak_read("a") + changes + oak_read("b")) == ""
+          expect send("machine", read_line("a") + changes + read_line("b")) == ""
         },
         () => {
           expect send("elm-lab", "SUBSCRIBE elm AAAAAAAA GGGGGGGG 3\n").starts_with("OK\n")
@@ -514,8 +524,7 @@ test "a list describes one moment, and comes at that moment among the asker's re
     (before, after) = received.cut_text("OK 64\n")
     lines = (after else panic("there's no list")).lines()
     listed = lines[..64]
-    expect before + lines[64..].map(line => "{line}\n").join("")
-      == oak_delivery("a") + oak_delivery("b")
+    expect before + lines[64..].map(line => "{line}\n").join("") == delivery("a") + delivery("b")
     expect listed.count(line => line.ends_with(" registered_late elm")) is 0 | 64
     expect before != "" or not listed.any(line => line.contains(" reads=2 "))
   })
@@ -530,7 +539,7 @@ test "a laboratory that asks for a list as a shutdown comes still gets its reads
       only: [],
       () => tasks.all(
         () => send("lab", "UNKNOWN 10000\n"),
-        () => send("machine", oak_read("a") + "STATS\n"),
+        () => send("machine", read_line("a") + "STATS\n"),
         send_sigterm,
       ),
     )
@@ -538,7 +547,7 @@ test "a laboratory that asks for a list as a shutdown comes still gets its reads
     received = if start.ends_with("BYE shutdown\n") { start } else { start + receive("lab") }
     expect received.ends_with("BYE shutdown\n")
     expect received.count("UNKNOWN ") == 64 * received.count("OK 64\n")
-    if confirmation.starts_with("OK ") { expect received.count(oak_delivery("a")) == 1 }
+    if confirmation.starts_with("OK ") { expect received.count(delivery("a")) == 1 }
   })
 }
 
@@ -616,17 +625,6 @@ test "a laboratory that's behind at a shutdown still gets the reads that were wa
 
 // ## Resuming
 
-const oak = "oak ACGTACGA TTGGCCAC"
-const elm = "elm GGGGTTTT CCCCAAAA"
-
-fn elm_read(id: Str) -> Text {
-  "READ {id} GGGGTTTTGATTACACCCCAAAA IIIIIIIIABCDEFGIIIIIIII\n"
-}
-
-fn numbered(id: Str, number: Int, sample: Str = "oak") -> Text {
-  "READ {sample} {id} 0 0 GATTACA ABCDEFG {number}\n"
-}
-
 // Registers a sample with one error, and leaves it without subscribers.
 fn register(sample: Str) {
   expect send("registrar", "SUBSCRIBE {sample} 1\nUNSUBSCRIBE {sample.cut(' ').0}\n") == "OK\nOK\n"
@@ -640,16 +638,16 @@ test "a laboratory that drops resumes where it left off, and others see no diffe
   with_broker(tag_length: 8, keep_bytes: 1_000_000, () => {
     expect send("lab", "RESUME {oak} 1 0\n") == "OK after=0 through=0\n"
     subscribe_to_oak("other")
-    confirm(oak_read("a"))
+    confirm(read_line("a"))
     expect receive("lab") == numbered("a", 1)
 
     close("lab")
-    confirm(oak_read("b") + oak_read("c"))
+    confirm(read_line("b") + read_line("c"))
     expect send("lab", "RESUME {oak} 1 1\n")
       == numbered("b", 2) + numbered("c", 3) + "OK after=1 through=3\n"
-    confirm(oak_read("d"))
+    confirm(read_line("d"))
     expect receive("lab") == numbered("d", 4)
-    expect receive("other") == ["a", "b", "c", "d"].map(id => oak_delivery(id)).join("")
+    expect receive("other") == ["a", "b", "c", "d"].map(id => delivery(id)).join("")
     expect stat("received") == 4 and stat("assigned") == 4
     expect send("monitor", "SAMPLES\n") == "OK 1\nSAMPLE {oak} errors=1 reads=4 subscribers=2\n"
   })
@@ -657,8 +655,8 @@ test "a laboratory that drops resumes where it left off, and others see no diffe
 
 test "README.md's example of resuming works" {
   with_broker(tag_length: 8, keep_bytes: 100_000_000, () => {
-    _ = send("first", "SUBSCRIBE {oak} 1\n{oak_read("r1")}")
-    expect send("first", "UNSUBSCRIBE oak\n{oak_read("r3")}{oak_read("r4")}STATS\n").lines().size
+    _ = send("first", "SUBSCRIBE {oak} 1\n{read_line("r1")}")
+    expect send("first", "UNSUBSCRIBE oak\n{read_line("r3")}{read_line("r4")}STATS\n").lines().size
       == 2
     expect send("second", "RESUME oak ACGTACGA TTGGCCAC 1 1\n").lines() == [
       "READ oak r3 0 0 GATTACA ABCDEFG 2",
@@ -670,9 +668,9 @@ test "README.md's example of resuming works" {
 
 test "a replay has only assigned reads that are within the laboratory's errors" {
   with_broker(tag_length: 8, keep_bytes: 1_000_000, () => {
-    confirm(oak_read("z"))
+    confirm(read_line("z"))
     register(oak)
-    confirm(oak_read("a") + oak_read("b").replace("ACGTACGA", "ACGTACGN") + oak_read("c"))
+    confirm(read_line("a") + read_line("b", "ACGTACGN TTGGCCAC") + read_line("c"))
     ending = numbered("c", 3) + "OK after=0 through=3\n"
     expect send("strict", "RESUME {oak} 0 0\n") == numbered("a", 1) + ending
     expect send("loose", "RESUME {oak} 1 0\n")
@@ -682,7 +680,9 @@ test "a replay has only assigned reads that are within the laboratory's errors" 
 
 fn publish_both_samples() {
   for sample in [oak, elm] { register(sample) }
-  confirm(oak_read("a") + oak_read("b") + elm_read("c") + "READ malformed\n" + oak_read("d"))
+  confirm(
+    read_line("a") + read_line("b") + read_line("c", elm_tags) + "READ malformed\n" + read_line("d")
+  )
 }
 
 test "the latest reads of all the samples are kept, to the byte" {
@@ -705,12 +705,12 @@ test "a byte less keeps a read less" {
 test "with nothing kept, only the newest number is accepted, and a refusal changes nothing" {
   with_broker(tag_length: 8, () => {
     register(oak)
-    confirm(oak_read("a") + oak_read("b"))
+    confirm(read_line("a") + read_line("b"))
     expect send("lab", "RESUME {oak} 2 1\nRESUME {oak} 2 3\nRESUME {elm} 1 5\n")
       == "ERR gone 2\nERR ahead 2\nERR ahead 0\n"
     expect send("lab", "SAMPLES\n") == "OK 1\nSAMPLE {oak} errors=1 reads=2 subscribers=0\n"
     expect send("lab", "RESUME {oak} 1 2\n") == "OK after=2 through=2\n"
-    confirm(oak_read("c"))
+    confirm(read_line("c"))
     expect receive("lab") == numbered("c", 3)
   })
 }
@@ -745,23 +745,22 @@ test "subscribing after a resume keeps the numbers, until unsubscribing" {
   with_broker(tag_length: 8, keep_bytes: 1_000_000, () => {
     expect send("lab", "SUBSCRIBE {oak} 1\nUNSUBSCRIBE oak\nRESUME {oak} 0 0\nSUBSCRIBE {oak} 1\n")
       == "OK\nOK\nOK after=0 through=0\nOK\n"
-    confirm(oak_read("a") + oak_read("n").replace("ACGTACGA", "ACGTACGN"))
+    confirm(read_line("a") + read_line("n", "ACGTACGN TTGGCCAC"))
     expect receive("lab") == numbered("a", 1) + "READ oak n 1 0 GATTACA ABCDEFG 2\n"
     expect send("lab", "UNSUBSCRIBE oak\nSUBSCRIBE {oak} 1\n") == "OK\nOK\n"
-    confirm(oak_read("b"))
-    expect receive("lab") == oak_delivery("b")
+    confirm(read_line("b"))
+    expect receive("lab") == delivery("b")
   })
 }
 
 test "a removed sample's reads are never replayed, and its name starts again from 1" {
   with_broker(tag_length: 8, keep_bytes: 1_000_000, () => {
     register(oak)
-    confirm(oak_read("a") + oak_read("b"))
-    expect send("lab", "REMOVE oak\nRESUME oak GGGGTTTT CCCCAAAA 1 0\n")
-      == "OK\nOK after=0 through=0\n"
-    confirm(elm_read("c"))
+    confirm(read_line("a") + read_line("b"))
+    expect send("lab", "REMOVE oak\nRESUME oak {elm_tags} 1 0\n") == "OK\nOK after=0 through=0\n"
+    confirm(read_line("c", elm_tags))
     expect receive("lab") == numbered("c", 1)
-    expect send("late", "RESUME oak GGGGTTTT CCCCAAAA 1 0\n")
+    expect send("late", "RESUME oak {elm_tags} 1 0\n")
       == numbered("c", 1) + "OK after=0 through=1\n"
   })
 }
@@ -893,8 +892,8 @@ test "with nothing kept, a resume that races with a read is either refused or se
     (start, _) = simulate(
       only: [],
       () => tasks.all(
-        () => send("resumer", "{elm_read("e")}RESUME {oak} 1 0\n"),
-        () => confirm(oak_read("a")),
+        () => send("resumer", "{read_line("e", elm_tags)}RESUME {oak} 1 0\n"),
+        () => confirm(read_line("a")),
       ),
     )
 
@@ -906,30 +905,24 @@ test "with nothing kept, a resume that races with a read is either refused or se
 
 // ## Correcting tags
 
-const old_tags = "ACGTACGA TTGGCCAC"
 const new_tags = "ACGTACGA GTGGCCAA"
-
-// `pair` is the two tags, with a space between them.
-fn tagged(id: Str, pair: Str) -> Text {
-  "READ {id} {pair.replace(" ", "GATTACA")} IIIIIIIIABCDEFGIIIIIIII\n"
-}
 
 fn retag(arguments: Str) -> Text { send("corrector", "RETAG {arguments}\n") }
 
 test "after a retag, later reads and the hints go by the new tags, and no count changes" {
   with_broker(tag_length: 8, keep_bytes: 1_000_000, () => {
     subscribe_to_oak("lab")
-    confirm(tagged("a", old_tags) + tagged("b", new_tags))
+    confirm(read_line("a") + read_line("b", new_tags))
     expect retag("oak {new_tags}") == "OK\n"
-    confirm(tagged("c", new_tags) + tagged("d", old_tags))
-    expect receive("lab") == oak_delivery("a") + oak_delivery("c")
+    confirm(read_line("c", new_tags) + read_line("d"))
+    expect receive("lab") == delivery("a") + delivery("c")
     expect send("monitor", "STATS\nSAMPLES\nUNKNOWN\n").lines() == [
       "OK received=4 assigned=2 unassigned=2 unknown=2 short=0 malformed=0",
       "OK 1",
       "SAMPLE oak {new_tags} errors=1 reads=2 subscribers=1",
       "OK 2",
       "UNKNOWN {new_tags} reads=1 at_most=1 registered_late oak",
-      "UNKNOWN {old_tags} reads=1 at_most=1 second_reverse_complement oak",
+      "UNKNOWN {oak_tags} reads=1 at_most=1 second_reverse_complement oak",
     ]
   })
 }
@@ -937,7 +930,7 @@ test "after a retag, later reads and the hints go by the new tags, and no count 
 test "README.md's example of correcting tags works" {
   with_broker(tag_length: 8, keep_bytes: 100_000_000, () => {
     register(oak)
-    confirm(oak_read("r1") + tagged("r2", new_tags) + oak_read("r3") + oak_read("r4"))
+    confirm(read_line("r1") + read_line("r2", new_tags) + read_line("r3") + read_line("r4"))
     expect send("lab", "RESUME {oak} 1 1\n").ends_with("OK after=1 through=3\n")
     lines = [
       "RETAG oak ACGTACGA GTGGCCAA",
@@ -955,14 +948,14 @@ test "README.md's example of correcting tags works" {
 
 test "a laboratory resumes across a retag with the new tags, and earlier reads keep their errors" {
   with_broker(tag_length: 8, keep_bytes: 1_000_000, () => {
-    expect send("lab", "RESUME oak {old_tags} 1 0\n") == "OK after=0 through=0\n"
-    confirm(tagged("a", old_tags))
+    expect send("lab", "RESUME {oak} 1 0\n") == "OK after=0 through=0\n"
+    confirm(read_line("a"))
     expect receive("lab") == numbered("a", 1)
     close("lab")
-    confirm(tagged("b", "ACGTACGN TTGGCCAC"))
+    confirm(read_line("b", "ACGTACGN TTGGCCAC"))
     expect retag("oak {new_tags}") == "OK\n"
-    confirm(tagged("c", "ACGTACGA GTGGCCAN"))
-    for line in ["RESUME oak {old_tags} 1 1\n", "SUBSCRIBE oak {old_tags} 1\n"] {
+    confirm(read_line("c", "ACGTACGA GTGGCCAN"))
+    for line in ["RESUME {oak} 1 1\n", "SUBSCRIBE {oak} 1\n"] {
       expect send("lab", line) == "ERR other_tags {new_tags}\n"
     }
 
@@ -976,28 +969,27 @@ test "a laboratory resumes across a retag with the new tags, and earlier reads k
 
 test "subscribers carry on with their own errors, and a retag may be repeated" {
   with_broker(tag_length: 8, keep_bytes: 1_000_000, () => {
-    expect send("strict", "SUBSCRIBE oak {old_tags} 0\n") == "OK\n"
-    expect send("loose", "RESUME oak {old_tags} 1 0\n") == "OK after=0 through=0\n"
+    expect send("strict", "SUBSCRIBE {oak} 0\n") == "OK\n"
+    expect send("loose", "RESUME {oak} 1 0\n") == "OK after=0 through=0\n"
     for _ in 0..2 { expect retag("oak {new_tags}") == "OK\n" }
-    confirm(tagged("a", "ACGTACGN GTGGCCAA") + tagged("b", new_tags))
-    expect receive("strict") == oak_delivery("b")
+    confirm(read_line("a", "ACGTACGN GTGGCCAA") + read_line("b", new_tags))
+    expect receive("strict") == delivery("b")
     expect receive("loose") == "READ oak a 1 0 GATTACA ABCDEFG 1\n" + numbered("b", 2)
   })
 }
 
 test "a sample with no subscribers can be retagged, which frees its old tags and keeps its place" {
   with_broker(tag_length: 8, keep_bytes: 1_000_000, () => {
-    expect send("lab", "SUBSCRIBE oak {old_tags} 1\nSUBSCRIBE {elm} 1\nUNSUBSCRIBE oak\n")
-      == "OK\nOK\nOK\n"
+    expect send("lab", "SUBSCRIBE {oak} 1\nSUBSCRIBE {elm} 1\nUNSUBSCRIBE oak\n") == "OK\nOK\nOK\n"
     expect retag("oak CATGCATG AGAGTGTG") == "OK\n"
-    expect send("lab", "SUBSCRIBE ash {old_tags} 1\n") == "OK\n"
-    confirm(tagged("a", old_tags) + tagged("b", "CATGCATG AGAGTGTG"))
-    expect receive("lab") == "READ ash a 0 0 GATTACA ABCDEFG\n"
+    expect send("lab", "SUBSCRIBE ash {oak_tags} 1\n") == "OK\n"
+    confirm(read_line("a") + read_line("b", "CATGCATG AGAGTGTG"))
+    expect receive("lab") == delivery("a", "ash")
     expect send("monitor", "SAMPLES\n").lines() == [
       "OK 3",
       "SAMPLE oak CATGCATG AGAGTGTG errors=1 reads=1 subscribers=0",
       "SAMPLE {elm} errors=1 reads=0 subscribers=1",
-      "SAMPLE ash {old_tags} errors=1 reads=1 subscribers=1",
+      "SAMPLE ash {oak_tags} errors=1 reads=1 subscribers=1",
     ]
   })
 }
@@ -1013,14 +1005,13 @@ test "a retag is refused for the first reason that applies, and changes nothing"
       ("elm ACGTACGN GTGGCCAA", "bad_tags"),
       ("oak ACGTACGA GTGG", "bad_tags"),
       ("elm ACGT GTGG", "no_such_sample"),
-      ("elm {old_tags}", "no_such_sample"),
+      ("elm {oak_tags}", "no_such_sample"),
       ("oak ACGT GTGG", "tag_length 8"),
     ] {
       expect retag(arguments) == "ERR {reason}\n"
     }
 
-    expect send("monitor", "SAMPLES\n")
-      == "OK 1\nSAMPLE oak {old_tags} errors=1 reads=0 subscribers=1\n"
+    expect send("monitor", "SAMPLES\n") == "OK 1\nSAMPLE {oak} errors=1 reads=0 subscribers=1\n"
   })
 }
 
@@ -1030,8 +1021,8 @@ test "a retag that could be confused is refused, by errors that no subscriber st
     expect send("lab", "SUBSCRIBE {oak} 0\nSUBSCRIBE {elm} 1\n") == "OK\nOK\n"
     expect retag("oak GGGGTTTT CCCCAAAA") == "ERR confusable {elm}\n"
     expect retag("oak GGGGTTAA CCCCAAAA") == "ERR confusable elm GGGGTTTA CCCCAAAA\n"
-    confirm(oak_read("a") + elm_read("b"))
-    expect receive("lab") == oak_delivery("a") + "READ elm b 0 0 GATTACA ABCDEFG\n"
+    confirm(read_line("a") + read_line("b", elm_tags))
+    expect receive("lab") == delivery("a") + delivery("b", "elm")
     expect retag("oak GGGGTAAA CCCCAAAA") == "OK\n"
   })
 }
@@ -1049,11 +1040,11 @@ test "a laboratory that's catching up carries on through a retag" {
 
 test "a retag that races with reads takes effect at one point among them, where its OK comes" {
   with_broker(tag_length: 8, keep_bytes: 1_000_000, () => {
-    expect send("lab", "RESUME oak {old_tags} 1 0\n") == "OK after=0 through=0\n"
+    expect send("lab", "RESUME {oak} 1 0\n") == "OK after=0 through=0\n"
     confirm("")
 
     // These match both pairs, and their errors show which they were sorted by.
-    lines = [1, 2, 3].map(id => tagged("{id}", "ACGTACGA TTGGCCAA"))
+    lines = [1, 2, 3].map(id => read_line("{id}", "ACGTACGA TTGGCCAA"))
     moved = "ACGTACGT TTGGCCAA"
     (start, _) = simulate(
       only: [],
@@ -1111,7 +1102,7 @@ test "after a blank line, one that isn't a command still closes the connection" 
     each("hello", " READY", "READ\x0ba", "\x0cREAD a", " \t.", "\x0b", "\x0c", "\x00", "\u{a0}")
   with_broker(tag_length: 8, () => {
     subscribe_to_oak("lab")
-    expect send("machine", "{oak_read("a")}\n{other}\n{oak_read("b")}") == "BYE not_a_command\n"
+    expect send("machine", "{read_line("a")}\n{other}\n{read_line("b")}") == "BYE not_a_command\n"
     expect send("monitor", "STATS\n")
       == "OK received=1 assigned=1 unassigned=0 unknown=0 short=0 malformed=0\n"
   })
@@ -1155,13 +1146,13 @@ test "a shutdown doesn't wait for a client that has paused within a line" {
   with_broker(tag_length: 8, () => {
     subscribe_to_oak("lab")
     for client in ["machine", "lab"] { expect send(client, start) == "" }
-    expect send("other", oak_read("a")) == ""
+    expect send("other", read_line("a")) == ""
     since = checkpoint()
     send_sigterm()
     expect since.exit_codes() == [0]
     expect checkpoint().at - since.at < 1000
     expect receive("machine") == "BYE shutdown\n"
-    expect receive("lab") == oak_delivery("a") + "BYE shutdown\n"
+    expect receive("lab") == delivery("a") + "BYE shutdown\n"
   })
 }
 
@@ -1233,7 +1224,7 @@ test "wherever a machine pauses or sends a blank line, each read is counted and 
   blanks: List<BlankLine>,
 ) {
   ids = List.filled_by(10, id => "{id}")
-  var lines = ids.map(id => oak_read(id))
+  var lines = ids.map(id => read_line(id))
   for blank in blanks { lines[blank.before].insert(0, spaced(blank.spacing) + "\n") }
 
   stream = lines.join("")
@@ -1249,7 +1240,7 @@ test "wherever a machine pauses or sends a blank line, each read is counted and 
 
     expect send("machine", stream[sent..] + "STATS\n")
       == "OK received=10 assigned=10 unassigned=0 unknown=0 short=0 malformed=0\n"
-    expect receive("lab") == ids.map(id => oak_delivery(id)).join("")
+    expect receive("lab") == ids.map(id => delivery(id)).join("")
   })
 }
 
@@ -1278,9 +1269,9 @@ fn BadRead.text(self) -> Text {
 fn expect_malformed(line: Str) {
   with_broker(tag_length: 8, () => {
     subscribe_to_oak("lab")
-    expect send("machine", "{line}\n{oak_read("a")}{line}\n{oak_read("b")}STATS\n")
+    expect send("machine", "{line}\n{read_line("a")}{line}\n{read_line("b")}STATS\n")
       == "OK received=4 assigned=2 unassigned=2 unknown=0 short=0 malformed=2\n"
-    expect receive("lab") == oak_delivery("a") + oak_delivery("b")
+    expect receive("lab") == delivery("a") + delivery("b")
   })
 }
 
