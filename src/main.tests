@@ -110,7 +110,7 @@ test "a read with a stray tab or space is malformed, and the machine carries on"
   })
 }
 
-test "so is one that's too long or has nothing else, but another first word isn't a read" {
+test "a long or empty read with stray tabs is malformed, but another first word isn't a read" {
   with_broker(tag_length: 8, () => {
     subscribe_to_oak("lab")
     counts = "OK received=3 assigned=1 unassigned=2 unknown=0 short=0 malformed=2\n"
@@ -485,7 +485,7 @@ test "all of a plate's 1,536 unknown pairs can be listed" {
   })
 }
 
-test "a pair that's only just common is listed, with its hint" {
+test "an unknown pair that's only just common is listed, with its hint" {
   set_time_limit(120s)
   with_broker(tag_length: 8, () => {
     subscribe_to_oak("lab")
@@ -498,7 +498,7 @@ test "a pair that's only just common is listed, with its hint" {
   })
 }
 
-test "a list describes one moment, and comes at that moment among the asker's reads" {
+test "a list of unknown tags describes one moment, and comes just then among the asker's reads" {
   set_time_limit(120s)
   with_broker(tag_length: 8, () => {
     subscribe_to_oak("lab")
@@ -695,7 +695,7 @@ test "the latest reads of all the samples are kept, to the byte" {
   })
 }
 
-test "a byte less keeps a read less" {
+test "a read isn't kept if it and the later ones are one byte over the limit" {
   with_broker(tag_length: 8, keep_bytes: 92, () => {
     publish_both_samples()
     expect send("lab", "RESUME {oak} 1 1\n") == "ERR gone 2\n"
@@ -799,7 +799,7 @@ test "a laboratory that's catching up is a subscriber, and may be owed more than
   })
 }
 
-test "its other samples' reads keep coming" {
+test "a laboratory that's catching up goes on getting its other samples' reads" {
   with_broker(tag_length: 4, keep_bytes: 30_000_000, () => {
     expect send("lab", "SUBSCRIBE elm GGGG TTTT 0\n") == "OK\n"
     stall_in_replay(3)
@@ -809,7 +809,7 @@ test "its other samples' reads keep coming" {
   })
 }
 
-test "its stream ends where a read that it's owed has been dropped" {
+test "a laboratory that's catching up is cut off where a read that it's owed has been dropped" {
   with_broker(tag_length: 4, keep_bytes: 2_000_000, () => {
     expect send("lab", "SUBSCRIBE elm GGGG TTTT 0\n") == "OK\n"
     stall_in_replay(3)
@@ -819,7 +819,7 @@ test "its stream ends where a read that it's owed has been dropped" {
   })
 }
 
-test "it carries on if only reads that it has been sent are dropped" {
+test "a replay carries on if only reads that it has already sent are dropped" {
   with_broker(tag_length: 4, keep_bytes: 2_000_000, () => {
     stall_in_replay(3)
     publish_large(4, 5, () => {})
@@ -827,7 +827,7 @@ test "it carries on if only reads that it has been sent are dropped" {
   })
 }
 
-test "a shutdown ends its replay early" {
+test "a shutdown ends a replay early" {
   with_broker(tag_length: 4, keep_bytes: 30_000_000, () => {
     stall_in_replay(3)
     tasks.all(send_sigterm, () => {
@@ -837,7 +837,7 @@ test "a shutdown ends its replay early" {
   })
 }
 
-test "once it has caught up it can fall too far behind, and then resume again" {
+test "a laboratory that has caught up can fall too far behind, and then resume again" {
   set_time_limit(120s)
   with_broker(tag_length: 4, keep_bytes: 30_000_000, () => {
     expect send("lab", "RESUME oak AAAA CCCC 0 0\n") == "OK after=0 through=0\n"
@@ -853,7 +853,7 @@ test "laboratories that resume while the machine publishes get each read once" {
 }
 
 // This takes longer, so it's tried in fewer orders.
-test "they do when their replays take several steps" {
+test "laboratories whose replays take several steps during a run get each read once" {
   set_time_limit(120s)
   race_resumes_with_reads(20_000)
 }
@@ -967,7 +967,7 @@ test "a laboratory resumes across a retag with the new tags, and earlier reads k
   })
 }
 
-test "subscribers carry on with their own errors, and a retag may be repeated" {
+test "after a retag, even a repeated one, subscribers carry on with their own errors" {
   with_broker(tag_length: 8, keep_bytes: 1_000_000, () => {
     expect send("strict", "SUBSCRIBE {oak} 0\n") == "OK\n"
     expect send("loose", "RESUME {oak} 1 0\n") == "OK after=0 through=0\n"
@@ -1097,7 +1097,7 @@ test "a web page's request is closed with no reply, and the lines in it aren't c
   })
 }
 
-test "after a blank line, one that isn't a command still closes the connection" {
+test "a line that isn't a command closes the connection, even after a blank line" {
   other =
     each("hello", " READY", "READ\x0ba", "\x0cREAD a", " \t.", "\x0b", "\x0c", "\x00", "\u{a0}")
   with_broker(tag_length: 8, () => {
@@ -1279,11 +1279,11 @@ test "however a read is written, it's counted, and costs the machine no other" (
   expect_malformed(bad.text())
 }
 
-test "that goes for one that looks like another protocol" {
+test "a read that looks like another protocol is malformed, and costs the machine no other" {
   expect_malformed("READ {each(Word.all).text} {each(Word.all).text}{each("", "\r")}")
 }
 
-test "that goes for one that's too long, wherever its blanks are" {
+test "a read that's too long is malformed wherever its blanks are, and costs the machine no other" {
   set_time_limit(120s)
   blank = each(Spacing.all).text
   (indent, gap) = each((0, 1), (1, 1_100_000), (1_000_000, 1))
@@ -1315,7 +1315,7 @@ test "the broker agrees with a plain model" (steps: Steps, keeping: Keeping) {
 }
 
 // Random steps seldom get two samples registered when one of them allows the most errors.
-test "it agrees when a sample allows three errors" {
+test "the broker agrees with the model when a sample allows three errors" {
   compare_with_model([
     :subscribe(:ann, :oak, :c0, :c1, 0),
     :subscribe(:bo, :elm, :c4, :c2, 0),
@@ -1329,7 +1329,7 @@ test "it agrees when a sample allows three errors" {
   ])
 }
 
-test "it agrees when laboratories resume around a removal" {
+test "the broker agrees with the model when laboratories resume around a removal" {
   compare_with_model(
     [
       :resume(:ann, :oak, :c0, 1, 0),
@@ -1348,7 +1348,7 @@ test "it agrees when laboratories resume around a removal" {
   )
 }
 
-test "it agrees when two samples exchange their tags, by way of a third pair" {
+test "the broker agrees with the model when two samples exchange tags by way of a third pair" {
   compare_with_model(
     [
       :resume(:ann, :oak, :c0, 1, 0),

@@ -3,7 +3,7 @@ test "a read has an id, letters and a score for each" {
   expect parsed.id == "run1:7" and parsed.letters == "ACGTN" and parsed.scores == "!5I~#"
 }
 
-test "anything else is malformed" {
+test "a read with a part that's missing or badly written is malformed" {
   text = each(
     "",
     "r1",

@@ -13,7 +13,7 @@ test "a turn is over once its own kind of work adds up to it" {
   expect not Turns.is_over(:replaying) and Turns.is_over(:resuming)
 }
 
-test "one that steps out of line comes back ahead of later tickets, but not of the first" {
+test "a client that steps out of line comes back ahead of later tickets, but not of the first" {
   tickets = List.filled_by(4, _ => Turns.take_ticket())
   for ticket in tickets[..3] { Turns.stand(:resuming, ticket, woken) }
   Turns.step_out(:resuming, tickets[0])
