@@ -1,58 +1,22 @@
 // These tests run the real main on a simulated network and clock, so a wait takes no time and a
 // race can be repeated.
 import tasks
-import server/scenarios { checkpoint, close, send_sigterm, wait, write_bytes, write_bytes_until }
+import server/scenarios { checkpoint, close, send_sigterm, wait, write_bytes }
 import ./model { Lab, Model, Step, report_commands }
+import ./scenes/steps {
+  Spacing, confirm, delivery, elm, elm_tags, ids_in, ids_until_closed, last_words, nth_unknown,
+  numbered, oak, oak_numbers, oak_tags, publish, publish_large, publish_unknowns, read_line,
+  receive, register, send, spaced, stall_in_replay, stat, subscribe_to_oak,
+}
 
 with scenarios
 
 // An option that has its default value is left out, so that the defaults are tested too.
-fn with_broker(tag_length: Int, keep_bytes: Int = 0, scene: fn()) {
+pub fn with_broker(tag_length: Int, keep_bytes: Int = 0, scene: fn()) {
   var options: List<Text> = ["--listen", "127.0.0.1:8090"]
   if tag_length != 8 { options.append(["--tag-length", "{tag_length}"]) }
   if keep_bytes != 0 { options.append(["--keep-bytes", "{keep_bytes}"]) }
   scenarios.run(main, settings: options.map(option => option[..]), scene)
-}
-
-fn subscribe_to_oak(lab: Str) { expect send(lab, "SUBSCRIBE {oak} 1\n") == "OK\n" }
-
-// These are for tags of 8 letters. A sample is written as a command gives it.
-const oak_tags = "ACGTACGA TTGGCCAC"
-const elm_tags = "GGGGTTTT CCCCAAAA"
-const oak = "oak {oak_tags}"
-const elm = "elm {elm_tags}"
-
-// A read as the machine sends it. `pair` is its two tags, with a space between them.
-fn read_line(id: Str, pair: Str = oak_tags) -> Text {
-  "READ {id} {pair.replace(" ", "GATTACA")} IIIIIIIIABCDEFGIIIIIIII\n"
-}
-
-// That read as a subscriber gets it, if its tags have no errors.
-fn delivery(id: Str, sample: Str = "oak") -> Text { "READ {sample} {id} 0 0 GATTACA ABCDEFG\n" }
-
-// The same for a laboratory that has resumed.
-fn numbered(id: Str, number: Int, sample: Str = "oak") -> Text {
-  "{delivery(id, sample).trim_end()} {number}\n"
-}
-
-// Sends text on the named connection, which stays open, and returns what arrives within a second.
-fn send(connection: Str, text: Str) -> Text {
-  write_bytes(connection, text, 1s).bytes().utf8_lossy()
-}
-
-fn receive(connection: Str) -> Text { send(connection, "") }
-
-// Publishes a read with each of these runs of letters, and the same score for every letter.
-fn publish(runs: [Str]) {
-  lines = runs.map(letters => "READ r {letters} {"I".repeat(letters.size)}\n")
-  expect send("machine", lines.join("")) == ""
-}
-
-// Returns one of the counts that STATS gives.
-fn stat(name: Str) -> Int {
-  reply = send("monitor", "STATS\n")
-  value = reply.words().filter_map(word => word.strip_prefix("{name}=")).first()
-  value?.to_int() else panic("STATS has no {name}")
 }
 
 test "README.md's example works, with tags of the default length" {
@@ -457,18 +421,6 @@ test "reversed and mispaired tags are reported, and their reads go to nobody" {
   })
 }
 
-// A read of no sample, whose first tag has this place in alphabetical order.
-fn nth_unknown(number: Int) -> Text {
-  first = List.filled_by(8, at => "ACGT"[(number >> (14 - 2 * at)) & 3]).utf8_lossy()
-  read_line("r", "{first} GGGGGGGG")
-}
-
-// Publishes one read for each of that many unknown pairs.
-fn publish_unknowns(count: Size) {
-  lines = List.filled_by(count, number => nth_unknown(number))
-  expect send("machine", lines.join("")) == ""
-}
-
 test "all of a plate's 1,536 unknown pairs can be listed" {
   set_time_limit(120s)
   with_broker(tag_length: 8, () => {
@@ -553,26 +505,6 @@ test "a laboratory that asks for a list as a shutdown comes still gets its reads
 
 // ## Falling behind
 
-// Publishes reads of oak with these ids. About 33 of them fill a laboratory's outbox.
-fn publish_large(from: Int, to: Int, after_each: fn()) {
-  rest = "AAAA{"G".repeat(250_000)}CCCC {"I".repeat(250_008)}"
-  for id in from..to {
-    expect send("machine", "READ {id} {rest}\n") == ""
-    after_each()
-  }
-}
-
-// Returns each read's id, and any other line whole.
-fn ids_in(text: Str) -> List<Text> {
-  text.lines().map(line => Text(line.words().get(2) else line))
-}
-
-fn ids_until_closed(lab: Str) -> List<Text> {
-  reply = write_bytes_until(lab, "", 10s, _ => false)
-  expect reply.is_closed()
-  ids_in(reply.bytes().utf8_lossy())
-}
-
 test "a laboratory that falls too far behind is cut off without a gap, and holds nobody up" {
   set_time_limit(120s)
   with_broker(tag_length: 4, () => {
@@ -624,15 +556,6 @@ test "a laboratory that's behind at a shutdown still gets the reads that were wa
 }
 
 // ## Resuming
-
-// Registers a sample with one error, and leaves it without subscribers.
-fn register(sample: Str) {
-  expect send("registrar", "SUBSCRIBE {sample} 1\nUNSUBSCRIBE {sample.cut(' ').0}\n") == "OK\nOK\n"
-}
-
-fn confirm(lines: Str) {
-  expect send("machine", "{lines}STATS\n").starts_with("OK received=")
-}
 
 test "a laboratory that drops resumes where it left off, and others see no difference" {
   with_broker(tag_length: 8, keep_bytes: 1_000_000, () => {
@@ -766,27 +689,6 @@ test "a removed sample's reads are never replayed, and its name starts again fro
 }
 
 // ## Catching up
-
-// Publishes that many large reads of oak, whose ids are their numbers. "lab" then resumes from 0
-// and sends `later`, but isn't reading.
-fn stall_in_replay(count: Int, later: Str = "") {
-  register("oak AAAA CCCC")
-  publish_large(1, count + 1, () => {})
-  _ = write_bytes_until("lab", "RESUME oak AAAA CCCC 0 0\n{later}", 0s, _ => true)
-  wait(1s)
-}
-
-// Returns each read's sample and last word, and any other line whole.
-fn last_words(text: Str) -> List<Text> {
-  text.lines().map(line => match line.words().list() {
-    ["READ", sample, .., last] => "{sample} {last}"
-    else => Text(line)
-  })
-}
-
-fn oak_numbers(from: Int, through: Int) -> List<Text> {
-  List.filled_by(through - from + 1, at => "oak {from + at}")
-}
 
 test "a laboratory that's catching up is a subscriber, and may be owed more than an outbox holds" {
   set_time_limit(120s)
@@ -1210,12 +1112,6 @@ test "whenever a shutdown comes, every subscriber gets each read that STATS conf
 type Pause = Int where 0 <= it <= 7_200  // In seconds.
 type PausedPieces = List<(Pause, PieceSize)> where it.size <= 6
 
-table Spacing     | text: Str {
-  space           | " "
-  tab             | "\t"
-  carriage_return | "\r"
-}
-
 type ReadNumber = Int where 0 <= it < 10
 data BlankLine { before: ReadNumber, spacing: List<Spacing> }
 
@@ -1243,8 +1139,6 @@ test "wherever a machine pauses or sends a blank line, each read is counted and 
     expect receive("lab") == ids.map(id => delivery(id)).join("")
   })
 }
-
-fn spaced(spacing: [Spacing]) -> Text { spacing.map(each => each.text).join("") }
 
 // No three of these make a well-formed read.
 table Word | text: Str {
