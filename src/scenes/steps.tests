@@ -113,7 +113,7 @@ pub fn oak_numbers(from: Int, through: Int) -> List<Text> {
   List.filled_by(through - from + 1, at => "oak {from + at}")
 }
 
-// ## Blanks
+// ## For generated inputs
 
 pub table Spacing | text: Str {
   space           | " "
@@ -122,3 +122,6 @@ pub table Spacing | text: Str {
 }
 
 pub fn spaced(spacing: [Spacing]) -> Text { spacing.map(each => each.text).join("") }
+
+// How many bytes of a stream to send at once.
+pub type PieceSize = Int where 1 <= it <= 80
