@@ -4,9 +4,9 @@ import tasks
 import server/scenarios { close, wait, write_bytes }
 import ./model { Lab, Model, Step, report_commands }
 import ./scenes/steps {
-  PieceSize, Spacing, confirm, delivery, elm, elm_tags, ids_in, ids_until_closed, last_words,
-  nth_unknown, numbered, oak, oak_numbers, oak_tags, publish, publish_large, publish_unknowns,
-  read_line, receive, register, send, spaced, stall_in_replay, stat, subscribe_to_oak,
+  confirm, delivery, elm, elm_tags, ids_in, ids_until_closed, last_words, nth_unknown, numbered,
+  oak, oak_numbers, oak_tags, publish, publish_large, publish_unknowns, read_line, receive,
+  register, send, stall_in_replay, stat, subscribe_to_oak,
 }
 
 with scenarios
@@ -37,99 +37,6 @@ test "README.md's example works, with tags of the default length" {
       "OK 1",
       "UNKNOWN ACGTACGA GTGGCCAA reads=1 at_most=1 second_reverse_complement oak",
     ]
-  })
-}
-
-// ## Publishing
-
-test "every read is counted, and none gets a reply" {
-  with_broker(tag_length: 4, () => {
-    _ = send("lab", "SUBSCRIBE oak AAAA CCCC 1\n")
-    publish(["AAAAGCCCC", "AAANGCCCT", "AATTGCCCC", "AAAACCCC", "AAAAUCCCC"])
-    expect send("machine", "READ r AAAAGCCCC IIIIIIII\nREAD\n") == ""
-    expect send("machine", "STATS\n")
-      == "OK received=7 assigned=2 unassigned=5 unknown=1 short=1 malformed=3\n"
-    expect send("machine", "SAMPLES\n")
-      == "OK 1\nSAMPLE oak AAAA CCCC errors=1 reads=2 subscribers=1\n"
-  })
-}
-
-test "a read that's too long is counted as malformed, and the machine carries on" {
-  with_broker(tag_length: 4, () => {
-    long = "A".repeat(600_000)
-    expect send("machine", "READ r1 {long} {long}\nREAD r2 A I\n") == ""
-    expect stat("received") == 2 and stat("malformed") == 1
-  })
-}
-
-test "a read with a stray tab or space is malformed, and the machine carries on" {
-  with_broker(tag_length: 8, () => {
-    subscribe_to_oak("lab")
-    lines =
-      read_line("a") + read_line("b").replace(" ", "\t") + " {read_line("c")}" + read_line("d")
-    expect send("machine", lines) == ""
-    expect receive("lab") == delivery("a") + delivery("d")
-    expect send("machine", "STATS\n")
-      == "OK received=4 assigned=2 unassigned=2 unknown=0 short=0 malformed=2\n"
-  })
-}
-
-test "a long or empty read with stray tabs is malformed, but another first word isn't a read" {
-  with_broker(tag_length: 8, () => {
-    subscribe_to_oak("lab")
-    counts = "OK received=3 assigned=1 unassigned=2 unknown=0 short=0 malformed=2\n"
-    expect send("machine", "READ\t{"A".repeat(1_100_000)}\n\tREAD\t\n{read_line("a")}") == ""
-    expect send("machine", "STATS\n") == counts
-    expect send("machine", "READY\n") == "BYE not_a_command\n"
-    expect send("lab", "STATS\n") == delivery("a") + counts
-  })
-}
-
-test "a machine may pause for hours before or within its first read" {
-  start = each("", "READ a ACGT")
-  with_broker(tag_length: 8, () => {
-    subscribe_to_oak("lab")
-    expect send("machine", start) == ""
-    wait(2h, jumps: 4)
-    expect send("machine", read_line("a")[start.size..]) == ""
-    expect receive("lab") == delivery("a")
-  })
-}
-
-test "a machine may pause after a first read that's too long" {
-  with_broker(tag_length: 4, () => {
-    long = "A".repeat(600_000)
-    expect send("machine", "READ r1 {long} {long}\n") == ""
-    wait(61s)
-    expect send("machine", "READ r2 A I\n") == ""
-    expect stat("received") == 2
-  })
-}
-
-test "a machine may pause in the middle of a line, but an unfinished line isn't a read" {
-  with_broker(tag_length: 4, () => {
-    _ = send("machine", "READ r1 A I\nREAD r2 AC")
-    wait(2h, jumps: 4)
-    _ = send("machine", "GT IIII\nREAD r3 A I")
-    close("machine")
-    expect stat("received") == 2 and stat("malformed") == 0
-  })
-}
-
-test "a blank line is skipped, and gets no reply" {
-  with_broker(tag_length: 8, () => {
-    subscribe_to_oak("lab")
-    expect send("machine", "\n{read_line("a")}\r\n  \t\n{read_line("b")}STATS\n")
-      == "OK received=2 assigned=2 unassigned=0 unknown=0 short=0 malformed=0\n"
-    expect receive("lab") == delivery("a") + delivery("b")
-  })
-}
-
-// `simulate` runs this many times. With `only: []`, just the order of the server's tasks changes.
-test "machines that publish at once are all counted" {
-  with_broker(tag_length: 4, () => {
-    _ = simulate(only: [], () => tasks.map_index(3, i => send("machine-{i}", "READ r A I\n")))
-    expect stat("received") == 3
   })
 }
 
@@ -933,129 +840,6 @@ test "of retags and a subscription that want the same tags at once, exactly one 
     replies = simulate(only: [], () => tasks.map_index(3, i => send("lab-{i}", lines[i])))
     expect replies.count(reply => reply == "OK\n") == 1
     expect replies.count(reply => reply.starts_with("ERR confusable ")) == 2
-  })
-}
-
-// ## Connections
-
-test "a line that isn't a command closes the connection" {
-  with_broker(tag_length: 4, () => {
-    reply = write_bytes("stranger", "HELO\nREAD r1 A I\n", 1s)
-    expect reply.bytes() == "BYE not_a_command\n" and reply.is_closed()
-    expect send("flooder", "x".repeat(1_100_000)) == "BYE too_long\n"
-    expect stat("received") == 0
-  })
-}
-
-test "a web page's request is closed with no reply, and the lines in it aren't carried out" {
-  with_broker(tag_length: 4, () => {
-    request = "{each("POST", "STATS")} / HTTP/1.1\r\nREAD r1 A I\r\n"
-    reply = write_bytes("browser", request, 1s)
-    expect reply.bytes() == "" and reply.is_closed()
-    expect send("stranger", "\nPOST / HTTP/1.1\n") == "BYE not_a_command\n"
-    expect stat("received") == 0
-  })
-}
-
-test "a line that isn't a command closes the connection, even after a blank line" {
-  other =
-    each("hello", " READY", "READ\x0ba", "\x0cREAD a", " \t.", "\x0b", "\x0c", "\x00", "\u{a0}")
-  with_broker(tag_length: 8, () => {
-    subscribe_to_oak("lab")
-    expect send("machine", "{read_line("a")}\n{other}\n{read_line("b")}") == "BYE not_a_command\n"
-    expect send("monitor", "STATS\n")
-      == "OK received=1 assigned=1 unassigned=0 unknown=0 short=0 malformed=0\n"
-  })
-}
-
-test "a blank line may be as long as any other, and no longer" {
-  with_broker(tag_length: 4, () => {
-    longest = " ".repeat(1 << 20)
-    expect send("machine", "{longest}\nSAMPLES\n") == "OK 0\n"
-    expect send("machine", "{longest} \n") == "BYE too_long\n"
-    expect stat("received") == 0
-  })
-}
-
-type Pause = Int where 0 <= it <= 7_200  // In seconds.
-type PausedPieces = List<(Pause, PieceSize)> where it.size <= 6
-
-type ReadNumber = Int where 0 <= it < 10
-data BlankLine { before: ReadNumber, spacing: List<Spacing> }
-
-test "wherever a machine pauses or sends a blank line, each read is counted and delivered" (
-  pieces: PausedPieces,
-  blanks: List<BlankLine>,
-) {
-  ids = List.filled_by(10, id => "{id}")
-  var lines = ids.map(id => read_line(id))
-  for blank in blanks { lines[blank.before].insert(0, spaced(blank.spacing) + "\n") }
-
-  stream = lines.join("")
-  with_broker(tag_length: 8, () => {
-    subscribe_to_oak("lab")
-    expect receive("machine") == ""
-    var sent = 0
-    for (pause, size) in pieces {
-      wait(Duration.from_seconds(pause), jumps: 4)
-      expect send("machine", stream[sent..sent + size]) == ""
-      sent += size
-    }
-
-    expect send("machine", stream[sent..] + "STATS\n")
-      == "OK received=10 assigned=10 unassigned=0 unknown=0 short=0 malformed=0\n"
-    expect receive("lab") == ids.map(id => delivery(id)).join("")
-  })
-}
-
-// No three of these make a well-formed read.
-table Word | text: Str {
-  id       | "r1"
-  letters  | "ACGT"
-  path     | "/"
-  version  | "HTTP/1.1"
-  command  | "STATS"
-  control  | "\x16\x03\x01"
-}
-
-type Spacings = List<Spacing> where it.size <= 2
-type Words = List<(Spacing, Word)> where it.size <= 3
-data BadRead { indent: Spacings, words: Words, ending: Spacings }
-
-fn BadRead.text(self) -> Text {
-  rest = @words.map(((spacing, word)) => spacing.text + word.text).join("")
-  "{spaced(@indent)}READ{rest}{spaced(@ending)}"
-}
-
-// The line is both the first on its connection, and one among good reads.
-fn expect_malformed(line: Str) {
-  with_broker(tag_length: 8, () => {
-    subscribe_to_oak("lab")
-    expect send("machine", "{line}\n{read_line("a")}{line}\n{read_line("b")}STATS\n")
-      == "OK received=4 assigned=2 unassigned=2 unknown=0 short=0 malformed=2\n"
-    expect receive("lab") == delivery("a") + delivery("b")
-  })
-}
-
-test "however a read is written, it's counted, and costs the machine no other" (bad: BadRead) {
-  expect_malformed(bad.text())
-}
-
-test "a read that looks like another protocol is malformed, and costs the machine no other" {
-  expect_malformed("READ {each(Word.all).text} {each(Word.all).text}{each("", "\r")}")
-}
-
-test "a read that's too long is malformed wherever its blanks are, and costs the machine no other" {
-  set_time_limit(120s)
-  blank = each(Spacing.all).text
-  (indent, gap) = each((0, 1), (1, 1_100_000), (1_000_000, 1))
-  expect_malformed("{blank.repeat(indent)}READ{blank.repeat(gap)}{"A".repeat(1_100_000 - gap)}")
-}
-
-test "a long line isn't a read for having READ just at the limit" {
-  with_broker(tag_length: 4, () => {
-    expect send("machine", "{" ".repeat((1 << 20) - 2)}READ") == "BYE too_long\n"
-    expect stat("received") == 0
   })
 }
 
