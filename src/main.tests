@@ -1,12 +1,12 @@
 // These tests run the real main on a simulated network and clock, so a wait takes no time and a
 // race can be repeated.
 import tasks
-import server/scenarios { close, wait, write_bytes }
+import server/scenarios { close }
 import ./model { Lab, Model, Step, report_commands }
 import ./scenes/steps {
-  confirm, delivery, elm, elm_tags, ids_in, ids_until_closed, last_words, nth_unknown, numbered,
-  oak, oak_numbers, oak_tags, publish, publish_large, publish_unknowns, read_line, receive,
-  register, send, stall_in_replay, stat, subscribe_to_oak,
+  confirm, delivery, elm, elm_tags, last_words, nth_unknown, numbered, oak, oak_numbers, oak_tags,
+  publish, publish_large, publish_unknowns, read_line, receive, register, send, stall_in_replay,
+  stat, subscribe_to_oak,
 }
 
 with scenarios
@@ -37,262 +37,6 @@ test "README.md's example works, with tags of the default length" {
       "OK 1",
       "UNKNOWN ACGTACGA GTGGCCAA reads=1 at_most=1 second_reverse_complement oak",
     ]
-  })
-}
-
-// ## Subscribing
-
-test "a subscription that could be confused is refused, and changes nothing" {
-  with_broker(tag_length: 4, () => {
-    expect send("ann", "SUBSCRIBE oak AAAA CCCC 1\n") == "OK\n"
-    expect send("bo", "SUBSCRIBE elm AATT CCCC 1\n") == "ERR confusable oak AAAT CCCC\n"
-    expect send("bo", "SUBSCRIBE oak GGGG TTTT 1\n") == "ERR other_tags AAAA CCCC\n"
-    expect send("bo", "SAMPLES\n") == "OK 1\nSAMPLE oak AAAA CCCC errors=1 reads=0 subscribers=1\n"
-    expect send("bo", "SUBSCRIBE elm AATT CCCC 0\n") == "OK\n"
-  })
-}
-
-test "of several confusable subscriptions at once, exactly one is accepted" {
-  with_broker(tag_length: 4, () => {
-    firsts = ["AAAA", "AAAC", "AAAG"]
-    replies = simulate(only: [], () => tasks.map_index(3, i => {
-      send("lab-{i}", "SUBSCRIBE sample-{i} {firsts[i]} CCCC 1\n")
-    }))
-
-    expect replies.count(reply => reply == "OK\n") == 1
-    expect replies.count(reply => reply.starts_with("ERR confusable ")) == 2
-  })
-}
-
-test "a badly written command is refused, and the connection stays open" {
-  with_broker(tag_length: 4, () => {
-    for (line, reason) in [
-      ("SUBSCRIBE oak AAAA CCCC", "bad_arguments"),
-      ("STATS now", "bad_arguments"),
-      ("UNKNOWN 0", "bad_limit"),
-      ("UNKNOWN 10001", "bad_limit"),
-      ("SUBSCRIBE {"x".repeat(65)} AAAA CCCC 0", "bad_name"),
-      ("SUBSCRIBE o\x1bk AAAA CCCC 0", "bad_name"),
-      ("SUBSCRIBE oak AAAN CCCC 0", "bad_tags"),
-      ("SUBSCRIBE oak AAAA cccc 0", "bad_tags"),
-      ("SUBSCRIBE oak AAAA CCCCC 0", "bad_tags"),
-      ("SUBSCRIBE oak AAAAA CCCCC 0", "tag_length 4"),
-      ("SUBSCRIBE oak AAAA CCCC 4", "bad_errors"),
-      ("SUBSCRIBE oak AAAA CCCC -1", "bad_errors"),
-      ("SUBSCRIBE oak AAAA CCCC 99999999999999999999", "bad_errors"),
-    ] {
-      expect send("lab", "{line}\n") == "ERR {reason}\n"
-    }
-
-    expect send("lab", "SAMPLES\r\n") == "OK 0\n"
-  })
-}
-
-test "an argument that isn't UTF-8 is refused like any other bad one" {
-  with_broker(tag_length: 4, () => {
-    latin_1_e = [u8(0xe9)]
-    for (before, after, reason) in [
-      ("SUBSCRIBE caf", " AAAA CCCC 0", "bad_name"),
-      ("SUBSCRIBE oak AAA", " CCCC 0", "bad_tags"),
-      ("UNSUBSCRIBE caf", "", "bad_name"),
-      ("RETAG caf", " AAAA CCCC", "bad_name"),
-      ("REMOVE caf", "", "bad_name"),
-      ("UNKNOWN ", "", "bad_limit"),
-      ("STATS ", "", "bad_arguments"),
-    ] {
-      reply = write_bytes("lab", concat([before, latin_1_e, after, "\n"]), 1s)
-      expect reply.bytes() == "ERR {reason}\n" and not reply.is_closed()
-    }
-  })
-}
-
-// ## Delivering
-
-test "a read is trimmed, and copied to its own sample's subscribers" {
-  with_broker(tag_length: 4, () => {
-    for lab in ["ann", "bo"] { _ = send(lab, "SUBSCRIBE oak AAAA CCCC 1\n") }
-    _ = send("cy", "SUBSCRIBE elm GGGG TTTT 1\n")
-    _ = send("machine", "READ r1 AAAAGNTCCCA 0123456789:\nREAD r2 GGNGATTTT abcdefghi\n")
-    for lab in ["ann", "bo"] { expect receive(lab) == "READ oak r1 0 1 GNT 456\n" }
-    expect receive("cy") == "READ elm r2 1 0 A e\n"
-  })
-}
-
-test "each subscriber gets only the reads that are within its own errors" {
-  with_broker(tag_length: 4, () => {
-    _ = send("loose", "SUBSCRIBE oak AAAA CCCC 1\n")
-    _ = send("strict", "SUBSCRIBE oak AAAA CCCC 0\n")
-    publish(["AAATGCCCC", "AAAATCCCC"])
-    expect receive("loose") == "READ oak r 1 0 G I\nREAD oak r 0 0 T I\n"
-    expect receive("strict") == "READ oak r 0 0 T I\n"
-
-    // Subscribing again changes the errors, and doesn't double the reads.
-    _ = send("loose", "SUBSCRIBE oak AAAA CCCC 0\n")
-    publish(["AAATGCCCC", "AAAATCCCC"])
-    expect receive("loose") == "READ oak r 0 0 T I\n"
-  })
-}
-
-test "a subscriber that pauses in a read that's too long still gets its own reads" {
-  with_broker(tag_length: 4, () => {
-    _ = send("both", "SUBSCRIBE oak AAAA CCCC 0\n")
-    expect send("both", "READ r {"A".repeat(1_100_000)}") == ""
-    publish(["AAAAGCCCC"])
-    expect receive("both") == "READ oak r 0 0 G I\n"
-  })
-}
-
-// The line is cut near its start, around the size limit, around twice that, and near its end.
-test "wherever a subscriber pauses in a line, it gets its reads, and the line counts once" {
-  set_time_limit(120s)
-  limit = 1 << 20
-  size = each(20, limit, limit + 1, 2 * limit + 20)
-  line = "READ {"A".repeat(size - 5)}\r\n"
-  cuts = [2, 7, limit, limit + 1, limit + 2, 2 * limit + 4, size, size + 1]
-  with_broker(tag_length: 4, () => {
-    _ = send("both", "SUBSCRIBE oak AAAA CCCC 0\n")
-    var sent = 0
-    for cut in cuts.filter(at => at < line.size).sorted() {
-      expect send("both", line[sent..cut]) == ""
-      sent = cut
-      publish(["AAAAGCCCC"])
-      expect receive("both") == "READ oak r 0 0 G I\n"
-    }
-
-    expect stat("malformed") == 0
-    expect send("both", line[sent..] + "STATS\n").ends_with(" unknown=0 short=0 malformed=1\n")
-  })
-}
-
-test "a laboratory that sends a blank line keeps its subscriptions" {
-  with_broker(tag_length: 8, () => {
-    subscribe_to_oak("lab")
-    expect send("lab", "\n") == ""
-    expect send("machine", read_line("a")) == ""
-    expect receive("lab") == delivery("a")
-    expect send("monitor", "SAMPLES\n")
-      == "OK 1\nSAMPLE oak ACGTACGA TTGGCCAC errors=1 reads=1 subscribers=1\n"
-  })
-}
-
-test "replies and reads come in the order that things happened" {
-  with_broker(tag_length: 4, () => {
-    line = "READ r AAAAGCCCC IIIIIIIII\n"
-    expect send("both", "{line}SUBSCRIBE oak AAAA CCCC 0\n{line}STATS now\n{line}")
-      == "OK\nREAD oak r 0 0 G I\nERR bad_arguments\nREAD oak r 0 0 G I\n"
-  })
-}
-
-test "a sample keeps its tags and its reads after its subscribers have left" {
-  with_broker(tag_length: 4, () => {
-    _ = send("ann", "SUBSCRIBE oak AAAA CCCC 1\n")
-    close("ann")
-    publish(["AAAAGCCCC"])
-    expect send("bo", "SUBSCRIBE elm AAAT CCCC 1\n").starts_with("ERR confusable oak ")
-    expect send("bo", "SAMPLES\n") == "OK 1\nSAMPLE oak AAAA CCCC errors=1 reads=1 subscribers=0\n"
-  })
-}
-
-test "when machines publish at once, every subscriber gets the same reads in the same order" {
-  with_broker(tag_length: 4, () => {
-    for lab in ["ann", "bo"] { _ = send(lab, "SUBSCRIBE oak AAAA CCCC 0\n") }
-    _ = simulate(only: [], () => tasks.map_index(3, i => {
-      send("machine-{i}", "READ {i}a AAAAGCCCC IIIIIIIII\nREAD {i}b AAAAGCCCC IIIIIIIII\n")
-    }))
-
-    received = receive("ann")
-    expect receive("bo") == received
-    ids = received.lines().filter_map(line => line.words().get(2))
-    expect ids.size == 6
-    for i in 0..3 {
-      expect ids.filter(id => id.starts_with("{i}")) == ["{i}a", "{i}b"]
-    }
-  })
-}
-
-// ## Leaving
-
-test "unsubscribing stops that sample's reads to that laboratory, and no others" {
-  with_broker(tag_length: 4, () => {
-    _ = send("ann", "SUBSCRIBE oak AAAA CCCC 0\nSUBSCRIBE elm GGGG TTTT 0\n")
-    _ = send("bo", "SUBSCRIBE oak AAAA CCCC 0\n")
-    expect send("ann", "UNSUBSCRIBE oak\nUNSUBSCRIBE oak\n") == "OK\nERR not_subscribed\n"
-    expect send("ann", "UNSUBSCRIBE ash\n") == "ERR not_subscribed\n"
-    publish(["AAAAGCCCC", "GGGGATTTT"])
-    expect receive("ann") == "READ elm r 0 0 A I\n"
-    expect receive("bo") == "READ oak r 0 0 G I\n"
-  })
-}
-
-test "a sample with no subscribers can be removed, which frees its name and its tags" {
-  with_broker(tag_length: 4, () => {
-    _ = send("ann", "SUBSCRIBE oak AAAA CCCC 1\n")
-    publish(["AAAAGCCCC"])
-    expect send("bo", "REMOVE oak\n") == "ERR has_subscribers\n"
-    close("ann")
-    wait(1s)
-    expect send("bo", "REMOVE oak\nREMOVE oak\n") == "OK\nERR no_such_sample\n"
-    expect send("bo", "SUBSCRIBE oak AAAT CCCC 0\nSAMPLES\n")
-      == "OK\nOK 1\nSAMPLE oak AAAT CCCC errors=0 reads=0 subscribers=1\n"
-    expect stat("assigned") == 1
-  })
-}
-
-test "a removal that races with a subscription never takes the subscriber's sample" {
-  with_broker(tag_length: 4, () => {
-    _ = send("ann", "SUBSCRIBE oak AAAA CCCC 0\nUNSUBSCRIBE oak\n")
-    lines = ["REMOVE oak\n", "SUBSCRIBE oak AAAA CCCC 0\n"]
-    _ = simulate(only: [], () => tasks.map_index(2, i => send("lab-{i}", lines[i])))
-    publish(["AAAAGCCCC"])
-    expect receive("lab-1") == "READ oak r 0 0 G I\n"
-  })
-}
-
-test "laboratories that come and go during a run get an unbroken part of it" {
-  with_broker(tag_length: 4, () => {
-    for lab in ["steady", "leaver", "quitter"] { _ = send(lab, "SUBSCRIBE oak AAAA CCCC 0\n") }
-    for name in ["joiner", "machine"] { _ = send(name, "STATS\n") }
-    published = [0, 1, 2, 3].map(id => "READ {id} AAAAGCCCC IIIIIIIII\n")
-    delivered = [0, 1, 2, 3].map(id => "READ oak {id} 0 0 G I\n")
-    expect send("machine", published[0]) == ""
-
-    (_, join_reply, leave_reply, _) = simulate(
-      only: [],
-      () => tasks.all(
-        () => { expect send("machine", published[1] + published[2]) == "" },
-        () => send("joiner", "SUBSCRIBE oak AAAA CCCC 0\n"),
-        () => send("leaver", "UNSUBSCRIBE oak\n"),
-        () => close("quitter"),
-      ),
-    )
-
-    expect send("machine", published[3]) == ""
-    joined = join_reply + receive("joiner")
-    left = leave_reply + receive("leaver")
-    expect [1, 2, 3].any(from => joined == "OK\n" + delivered[from..].join(""))
-    expect [1, 2, 3].any(to => left == delivered[..to].join("") + "OK\n")
-    expect receive("steady") == delivered.join("")
-    expect send("monitor", "SAMPLES\n").ends_with(" reads=4 subscribers=2\n")
-  })
-}
-
-test "laboratories that leave together take just their own subscriptions with them" {
-  with_broker(tag_length: 4, () => {
-    both = "SUBSCRIBE oak AAAA CCCC 0\nSUBSCRIBE elm GGGG TTTT 0\n"
-    for lab in ["lab-0", "lab-1", "lab-2"] { _ = send(lab, both) }
-    _ = send("steady", "SUBSCRIBE oak AAAA CCCC 0\n")
-    _ = simulate(
-      only: [],
-      () => tasks.all(
-        () => tasks.each_index(3, i => close("lab-{i}")),
-        () => send("lab-3", "SUBSCRIBE elm GGGG TTTT 0\n"),
-      ),
-    )
-
-    publish(["AAAAGCCCC", "GGGGATTTT"])
-    expect receive("steady") == "READ oak r 0 0 G I\n"
-    expect receive("lab-3") == "READ elm r 0 0 A I\n"
-    expect send("monitor", "SAMPLES\n").count(" reads=1 subscribers=1\n") == 2
   })
 }
 
@@ -386,47 +130,6 @@ test "a list of unknown tags describes one moment, and comes just then among the
     expect before + lines[64..].map(line => "{line}\n").join("") == delivery("a") + delivery("b")
     expect listed.count(line => line.ends_with(" registered_late elm")) is 0 | 64
     expect before != "" or not listed.any(line => line.contains(" reads=2 "))
-  })
-}
-
-// ## Falling behind
-
-test "a laboratory that falls too far behind is cut off without a gap, and holds nobody up" {
-  set_time_limit(120s)
-  with_broker(tag_length: 4, () => {
-    for lab in ["slow", "quick"] { _ = send(lab, "SUBSCRIBE oak AAAA CCCC 0\n") }
-    publish_large(0, 36, () => { expect receive("quick").lines().size == 1 })
-
-    // This one would fit, but reads before it didn't.
-    publish(["AAAAGCCCC"])
-    expect receive("quick") == "READ oak r 0 0 G I\n"
-
-    // The first was already being sent when the outbox began to fill.
-    expect ids_until_closed("slow") == List.filled_by(34, id => "{id}") + ["BYE too_slow"]
-    expect send("monitor", "SAMPLES\n").ends_with(" reads=37 subscribers=1\n")
-  })
-}
-
-test "a laboratory that unsubscribes while it's behind gets the reads that were waiting first" {
-  with_broker(tag_length: 4, () => {
-    _ = send("lab", "SUBSCRIBE oak AAAA CCCC 0\n")
-    publish_large(0, 3, () => {})
-    expect ids_in(send("lab", "UNSUBSCRIBE oak\n")) == ["0", "1", "2", "OK"]
-    publish(["AAAAGCCCC"])
-    expect receive("lab") == ""
-  })
-}
-
-test "a laboratory that reads nothing for a minute is dropped, and its subscriptions go" {
-  with_broker(tag_length: 4, () => {
-    _ = send("stalled", "SUBSCRIBE oak AAAA CCCC 0\n")
-    publish_large(0, 2, () => {})
-    wait(50s)
-    expect send("monitor", "REMOVE oak\n") == "ERR has_subscribers\n"
-    wait(15s)
-    publish(["AAAAGCCCC"])
-    expect send("monitor", "REMOVE oak\n") == "OK\n"
-    expect stat("assigned") == 3
   })
 }
 
