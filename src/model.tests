@@ -1,5 +1,5 @@
-// A slow, plain broker for tags of four letters, which main.tests compares the real one with. It's
-// written from the spec and README.md, and calls none of the real code.
+// A slow, plain broker for tags of four letters, which scenes/against_model.tests compares the real
+// one with. It's written from the spec and README.md, and calls none of the real code.
 
 pub type Lab = ann | bo | cy
 pub type Plant = oak | elm | ash
