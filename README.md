@@ -228,4 +228,4 @@ A laboratory has to be connected when it subscribes, has to have no subscription
 - That a silent client keeps its connection, even when the broker is full, and doesn't delay a shutdown.
 - Long lines, dropping a client that doesn't read, cleaning up after a connection, and sending the waiting reads at a shutdown.
 
-A test compares the whole broker with a plain model, over random subscriptions, resumes, retags and good, short and malformed reads, including `UNKNOWN` and its hints. Others have clients act at the same time. The scripts in test/ put a noisy run and the largest sizes through the built program, overflow its table of unknown pairs, ask for the longest list during a run, retag a sample to and fro during one, fill it with connections and with kept reads, and resume in runs of a million reads and with a gigabyte kept. Others have hundreds of clients leave, resume or ask for lists at once, during a run and at a shutdown. Those need a machine with 24 GiB, and are skipped on a smaller one. slow/dropping.stet takes over a minute, so it's run by hand.
+A test compares the whole broker with a plain model, over random subscriptions, resumes, retags and good, short and malformed reads, including `UNKNOWN` and its hints. Others have clients act at the same time. The scripts in test/ put a noisy run and the largest sizes through the built program, overflow its table of unknown pairs, ask for the longest list during a run, retag a sample to and fro during one, fill it with connections and with kept reads, and resume in runs of a million reads and with a gigabyte kept. Others have hundreds of clients leave, resume or ask for lists at once, during a run and at a shutdown. Those need a machine with 24 GiB, and are skipped on a smaller one. slow/crowd_stops_reading.stet takes over a minute, so it's run by hand.

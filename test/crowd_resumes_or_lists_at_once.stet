@@ -1,7 +1,7 @@
 // Has hundreds of clients resume, or ask for a list, at the same moment. Nobody else may wait for
 // them, and each has to get its reply.
-import ./client { with_broker }
-import ./crowd { with_watcher }
+import ./helpers/client { with_broker }
+import ./helpers/crowd { with_watcher }
 
 fn main() {
   crowd.skip_if_no_room()

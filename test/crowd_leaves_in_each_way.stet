@@ -2,8 +2,8 @@
 // wait for them, and a shutdown that comes just then mustn't cost anyone their reads.
 import random
 import tasks
-import ./client { Client, start_broker, with_broker }
-import ./crowd { with_watcher }
+import ./helpers/client { Client, start_broker, with_broker }
+import ./helpers/crowd { with_watcher }
 
 const lab_count = 370
 const sample_count = 1_536

@@ -1,8 +1,8 @@
 // Shuts the broker down while one laboratory is behind, and hundreds of others subscribe to 9,999
 // samples, or are still doing so.
 import tasks
-import ./client { Client, start_broker }
-import ./crowd
+import ./helpers/client { Client, start_broker }
+import ./helpers/crowd
 
 fn main() {
   crowd.skip_if_no_room()

@@ -1,6 +1,6 @@
 // Has a client connect just behind a laboratory that has connected and asked for seconds of work.
-import ./client { Client, with_broker }
-import ./crowd { Sample }
+import ./helpers/client { Client, with_broker }
+import ./helpers/crowd { Sample }
 
 const read_count = 7_812
 

@@ -1,8 +1,8 @@
 // Has a crowd do each costly thing at once, both as it connects and once it has connected. Nobody
 // else may wait for it, even at a shutdown, and each of its members has to get its reply.
 import tasks
-import ./client { Client, start_broker }
-import ./crowd { Sample, with_watcher }
+import ./helpers/client { Client, start_broker }
+import ./helpers/crowd { Sample, with_watcher }
 
 const crowd_size = 370
 const read_count = 1_000

@@ -1,7 +1,7 @@
 // Has a crowd of laboratories fall too far behind, and then all take the reads that were waiting.
 import tasks
-import ./client { Client, with_broker }
-import ./crowd { oak, with_watcher }
+import ./helpers/client { Client, with_broker }
+import ./helpers/crowd { oak, with_watcher }
 
 const goodbye = "\nBYE too_slow\n"
 

@@ -2,7 +2,7 @@
 // longest line, with many laboratories that each subscribe to every sample.
 import random
 import tasks
-import ./client { Client, random_letters, with_broker }
+import ./helpers/client { Client, random_letters, with_broker }
 
 const sample_count = 10_000
 const lab_count = 60

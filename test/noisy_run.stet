@@ -2,7 +2,7 @@
 // plate of samples, while some laboratories read theirs and one stops reading.
 import random
 import tasks
-import ./client { Client, random_letters, with_broker }
+import ./helpers/client { Client, random_letters, with_broker }
 
 const sample_count = 384
 const lab_count = 4

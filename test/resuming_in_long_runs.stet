@@ -1,6 +1,6 @@
 // Has laboratories resume during runs of real size.
 import tasks
-import ./client { Client, with_broker }
+import ./helpers/client { Client, with_broker }
 
 const oak = "oak ACGTACGA TTGGCCAC"
 const elm = "elm GGGGTTTT CCCCAAAA"

@@ -1,9 +1,9 @@
 // Has 250 laboratories with 9,999 samples each stop reading, until they're dropped a minute later.
 // The gate doesn't run this, so after `stet build`:
 //
-//     PROGRAM=tmp/main PORT=7000 stet run slow/dropping.stet
-import ../test/client { Client, with_broker }
-import ../test/crowd { with_watcher }
+//     PROGRAM=tmp/main PORT=7000 stet run slow/crowd_stops_reading.stet
+import ../test/helpers/client { Client, with_broker }
+import ../test/helpers/crowd { with_watcher }
 
 fn main() {
   crowd.skip_if_no_room()

@@ -1,7 +1,7 @@
 // Has 250 laboratories with 9,999 samples each close their connections together. In
-// slow/dropping.stet they stop reading instead.
-import ./client { with_broker }
-import ./crowd { with_watcher }
+// slow/crowd_stops_reading.stet they stop reading instead.
+import ./helpers/client { with_broker }
+import ./helpers/crowd { with_watcher }
 
 fn main() {
   crowd.skip_if_no_room()

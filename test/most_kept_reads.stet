@@ -1,6 +1,6 @@
 // Keeps as many reads as a small broker can.
 import exec
-import ./client { Client, broker_command, with_broker }
+import ./helpers/client { Client, broker_command, with_broker }
 
 // In 256 MiB, this is the most that leaves room for two connections.
 const most_bytes = 28_909_875

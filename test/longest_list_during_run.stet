@@ -1,7 +1,7 @@
 // Asks for the longest list of unknown pairs during a live run that has the most samples.
 import random
 import tasks
-import ./client { Client, random_letters, with_broker }
+import ./helpers/client { Client, random_letters, with_broker }
 
 const sample_count = 10_000
 

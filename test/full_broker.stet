@@ -1,7 +1,7 @@
 // Fills a broker that has memory for only a few connections.
 import exec
 import tasks
-import ./client { Client, with_broker }
+import ./helpers/client { Client, with_broker }
 
 const read_line = "READ r AAAAGCCCC IIIIIIIII\n"
 

@@ -1,6 +1,6 @@
 // Retags a sample to and fro while the machine publishes reads that match both pairs of tags.
 import tasks
-import ./client { Client, with_broker }
+import ./helpers/client { Client, with_broker }
 
 const old_tags = "ACGTACGA TTGGCCAC"
 const new_tags = "ACGTACGA GTGGCCAA"
