@@ -1,5 +1,4 @@
 // Fills a broker that has memory for only a few connections.
-import exec
 import tasks
 import ./helpers/client { Client, with_broker }
 
@@ -11,9 +10,7 @@ fn main() {
 }
 
 // It takes four connections.
-fn with_small_broker<E>(scene: fn() fails E) {
-  with_broker(4, env: [exec.Variable { name: "STET_MEMORY", value: "256M" }], scene)
-}
+fn with_small_broker<E>(scene: fn() fails E) { with_broker(4, memory: "256M", scene) }
 
 // Nobody who was there loses their place.
 fn turn_newcomer_away() {

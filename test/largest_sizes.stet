@@ -23,7 +23,7 @@ fn main() {
     size = (1 << 19) - 4 - 64
     rest = "{first}{"G".repeat(size)}{second} {"I".repeat(size + 64)}"
     machine.send("READ a {rest}\nREAD bb {rest}\n")
-    machine.ask("STATS", "OK received=2 assigned=1 unassigned=1 unknown=0 short=0 malformed=1")
+    machine.expect_stats(assigned: 1, malformed: 1)
     for edit lab in labs {
       lab.expect_line("READ s{sample_count - 1} a 0 0 {"G".repeat(size)} {"I".repeat(size)}")
     }

@@ -35,10 +35,7 @@ fn Run.new() -> Run {
   }
 
   other_lab.ask(samples[0].subscription(), "OK")
-  machine.ask(
-    "STATS",
-    "OK received=10000 assigned=0 unassigned=10000 unknown=10000 short=0 malformed=0",
-  )
+  machine.expect_stats(unknown: sample_count)
   Run { samples, machine, asker, other_lab }
 }
 

@@ -84,12 +84,7 @@ fn smudged(edit rng: random.Rng, tag: Str) -> Text {
 fn reversed(tag: Str) -> Text { tag.bytes.reversed().utf8_lossy() }
 
 fn check_reports(edit machine: Client, run: Run, mixed_up: Sample) {
-  unknown = read_count - run.delivered.size
-  machine.ask(
-    "STATS",
-    "OK received={read_count} assigned={run.delivered.size} unassigned={unknown}"
-      + " unknown={unknown} short=0 malformed=0",
-  )
+  machine.expect_stats(assigned: run.delivered.size, unknown: read_count - run.delivered.size)
   machine.ask("UNKNOWN 1", "OK 1")
   machine.expect_line(
     "UNKNOWN {mixed_up.first} {reversed(mixed_up.second)} reads={run.reversed_count}"

@@ -24,10 +24,7 @@ fn publish_oak(edit machine: Client, from: Int, through: Int) {
     machine.send(lines)
   }
 
-  machine.ask(
-    "STATS",
-    "OK received={through} assigned={through} unassigned=0 unknown=0 short=0 malformed=0",
-  )
+  machine.expect_stats(assigned: through)
 }
 
 fn numbered(number: Int) -> Text { "READ oak {number} 0 0 {letters} {scores} {number}" }

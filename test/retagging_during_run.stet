@@ -36,8 +36,5 @@ fn publish_and_retag() {
     corrector.ask("RETAG oak {if turn % 2 == 0 { new_tags } else { old_tags }}", "OK")
   }
 
-  machine.ask(
-    "STATS",
-    "OK received={read_count} assigned={read_count} unassigned=0 unknown=0 short=0 malformed=0",
-  )
+  machine.expect_stats(assigned: read_count)
 }

@@ -8,7 +8,7 @@ import server/listener
 
 fn broker_port() -> net.Port { settings.port("PORT") else panic("PORT isn't set") }
 
-pub fn broker_command(options: List<Text>) -> exec.Command {
+fn broker_command(options: List<Text>) -> exec.Command {
   program = Env.get("PROGRAM") else panic("PROGRAM isn't set")
   address: List<Text> = ["--listen", "127.0.0.1:{broker_port()}"]
   exec.any_program(program, address + options)
@@ -18,29 +18,39 @@ pub fn broker_command(options: List<Text>) -> exec.Command {
 pub fn with_broker<E>(
   tag_length: Int,
   keep_bytes: Int? = none,
-  env: List<exec.Variable> = [],
+  memory: Str? = none,
   scene: fn() fails E,
 ) {
-  server = start_broker(tag_length, keep_bytes, env)
+  server = start_broker(tag_length, keep_bytes, memory)
   scene()
   stop_broker(server)
 }
 
-pub fn start_broker(
-  tag_length: Int,
-  keep_bytes: Int? = none,
-  env: List<exec.Variable> = [],
-) -> exec.Child {
+pub fn start_broker(tag_length: Int, keep_bytes: Int? = none, memory: Str? = none) -> exec.Child {
   var options: List<Text> = ["--tag-length", "{tag_length}"]
   if keep_bytes is some(bytes) { options.append(["--keep-bytes", "{bytes}"]) }
   :started(server) = exec.start(broker_command(options), exec.Start {
     output: :pipe,
     error: :inherit,
-    env,
+    env: memory_setting(memory),
   }) else panic("the broker didn't start")
 
   if Exec.stream(server, :output)?.next() is none { panic("the broker didn't start") }
   server
+}
+
+// Runs a broker that isn't meant to start.
+pub fn expect_exit_code(code: u8, options: List<Text>, memory: Str? = none) {
+  start = exec.Start { env: memory_setting(memory) }
+  ended = exec.run(broker_command(options), start, timeout: 60s)
+  if not (ended.status is :exited(actual) and actual == code) {
+    panic("with {options}, the broker didn't exit with {code}")
+  }
+}
+
+// `memory` is a limit such as "256M".
+fn memory_setting(memory: Str?) -> List<exec.Variable> {
+  [exec.Variable { name: "STET_MEMORY", value: memory else return [] }]
 }
 
 pub fn stop_broker(server: exec.Child) {
@@ -75,6 +85,16 @@ pub fn Client.expect_line(edit self, wanted: Str) {
 pub fn Client.ask(edit self, command: Str, wanted: Str) {
   @send("{command}\n")
   @expect_line(wanted)
+}
+
+// The reply to STATS has to give these counts, and no short reads.
+pub fn Client.expect_stats(edit self, assigned: Int = 0, unknown: Int = 0, malformed: Int = 0) {
+  unassigned = unknown + malformed
+  @ask(
+    "STATS",
+    "OK received={assigned + unassigned} assigned={assigned} unassigned={unassigned}"
+      + " unknown={unknown} short=0 malformed={malformed}",
+  )
 }
 
 pub fn random_letters(edit rng: random.Rng, size: Size) -> Text {
