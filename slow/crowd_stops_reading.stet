@@ -4,14 +4,15 @@
 //     PROGRAM=tmp/main PORT=7000 stet run slow/crowd_stops_reading.stet
 import ../test/helpers/client { Client, with_broker }
 import ../test/helpers/crowd { with_watcher }
+import ../test/helpers/samples { expect_samples_freed, make_samples, subscribe_to_all }
 
 fn main() {
   crowd.skip_if_no_room()
   with_broker(8, () => {
-    samples = crowd.make_samples(9_999)
-    var labs = crowd.subscribe_to_all(250, samples), machine = Client()
-    crowd.confirm(edit machine, samples[0].long_read().repeat(40_000))
-    with_watcher(() => crowd.expect_samples_freed(samples, 60s + 30s))
+    samples = make_samples(9_999)
+    var labs = subscribe_to_all(250, samples), machine = Client()
+    machine.confirm(samples[0].read_line().repeat(40_000))
+    with_watcher(() => expect_samples_freed(samples, 60s + 30s))
     labs.clear()
   })
 }

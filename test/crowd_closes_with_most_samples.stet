@@ -2,15 +2,16 @@
 // slow/crowd_stops_reading.stet they stop reading instead.
 import ./helpers/client { with_broker }
 import ./helpers/crowd { with_watcher }
+import ./helpers/samples { expect_samples_freed, make_samples, subscribe_to_all }
 
 fn main() {
   crowd.skip_if_no_room()
   with_broker(8, () => {
-    samples = crowd.make_samples(9_999)
-    var labs = crowd.subscribe_to_all(250, samples)
+    samples = make_samples(9_999)
+    var labs = subscribe_to_all(250, samples)
     with_watcher(() => {
       labs.clear()
-      crowd.expect_samples_freed(samples)
+      expect_samples_freed(samples)
     })
   })
 }

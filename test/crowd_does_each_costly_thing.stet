@@ -2,7 +2,8 @@
 // else may wait for it, even at a shutdown, and each of its members has to get its reply.
 import tasks
 import ./helpers/client { Client, start_broker }
-import ./helpers/crowd { Sample, with_watcher }
+import ./helpers/crowd { with_watcher }
+import ./helpers/samples { Sample, expect_replay, make_samples, publish_each, publish_unknowns }
 
 const crowd_size = 370
 const read_count = 1_000
@@ -16,11 +17,11 @@ type Run { registered: List<Sample>, unregistered: List<Sample> }
 fn main() {
   crowd.skip_if_no_room()
   server = start_broker(8, keep_bytes: 200_000_000)
-  samples = crowd.make_samples(13_000)
+  samples = make_samples(13_000)
   run = Run { registered: copy samples[..4_000], unregistered: copy samples[4_000..] }
-  crowd.publish_each(run.registered[..crowd_size], read_count)
-  crowd.publish_each(run.registered[crowd_size..], 0)
-  crowd.publish_unknowns(run.unregistered)
+  publish_each(run.registered[..crowd_size], read_count)
+  publish_each(run.registered[crowd_size..], 0)
+  publish_unknowns(run.unregistered)
   with_watcher(() => {
     for request in Request.all {
       for is_connected in [true, false] { run.rush(request, is_connected) }
@@ -68,7 +69,7 @@ fn Run.lines(self, request: Request, at: Size, is_connected: Bool) -> Text {
 
 fn Run.expect_reply(self, edit client: Client, request: Request, at: Size) {
   match request {
-    :long_replay => crowd.expect_replay(edit client, @registered[at], 0, read_count)
+    :long_replay => expect_replay(edit client, @registered[at], 0, read_count)
     :many_resumes => {
       for _ in 0..burst_size { client.expect_line("OK after=0 through=0") }
       for _ in 0..burst_size { client.expect_line("OK") }
@@ -84,8 +85,8 @@ fn Run.expect_reply(self, edit client: Client, request: Request, at: Size) {
 // and the other stops reading, which mustn't stop the line.
 fn ask_behind_crowd(sample: Sample) {
   var askers = crowd.connect(crowd_size), lab = Client(), stalled = Client()
-  lab.ask(sample.resumption(0).trim(), "OK after=0 through=0")
-  stalled.ask(sample.subscription().trim(), "OK")
+  lab.ask(sample.resumption(0), "OK after=0 through=0")
+  stalled.ask(sample.subscription(), "OK")
   for edit asker in askers { asker.send("UNKNOWN\n".repeat(2)) }
   stalled.send("UNKNOWN\n")
   lab.send("UNKNOWN 1\n")
@@ -93,7 +94,7 @@ fn ask_behind_crowd(sample: Sample) {
     () => expect_reads_and_list(edit lab, sample, 60_000),
     () => {
       var machine = Client()
-      crowd.confirm(edit machine, sample.long_read().repeat(60_000))
+      machine.confirm(sample.read_line().repeat(60_000))
     },
   )
 

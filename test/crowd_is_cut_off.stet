@@ -1,21 +1,22 @@
 // Has a crowd of laboratories fall too far behind, and then all take the reads that were waiting.
 import tasks
 import ./helpers/client { Client, with_broker }
-import ./helpers/crowd { oak, with_watcher }
+import ./helpers/crowd { with_watcher }
+import ./helpers/samples { Body, expect_samples_freed, oak, subscribe_to_all }
 
 const goodbye = "\nBYE too_slow\n"
 
 fn main() {
   crowd.skip_if_no_room()
   with_broker(8, () => {
-    var labs = crowd.subscribe_to_all(100, [oak]), machine = Client()
+    var labs = subscribe_to_all(100, [oak]), machine = Client()
 
     // Short reads cost the broker more to send than they cost this script to take.
-    short_read = "READ r {oak.first}G{oak.second} {"I".repeat(17)}\n"
-    crowd.confirm(edit machine, short_read.repeat(400_000))
+    short_read = oak.read_line("r", Body(1))
+    machine.confirm(short_read.repeat(400_000))
     with_watcher(() => {
       tasks.cancel_when(() => read_to_goodbyes(edit labs), keep_publishing)
-      crowd.expect_samples_freed([oak])
+      expect_samples_freed([oak])
     })
   })
 }
@@ -38,9 +39,7 @@ fn keep_publishing() {
   reads = "READ r NNNNNNNNGNNNNNNNN IIIIIIIIIIIIIIIII\n".repeat(2_000)
   {
     var machine = Client()
-    while tasks.sleep(50ms) is :woke {
-      crowd.expect_no_wait(() => crowd.confirm(edit machine, reads))
-    }
+    while tasks.sleep(50ms) is :woke { crowd.expect_no_wait(() => machine.confirm(reads)) }
   } catch reason {
     if not tasks.is_canceled() { panic("the machine's connection ended: {reason}") }
   }

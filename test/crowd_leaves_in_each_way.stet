@@ -4,6 +4,7 @@ import random
 import tasks
 import ./helpers/client { Client, start_broker, with_broker }
 import ./helpers/crowd { with_watcher }
+import ./helpers/samples { expect_samples_freed, make_samples, subscribe_to_all }
 
 const lab_count = 370
 const sample_count = 1_536
@@ -40,8 +41,8 @@ fn leave(take lab: Client, way: Way) -> Client? {
 
 fn leave_during_a_run(way: Way) {
   with_broker(8, () => {
-    samples = crowd.make_samples(sample_count)
-    var labs = crowd.subscribe_to_all(lab_count, samples)
+    samples = make_samples(sample_count)
+    var labs = subscribe_to_all(lab_count, samples)
     for edit lab in labs { get_ready(edit lab, way) }
     with_watcher(() => {
       var ended = List<Client>()
@@ -54,7 +55,7 @@ fn leave_during_a_run(way: Way) {
         crowd.expect_no_wait(() => lab.expect_line("BYE {way.name}"))
       }
 
-      crowd.expect_samples_freed(samples)
+      expect_samples_freed(samples)
     })
   })
 }
@@ -62,8 +63,8 @@ fn leave_during_a_run(way: Way) {
 // Each laboratory's way is drawn.
 fn leave_at_a_shutdown() {
   server = start_broker(8)
-  samples = crowd.make_samples(sample_count)
-  var labs = crowd.subscribe_to_all(lab_count, samples), behind = crowd.fall_behind()
+  samples = make_samples(sample_count)
+  var labs = subscribe_to_all(lab_count, samples), behind = crowd.fall_behind()
   var rng = random.new(1), ended = List<Client>()
   ways = labs.map(_ => Way.all[rng.below(Way.all.size)])
   for at, edit lab in labs { get_ready(edit lab, ways[at]) }

@@ -2,6 +2,7 @@
 // them, and each has to get its reply.
 import ./helpers/client { with_broker }
 import ./helpers/crowd { with_watcher }
+import ./helpers/samples { expect_replay, make_samples, publish_each, publish_unknowns }
 
 fn main() {
   crowd.skip_if_no_room()
@@ -10,18 +11,18 @@ fn main() {
 }
 
 fn resume_together() {
-  samples = crowd.make_samples(384)
-  crowd.publish_each(samples, 2_500)
+  samples = make_samples(384)
+  publish_each(samples, 2_500)
   kept = samples.last_items(370)  // The first few samples' reads no longer fit.
   var labs = crowd.connect(kept.size)
   with_watcher(() => {
     for at, edit lab in labs { lab.send(kept[at].resumption(2_499)) }
-    for at, edit lab in labs { crowd.expect_replay(edit lab, kept[at], 2_499, 2_500) }
+    for at, edit lab in labs { expect_replay(edit lab, kept[at], 2_499, 2_500) }
   })
 }
 
 fn ask_together() {
-  crowd.publish_unknowns(crowd.make_samples(9_990))
+  publish_unknowns(make_samples(9_990))
   var askers = crowd.connect(300)
   with_watcher(() => {
     for edit asker in askers { asker.send("UNKNOWN\n") }

@@ -1,11 +1,9 @@
 // Asks for the longest list of unknown pairs during a live run that has the most samples.
-import random
 import tasks
-import ./helpers/client { Client, random_letters, with_broker }
+import ./helpers/client { Client, with_broker }
+import ./helpers/samples { Body, Sample, make_samples }
 
 const sample_count = 10_000
-
-data Sample { name: Text, first: Text, second: Text }
 
 // Both laboratories subscribe to the first sample, and each sample has one read with swapped tags.
 unique type Run { samples: List<Sample>, machine: Client, asker: Client, other_lab: Client }
@@ -19,36 +17,18 @@ fn main() {
 }
 
 fn Run.new() -> Run {
-  var rng = random.new(1)
-  var samples = List.filled_by(sample_count, number => Sample {
-    name: "s{number}",
-    first: random_letters(edit rng, 16),
-    second: random_letters(edit rng, 16),
-  })
-
+  var samples = make_samples(sample_count, tag_length: 16)
   samples.sort_by(sample => sample.second[..])  // This is the order of the list.
 
   var machine = Client(), asker = Client(), other_lab = Client()
   for sample in samples {
     asker.ask(sample.subscription(), "OK")
-    machine.send(sample.swapped_read())
+    machine.send(sample.swapped().read_line("r", Body(1)))
   }
 
   other_lab.ask(samples[0].subscription(), "OK")
   machine.expect_stats(unknown: sample_count)
   Run { samples, machine, asker, other_lab }
-}
-
-fn Sample.subscription(self) -> Text { "SUBSCRIBE {@name} {@first} {@second} 0" }
-
-fn Sample.swapped_read(self) -> Text { "READ r {@second}G{@first} {"I".repeat(33)}\n" }
-
-fn Sample.read(self, id: Int, size: Size) -> Text {
-  "READ {id} {@first}{"G".repeat(size)}{@second} {"I".repeat(size + 32)}\n"
-}
-
-fn Sample.delivery(self, id: Int, size: Size) -> Text {
-  "READ {@name} {id} 0 0 {"G".repeat(size)} {"I".repeat(size)}"
 }
 
 // The list describes the moment it was asked for, and nobody else waits for it.
@@ -62,8 +42,8 @@ fn Run.ask_while_things_change(edit self) {
   @other_lab.ask("REMOVE {last.name}", "OK")
   for id in 0..100 {
     sent_at = Clock.monotonic()
-    @machine.send(last.swapped_read() + first.read(id, 1))
-    @other_lab.expect_line(first.delivery(id, 1))
+    @machine.send(last.swapped().read_line("r", Body(1)) + first.read_line("{id}", Body(1)))
+    @other_lab.expect_line(first.delivery("{id}", Body(1)))
     longest_wait = max(longest_wait, Clock.monotonic() - sent_at)
     _ = tasks.sleep(10ms)
   }
@@ -71,12 +51,10 @@ fn Run.ask_while_things_change(edit self) {
   @asker.expect_line("OK 10000")
   list_time = Clock.monotonic() - asked_at
   for sample in @samples {
-    @asker.expect_line(
-      "UNKNOWN {sample.second} {sample.first} reads=1 at_most=1 swapped {sample.name}"
-    )
+    @asker.expect_line("UNKNOWN {sample.swapped().tags()} reads=1 at_most=1 swapped {sample.name}")
   }
 
-  for id in 0..100 { @asker.expect_line(first.delivery(id, 1)) }
+  for id in 0..100 { @asker.expect_line(first.delivery("{id}", Body(1))) }
 
   // On a slower machine, the limit is the time that 1,000 of the hints take there.
   if longest_wait > max(333ms, list_time / 10) { panic("a read was held up for {longest_wait}") }
@@ -85,13 +63,13 @@ fn Run.ask_while_things_change(edit self) {
 // Twice as much comes for the asker as its outbox holds, and it's reading all the time.
 fn Run.ask_while_reads_pour_in(edit self) {
   (first, read_count, size) = (@samples[0], 320, 50_000)
-  @asker.ask("{first.subscription()}\nUNKNOWN 10000", "OK")
+  @asker.ask("{first.subscription()}UNKNOWN 10000", "OK")
   tasks.all(
     () => expect_reads_and_list(edit @asker, first, read_count, size),
     () => {
       var machine = Client()
       for id in 0..read_count {
-        machine.send(first.read(id, size))
+        machine.send(first.read_line("{id}", Body(size)))
         _ = tasks.sleep(2ms)
       }
     },
@@ -103,7 +81,7 @@ fn expect_reads_and_list(edit asker: Client, sample: Sample, read_count: Int, si
   var received = 0, has_list = false
   while received < read_count or not has_list {
     line = asker.next_line()
-    if line == sample.delivery(received, size) {
+    if line == sample.delivery("{received}", Body(size)) {
       received += 1
     } else if line == "OK 10000" and not has_list {
       has_list = true

@@ -1,13 +1,14 @@
 // Has a client connect just behind a laboratory that has connected and asked for seconds of work.
 import ./helpers/client { Client, with_broker }
-import ./helpers/crowd { Sample }
+import ./helpers/crowd
+import ./helpers/samples { Sample, expect_replay, make_samples, publish_each }
 
 const read_count = 7_812
 
 fn main() {
   with_broker(8, keep_bytes: 1_000_000_000, () => {
-    samples = crowd.make_samples(384)
-    crowd.publish_each(samples, read_count)
+    samples = make_samples(384)
+    publish_each(samples, read_count)
     for _ in 0..5 { connect_behind_replays(samples) }
   })
 }
@@ -16,7 +17,5 @@ fn connect_behind_replays(samples: [Sample]) {
   var lab = Client()
   lab.send(samples.map(sample => sample.resumption(read_count - 1)).join(""))
   crowd.expect_prompt_welcome()
-  for sample in samples {
-    crowd.expect_replay(edit lab, sample, read_count - 1, read_count)
-  }
+  for sample in samples { expect_replay(edit lab, sample, read_count - 1, read_count) }
 }

@@ -3,12 +3,11 @@
 import random
 import tasks
 import ./helpers/client { Client, random_letters, with_broker }
+import ./helpers/samples { Sample, draw_samples }
 
 const sample_count = 384
 const lab_count = 4
 const read_count = 300_000
-
-data Sample { name: Text, first: Text, second: Text }
 
 // What the machine sends, and the lines that the laboratories should then get.
 data Run { published: Text = "", delivered: List<Delivered> = [], reversed_count: Int = 0 }
@@ -18,18 +17,10 @@ fn main() {
   var rng = random.new(1)
   with_broker(12, () => {
     var labs = List.filled_by(lab_count, _ => Client()), stalled = Client()
-    var samples = List<Sample>()
-    for number in 0..sample_count {
-      sample = Sample {
-        name: "plant-{number}",
-        first: random_letters(edit rng, 12),
-        second: random_letters(edit rng, 12),
-      }
-
-      command = "SUBSCRIBE {sample.name} {sample.first} {sample.second} 1"
-      labs[number % lab_count].ask(command, "OK")
-      stalled.ask(command, "OK")
-      samples.push(sample)
+    samples = draw_samples(edit rng, sample_count, tag_length: 12)
+    for number, sample in samples {
+      labs[number % lab_count].ask(sample.subscription(errors: 1), "OK")
+      stalled.ask(sample.subscription(errors: 1), "OK")
     }
 
     run = make_run(edit rng, samples)

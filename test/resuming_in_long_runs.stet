@@ -1,11 +1,9 @@
 // Has laboratories resume during runs of real size.
 import tasks
 import ./helpers/client { Client, with_broker }
+import ./helpers/samples { Body, Sample, oak, register }
 
-const oak = "oak ACGTACGA TTGGCCAC"
-const elm = "elm GGGGTTTT CCCCAAAA"
-const letters = "GATTACAGAT".repeat(15)
-const scores = "ABCDEFGHIJ".repeat(15)
+const elm = Sample { name: "elm", first: "GGGGTTTT", second: "CCCCAAAA" }
 
 fn main() {
   with_broker(8, keep_bytes: 400_000_000, resume_after_cut_off)
@@ -17,17 +15,14 @@ fn main() {
 fn publish_oak(edit machine: Client, from: Int, through: Int) {
   for first in from..=through by 1_000 {
     var lines = ""
-    for id in first..=min(first + 999, through) {
-      lines.add("READ {id} ACGTACGA{letters}TTGGCCAC IIIIIIII{scores}IIIIIIII\n")
-    }
-
+    for id in first..=min(first + 999, through) { lines.add(oak.read_line("{id}")) }
     machine.send(lines)
   }
 
   machine.expect_stats(assigned: through)
 }
 
-fn numbered(number: Int) -> Text { "READ oak {number} 0 0 {letters} {scores} {number}" }
+fn numbered(number: Int) -> Text { oak.numbered(number, id: "{number}") }
 
 // Takes the reads after `after`, up to the first line that isn't the next one. Returns the last
 // number, and that line.
@@ -46,14 +41,9 @@ fn take_until_cut_off(edit lab: Client, after: Int) -> Int {
   last
 }
 
-fn register_oak(edit client: Client) {
-  client.ask("SUBSCRIBE {oak} 1", "OK")
-  client.ask("UNSUBSCRIBE oak", "OK")
-}
-
 fn resume_after_cut_off() {
   var machine = Client(), lab = Client()
-  lab.ask("RESUME {oak} 1 0", "OK after=0 through=0")
+  lab.ask(oak.resumption(0, errors: 1), "OK after=0 through=0")
   publish_oak(edit machine, 1, 500_000)
   after = take_until_cut_off(edit lab, 0)
   if after == 0 { panic("it got no reads") }
@@ -66,7 +56,7 @@ fn resume_after_cut_off() {
 
 fn resume_with_pause(after: Int, last: Int) {
   var lab = Client()
-  lab.ask("RESUME {oak} 1 {after}", numbered(after + 1))
+  lab.ask(oak.resumption(after, errors: 1), numbered(after + 1))
   _ = tasks.sleep(5s)
   (through, reply) = take_unbroken(edit lab, after + 1)
   if reply != "OK after={after} through={through}" {
@@ -79,15 +69,15 @@ fn resume_with_pause(after: Int, last: Int) {
 
 fn lose_owed_reads() {
   var machine = Client(), lab = Client(), again = Client()
-  register_oak(edit machine)
+  register(edit machine, oak, errors: 1)
   publish_oak(edit machine, 1, 150_000)
-  lab.ask("RESUME {oak} 1 0", numbered(1))
+  lab.ask(oak.resumption(0, errors: 1), numbered(1))
   publish_oak(edit machine, 150_001, 450_000)
   last = take_until_cut_off(edit lab, 1)
 
   // Without their numbers, the latest lines are all this long.
-  kept = 50_000_000 / "READ oak 450000 0 0 {letters} {scores}\n".size
-  again.ask("RESUME {oak} 1 {last}", "ERR gone {450_000 - kept}")
+  kept = 50_000_000 / (oak.delivery("450000") + "\n").size
+  again.ask(oak.resumption(last, errors: 1), "ERR gone {450_000 - kept}")
 }
 
 // A laboratory is owed just the last read that's kept, and then all the others, which are then
@@ -95,15 +85,15 @@ fn lose_owed_reads() {
 fn replay_a_gigabyte() {
   var machine = Client(), lab = Client()
   count = 3_200_000
-  register_oak(edit machine)
+  register(edit machine, oak, errors: 1)
   tasks.cancel_when(() => {
     publish_oak(edit machine, 1, count)
-    machine.ask("SUBSCRIBE {elm} 0", "OK")
-    machine.ask("READ e GGGGTTTTGCCCCAAAA IIIIIIIIIIIIIIIII", "READ elm e 0 0 G I")
-    lab.ask("RESUME {elm} 0 0", "READ elm e 0 0 G I 1")
+    machine.ask(elm.subscription(), "OK")
+    machine.ask(elm.read_line("e", Body(1)), "READ elm e 0 0 G I")
+    lab.ask(elm.resumption(0), "READ elm e 0 0 G I 1")
     lab.expect_line("OK after=0 through=1")
 
-    lab.send("RESUME {oak} 1 oldest\n")
+    lab.send("RESUME oak {oak.tags()} 1 oldest\n")
     first = lab.next_line().words().last()?.to_int() else panic("the read has no number")
     if first == 1 or first > 200_000 { panic("a gigabyte back isn't at {first}") }
     if take_unbroken(edit lab, first) != (count, "OK after={first - 1} through={count}") {

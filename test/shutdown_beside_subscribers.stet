@@ -3,6 +3,7 @@
 import tasks
 import ./helpers/client { Client, start_broker }
 import ./helpers/crowd
+import ./helpers/samples { make_samples, subscribe_to_all }
 
 fn main() {
   crowd.skip_if_no_room()
@@ -12,7 +13,7 @@ fn main() {
 
 fn once_they_have_subscribed() {
   server = start_broker(8)
-  var others = crowd.subscribe_to_all(250, crowd.make_samples(9_999))
+  var others = subscribe_to_all(250, make_samples(9_999))
   var lab = crowd.fall_behind()
   crowd.expect_reads_at_shutdown(server, edit lab)
   for edit other in others { other.expect_line("BYE shutdown") }
@@ -28,7 +29,7 @@ fn while_they_are_subscribing() {
       // Like a fast laboratory's reads, these take the broker several milliseconds with no pause.
       var machine = Client()
       reads = "READ r NNNNNNNNGNNNNNNNN IIIIIIIIIIIIIIIII\n".repeat(5_000)
-      crowd.expect_no_wait(() => crowd.confirm(edit machine, reads))
+      crowd.expect_no_wait(() => machine.confirm(reads))
       crowd.expect_reads_at_shutdown(server, edit lab)
     },
     () => keep_subscribing() catch reason { panic("the crowd couldn't connect: {reason}") },
@@ -37,7 +38,7 @@ fn while_they_are_subscribing() {
 
 // Subscribing to a sample again is as much work, and spares the time to register 9,999.
 fn keep_subscribing() {
-  lines = crowd.make_samples(100).map(sample => sample.subscription()).join("").repeat(200)
+  lines = make_samples(100).map(sample => sample.subscription()).join("").repeat(200)
   var others = crowd.connect(370)
   tasks.each(edit others, (_, other) => {
     other.send(lines) catch _ {}  // The shutdown may end its connection.

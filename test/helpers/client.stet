@@ -1,5 +1,5 @@
-// What the scripts share. Each is given the built program's path in PROGRAM, and a free port in
-// PORT.
+// Starts the built broker, and talks to it. A script is given the program's path in PROGRAM, and a
+// free port in PORT.
 import exec
 import net
 import random
@@ -82,9 +82,16 @@ pub fn Client.expect_line(edit self, wanted: Str) {
   }
 }
 
+// The command may have its newline or not.
 pub fn Client.ask(edit self, command: Str, wanted: Str) {
-  @send("{command}\n")
+  @send("{command.trim_suffix("\n")}\n")
   @expect_line(wanted)
+}
+
+// Sends the lines, and waits until the broker has carried them out.
+pub fn Client.confirm(edit self, lines: Str = "") {
+  @send("{lines}STATS\n")
+  if not @next_line().starts_with("OK received=") { panic("STATS got the wrong reply") }
 }
 
 // The reply to STATS has to give these counts, and no short reads.

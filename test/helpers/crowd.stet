@@ -1,10 +1,10 @@
 // What the scripts with hundreds of clients share. Their tags have 8 letters.
 import exec
 import io
-import random
 import runtime
 import tasks
-import ./client { Client, random_letters, stop_broker }
+import ./client { Client, stop_broker }
+import ./samples { oak }
 
 // The broker goes by the machine's memory. This lets in 370 clients and the watchers beside 300 MB
 // of kept reads, though far less of it is used.
@@ -18,79 +18,6 @@ pub fn skip_if_no_room() {
   tasks.quit(0)
 }
 
-pub data Sample { name: Text, first: Text, second: Text }
-
-pub const oak = Sample { name: "oak", first: "ACGTACGA", second: "TTGGCCAC" }
-
-// Their tags differ from each other's and from oak's.
-pub fn make_samples(count: Size) -> List<Sample> {
-  var rng = random.new(1), taken = Set.of([oak.first + oak.second]), samples = List<Sample>()
-  while samples.size < count {
-    (first, second) = (random_letters(edit rng, 8), random_letters(edit rng, 8))
-    if taken.add(first + second) {
-      samples.push(Sample { name: "s{samples.size}", first, second })
-    }
-  }
-
-  samples
-}
-
-const letters = "GATTACAGAT".repeat(15)
-const scores = "ABCDEFGHIJ".repeat(15)
-
-pub fn Sample.long_read(self) -> Text {
-  "READ r {@first}{letters}{@second} IIIIIIII{scores}IIIIIIII\n"
-}
-
-pub fn Sample.numbered(self, number: Int) -> Text {
-  "READ {@name} r 0 0 {letters} {scores} {number}"
-}
-
-pub fn Sample.subscription(self) -> Text { "SUBSCRIBE {@name} {@first} {@second} 0\n" }
-
-pub fn Sample.resumption(self, after: Int) -> Text {
-  "RESUME {@name} {@first} {@second} 0 {after}\n"
-}
-
-// Sends the lines, and waits until the broker has carried them out.
-pub fn confirm(edit client: Client, lines: Str) {
-  client.send("{lines}STATS\n")
-  if not client.next_line().starts_with("OK received=") { panic("STATS got the wrong reply") }
-}
-
-// Connects that many laboratories, which each subscribe to all the samples.
-pub fn subscribe_to_all(lab_count: Size, samples: [Sample]) -> List<Client> {
-  lines = samples.map(sample => sample.subscription()).join("")
-  List.filled_by(lab_count, _ => {
-    var lab = Client()
-    lab.send(lines)
-    for _ in samples { lab.expect_line("OK") }
-    lab
-  })
-}
-
-// Registers the samples, and publishes that many reads of each in turn.
-pub fn publish_each(samples: [Sample], count: Size) {
-  var machine = Client()
-  for sample in samples {
-    machine.send("{sample.subscription()}UNSUBSCRIBE {sample.name}\n")
-    for _ in 0..2 { machine.expect_line("OK") }
-    confirm(edit machine, sample.long_read().repeat(count))
-  }
-}
-
-// Takes the reply to `resumption(after)`.
-pub fn expect_replay(edit lab: Client, sample: Sample, after: Int, through: Int) {
-  for number in after + 1..=through { lab.expect_line(sample.numbered(number)) }
-  lab.expect_line("OK after={after} through={through}")
-}
-
-// Publishes one read for each of these, which mustn't be registered.
-pub fn publish_unknowns(samples: [Sample]) {
-  var machine = Client()
-  confirm(edit machine, samples.map(sample => sample.long_read()).join(""))
-}
-
 pub fn expect_list(edit asker: Client, size: Size) {
   asker.expect_line("OK {size}")
   for _ in 0..size {
@@ -102,7 +29,7 @@ pub fn expect_list(edit asker: Client, size: Size) {
 pub fn connect(count: Size) -> List<Client> {
   List.filled_by(count, _ => {
     var client = Client()
-    confirm(edit client, "")
+    client.confirm()
     client
   })
 }
@@ -112,7 +39,7 @@ pub fn fall_behind() -> Client {
   var lab = Client(), machine = Client()
   lab.send(oak.resumption(0))
   lab.expect_line("OK after=0 through=0")
-  confirm(edit machine, oak.long_read().repeat(40_000))
+  machine.confirm(oak.read_line().repeat(40_000))
   lab
 }
 
@@ -131,20 +58,6 @@ pub fn expect_reads_at_shutdown(server: exec.Child, edit lab: Client) {
       if exit_time > 5s { panic("the broker took {exit_time} to exit") }
     },
   )
-}
-
-// Waits until no sample has a subscriber, and then removes one.
-pub fn expect_samples_freed(samples: [Sample], time_limit: Duration = 30s) {
-  var client = Client()
-  deadline = Clock.monotonic() + time_limit
-  loop {
-    client.ask("SAMPLES", "OK {samples.size}")
-    if samples.map(_ => client.next_line()).all(line => line.ends_with(" subscribers=0")) { break }
-    if Clock.monotonic() > deadline { panic("the subscriptions haven't ended") }
-    _ = tasks.sleep(200ms)
-  }
-
-  client.ask("REMOVE {samples[0].name}", "OK")
 }
 
 // ## Watching
@@ -169,7 +82,7 @@ pub fn with_watcher<E>(scene: fn() fails E) {
 fn watch() {
   var watcher = Client()
   while tasks.sleep(5ms) is :woke {
-    expect_no_wait(() => confirm(edit watcher, "READ r NNNNNNNNGNNNNNNNN IIIIIIIIIIIIIIIII\n"))
+    expect_no_wait(() => watcher.confirm("READ r NNNNNNNNGNNNNNNNN IIIIIIIIIIIIIIIII\n"))
   }
 }
 
@@ -180,7 +93,7 @@ fn keep_connecting() {
 pub fn expect_prompt_welcome() {
   expect_no_wait(() => {
     var newcomer = Client()
-    confirm(edit newcomer, "")
+    newcomer.confirm()
   })
 }
 
