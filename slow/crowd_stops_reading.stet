@@ -3,8 +3,9 @@
 //
 //     PROGRAM=tmp/main PORT=7000 stet run slow/crowd_stops_reading.stet
 import ../test/helpers/client { Client, with_broker }
-import ../test/helpers/crowd { with_watcher }
+import ../test/helpers/crowd
 import ../test/helpers/samples { expect_samples_freed, make_samples, subscribe_to_all }
+import ../test/helpers/watcher { with_watcher }
 
 fn main() {
   crowd.skip_if_no_room()

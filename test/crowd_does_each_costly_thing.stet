@@ -2,8 +2,10 @@
 // else may wait for it, even at a shutdown, and each of its members has to get its reply.
 import tasks
 import ./helpers/client { Client, start_broker }
-import ./helpers/crowd { with_watcher }
+import ./helpers/crowd
+import ./helpers/lists { expect_list, expect_reads_and_list }
 import ./helpers/samples { Sample, expect_replay, make_samples, publish_each, publish_unknowns }
+import ./helpers/watcher { expect_prompt_welcome, max_wait, with_watcher }
 
 const crowd_size = 370
 const read_count = 1_000
@@ -48,7 +50,7 @@ fn Run.rush(self, request: Request, is_connected: Bool) {
 
   // There's only room for the next crowd once the broker has seen this one leave.
   clients.clear()
-  crowd.expect_prompt_welcome()
+  expect_prompt_welcome()
 }
 
 // `at` is the client's place in the crowd.
@@ -74,9 +76,9 @@ fn Run.expect_reply(self, edit client: Client, request: Request, at: Size) {
       for _ in 0..burst_size { client.expect_line("OK after=0 through=0") }
       for _ in 0..burst_size { client.expect_line("OK") }
     }
-    :samples => crowd.expect_list(edit client, @registered.size)
-    :short_list => crowd.expect_list(edit client, 20)
-    :long_list => crowd.expect_list(edit client, 100)
+    :samples => expect_list(edit client, "SAMPLE", @registered.size)
+    :short_list => expect_list(edit client, "UNKNOWN", 20)
+    :long_list => expect_list(edit client, "UNKNOWN", 100)
     :new_sample => client.expect_line("OK after=0 through=0")
   }
 }
@@ -91,7 +93,9 @@ fn ask_behind_crowd(sample: Sample) {
   stalled.send("UNKNOWN\n")
   lab.send("UNKNOWN 1\n")
   tasks.all(
-    () => expect_reads_and_list(edit lab, sample, 60_000),
+    () => expect_reads_and_list(edit lab, 60_000, list_size: 1, read_wait: max_wait, at => {
+      sample.numbered(at + 1)
+    }),
     () => {
       var machine = Client()
       machine.confirm(sample.read_line().repeat(60_000))
@@ -99,25 +103,6 @@ fn ask_behind_crowd(sample: Sample) {
   )
 
   for edit asker in askers {
-    for _ in 0..2 { crowd.expect_list(edit asker, 20) }
+    for _ in 0..2 { expect_list(edit asker, "UNKNOWN", 20) }
   }
-}
-
-// The reads come promptly and in order, and a list of one pair comes anywhere among them.
-fn expect_reads_and_list(edit lab: Client, sample: Sample, count: Int) {
-  var received = 0, has_list = false
-  while received < count {
-    crowd.expect_no_wait(() => {
-      line = lab.next_line()
-      if line == sample.numbered(received + 1) {
-        received += 1
-      } else if line == "OK 1" and not has_list and lab.next_line().starts_with("UNKNOWN ") {
-        has_list = true
-      } else {
-        panic("after {received} reads, the laboratory got {line.first_bytes(40)}")
-      }
-    })
-  }
-
-  if not has_list { crowd.expect_list(edit lab, 1) }
 }

@@ -1,8 +1,9 @@
 // Has a crowd of laboratories fall too far behind, and then all take the reads that were waiting.
 import tasks
 import ./helpers/client { Client, with_broker }
-import ./helpers/crowd { with_watcher }
+import ./helpers/crowd
 import ./helpers/samples { Body, expect_samples_freed, oak, subscribe_to_all }
+import ./helpers/watcher { expect_no_wait, unknown_read, with_watcher }
 
 const goodbye = "\nBYE too_slow\n"
 
@@ -36,10 +37,10 @@ fn read_to_goodbyes(edit labs: List<Client>) {
 
 // Each batch takes the broker several milliseconds, which mustn't be spread among the crowd's.
 fn keep_publishing() {
-  reads = "READ r NNNNNNNNGNNNNNNNN IIIIIIIIIIIIIIIII\n".repeat(2_000)
+  reads = unknown_read.repeat(2_000)
   {
     var machine = Client()
-    while tasks.sleep(50ms) is :woke { crowd.expect_no_wait(() => machine.confirm(reads)) }
+    while tasks.sleep(50ms) is :woke { expect_no_wait(() => machine.confirm(reads)) }
   } catch reason {
     if not tasks.is_canceled() { panic("the machine's connection ended: {reason}") }
   }

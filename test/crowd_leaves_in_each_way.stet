@@ -3,8 +3,9 @@
 import random
 import tasks
 import ./helpers/client { Client, start_broker, with_broker }
-import ./helpers/crowd { with_watcher }
+import ./helpers/crowd
 import ./helpers/samples { expect_samples_freed, make_samples, subscribe_to_all }
+import ./helpers/watcher { expect_no_wait, expect_prompt_welcome, with_watcher }
 
 const lab_count = 370
 const sample_count = 1_536
@@ -21,7 +22,7 @@ fn main() {
 fn get_ready(edit lab: Client, way: Way) {
   if way is not :too_long { return }
   lab.send("x".repeat(1 << 20))
-  crowd.expect_prompt_welcome()
+  expect_prompt_welcome()
 }
 
 // Returns the laboratory's connection if it's for the broker to end.
@@ -51,9 +52,7 @@ fn leave_during_a_run(way: Way) {
         _ = tasks.yield_now()
       }
 
-      for edit lab in ended {
-        crowd.expect_no_wait(() => lab.expect_line("BYE {way.name}"))
-      }
+      for edit lab in ended { expect_no_wait(() => lab.expect_line("BYE {way.name}")) }
 
       expect_samples_freed(samples)
     })

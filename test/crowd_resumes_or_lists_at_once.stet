@@ -1,8 +1,10 @@
 // Has hundreds of clients resume, or ask for a list, at the same moment. Nobody else may wait for
 // them, and each has to get its reply.
 import ./helpers/client { with_broker }
-import ./helpers/crowd { with_watcher }
+import ./helpers/crowd
+import ./helpers/lists { expect_list }
 import ./helpers/samples { expect_replay, make_samples, publish_each, publish_unknowns }
+import ./helpers/watcher { with_watcher }
 
 fn main() {
   crowd.skip_if_no_room()
@@ -26,6 +28,6 @@ fn ask_together() {
   var askers = crowd.connect(300)
   with_watcher(() => {
     for edit asker in askers { asker.send("UNKNOWN\n") }
-    for edit asker in askers { crowd.expect_list(edit asker, 20) }
+    for edit asker in askers { expect_list(edit asker, "UNKNOWN", 20) }
   })
 }

@@ -1,7 +1,9 @@
 // Asks for the longest list of unknown pairs during a live run that has the most samples.
 import tasks
 import ./helpers/client { Client, with_broker }
+import ./helpers/lists { expect_reads_and_list }
 import ./helpers/samples { Body, Sample, make_samples }
+import ./helpers/watcher { max_wait }
 
 const sample_count = 10_000
 
@@ -57,7 +59,7 @@ fn Run.ask_while_things_change(edit self) {
   for id in 0..100 { @asker.expect_line(first.delivery("{id}", Body(1))) }
 
   // On a slower machine, the limit is the time that 1,000 of the hints take there.
-  if longest_wait > max(333ms, list_time / 10) { panic("a read was held up for {longest_wait}") }
+  if longest_wait > max(max_wait, list_time / 10) { panic("a read was held up for {longest_wait}") }
 }
 
 // Twice as much comes for the asker as its outbox holds, and it's reading all the time.
@@ -65,7 +67,13 @@ fn Run.ask_while_reads_pour_in(edit self) {
   (first, read_count, size) = (@samples[0], 320, 50_000)
   @asker.ask("{first.subscription()}UNKNOWN 10000", "OK")
   tasks.all(
-    () => expect_reads_and_list(edit @asker, first, read_count, size),
+    () => expect_reads_and_list(
+      edit @asker,
+      read_count,
+      list_size: 10_000,
+      read_wait: forever,
+      id => first.delivery("{id}", Body(size)),
+    ),
     () => {
       var machine = Client()
       for id in 0..read_count {
@@ -74,22 +82,4 @@ fn Run.ask_while_reads_pour_in(edit self) {
       }
     },
   )
-}
-
-// The reads come in order, and the list comes whole, anywhere among them.
-fn expect_reads_and_list(edit asker: Client, sample: Sample, read_count: Int, size: Size) {
-  var received = 0, has_list = false
-  while received < read_count or not has_list {
-    line = asker.next_line()
-    if line == sample.delivery("{received}", Body(size)) {
-      received += 1
-    } else if line == "OK 10000" and not has_list {
-      has_list = true
-      for _ in 0..10_000 {
-        if not asker.next_line().starts_with("UNKNOWN ") { panic("the list is broken up") }
-      }
-    } else {
-      panic("after {received} reads, the asker got {line.first_bytes(40)}")
-    }
-  }
 }

@@ -1,7 +1,7 @@
 // Has a client connect just behind a laboratory that has connected and asked for seconds of work.
 import ./helpers/client { Client, with_broker }
-import ./helpers/crowd
 import ./helpers/samples { Sample, expect_replay, make_samples, publish_each }
+import ./helpers/watcher { expect_prompt_welcome }
 
 const read_count = 7_812
 
@@ -16,6 +16,6 @@ fn main() {
 fn connect_behind_replays(samples: [Sample]) {
   var lab = Client()
   lab.send(samples.map(sample => sample.resumption(read_count - 1)).join(""))
-  crowd.expect_prompt_welcome()
+  expect_prompt_welcome()
   for sample in samples { expect_replay(edit lab, sample, read_count - 1, read_count) }
 }

@@ -2,6 +2,7 @@
 import tasks
 import ./helpers/client { Client, with_broker }
 import ./helpers/samples { Body, Sample, oak, register }
+import ./helpers/watcher { with_watcher }
 
 const elm = Sample { name: "elm", first: "GGGGTTTT", second: "CCCCAAAA" }
 
@@ -86,7 +87,7 @@ fn replay_a_gigabyte() {
   var machine = Client(), lab = Client()
   count = 3_200_000
   register(edit machine, oak, errors: 1)
-  tasks.cancel_when(() => {
+  with_watcher(:listing_unknowns, () => {
     publish_oak(edit machine, 1, count)
     machine.ask(elm.subscription(), "OK")
     machine.ask(elm.read_line("e", Body(1)), "READ elm e 0 0 G I")
@@ -102,19 +103,5 @@ fn replay_a_gigabyte() {
 
     lab.ask("UNSUBSCRIBE oak", "OK")
     lab.ask("REMOVE oak", "OK")
-  }, watch_for_pauses)
-}
-
-fn watch_for_pauses() {
-  var monitor = Client() catch _ { panic("the monitor couldn't connect") }
-  while tasks.sleep(10ms) is :woke {
-    asked_at = Clock.monotonic()
-    monitor.ask("UNKNOWN", "OK 0") catch reason {
-      if tasks.is_canceled() { return }
-      panic("the monitor's connection ended: {reason}")
-    }
-
-    pause = Clock.monotonic() - asked_at
-    if pause > 333ms { panic("a client was held up for {pause}") }
-  }
+  })
 }

@@ -4,6 +4,7 @@ import tasks
 import ./helpers/client { Client, start_broker }
 import ./helpers/crowd
 import ./helpers/samples { make_samples, subscribe_to_all }
+import ./helpers/watcher { expect_no_wait, unknown_read }
 
 fn main() {
   crowd.skip_if_no_room()
@@ -28,8 +29,8 @@ fn while_they_are_subscribing() {
 
       // Like a fast laboratory's reads, these take the broker several milliseconds with no pause.
       var machine = Client()
-      reads = "READ r NNNNNNNNGNNNNNNNN IIIIIIIIIIIIIIIII\n".repeat(5_000)
-      crowd.expect_no_wait(() => machine.confirm(reads))
+      reads = unknown_read.repeat(5_000)
+      expect_no_wait(() => machine.confirm(reads))
       crowd.expect_reads_at_shutdown(server, edit lab)
     },
     () => keep_subscribing() catch reason { panic("the crowd couldn't connect: {reason}") },

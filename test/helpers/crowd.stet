@@ -18,13 +18,6 @@ pub fn skip_if_no_room() {
   tasks.quit(0)
 }
 
-pub fn expect_list(edit asker: Client, size: Size) {
-  asker.expect_line("OK {size}")
-  for _ in 0..size {
-    if asker.next_line().cut(' ').0 is not "SAMPLE" | "UNKNOWN" { panic("the list is broken up") }
-  }
-}
-
 // Connects that many clients, and waits until the broker has let each in.
 pub fn connect(count: Size) -> List<Client> {
   List.filled_by(count, _ => {
@@ -58,48 +51,4 @@ pub fn expect_reads_at_shutdown(server: exec.Child, edit lab: Client) {
       if exit_time > 5s { panic("the broker took {exit_time} to exit") }
     },
   )
-}
-
-// ## Watching
-
-// Runs `scene`, and panics if another client has to wait over a third of a second meanwhile,
-// whether it's already connected or a newcomer.
-pub fn with_watcher<E>(scene: fn() fails E) {
-  tasks.cancel_when(
-    () => {
-      _ = tasks.sleep(500ms)
-      scene()
-      _ = tasks.sleep(500ms)
-    },
-    () => {
-      _ = tasks.all(watch, keep_connecting) catch reason {
-        if not tasks.is_canceled() { panic("a watcher's connection ended: {reason}") }
-      }
-    },
-  )
-}
-
-fn watch() {
-  var watcher = Client()
-  while tasks.sleep(5ms) is :woke {
-    expect_no_wait(() => watcher.confirm("READ r NNNNNNNNGNNNNNNNN IIIIIIIIIIIIIIIII\n"))
-  }
-}
-
-fn keep_connecting() {
-  while tasks.sleep(20ms) is :woke { expect_prompt_welcome() }
-}
-
-pub fn expect_prompt_welcome() {
-  expect_no_wait(() => {
-    var newcomer = Client()
-    newcomer.confirm()
-  })
-}
-
-pub fn expect_no_wait<E>(exchange: fn() fails E) {
-  began_at = Clock.monotonic()
-  exchange()
-  pause = Clock.monotonic() - began_at
-  if pause > 333ms { panic("a client was held up for {pause}") }
 }
