@@ -1,12 +1,14 @@
 // Fills a broker that has memory for only a few connections.
 import tasks
-import ./helpers/client { Client, with_broker }
+import ./helpers/client { Client, expect_exit_code, with_broker }
 
 const read_line = "READ r AAAAGCCCC IIIIIIIII\n"
 
 fn main() {
   with_small_broker(turn_newcomer_away)
   with_small_broker(keep_silent_machines)
+  with_broker(8, keep_bytes: 0, memory: "100M", take_just_one)
+  expect_exit_code(2, ["--keep-bytes", "1"], memory: "100M")
 }
 
 // It takes four connections.
@@ -40,4 +42,12 @@ fn keep_silent_machines() {
   within.send(read_line[10..])
   after.send(read_line)
   for _ in 0..3 { lab.expect_line("READ oak r 0 0 G I") }
+}
+
+// With nothing to keep, the broker starts even if it has memory for only one connection.
+fn take_just_one() {
+  var first = Client()
+  first.expect_stats()
+  var second = Client()
+  second.expect_line("BYE full")
 }

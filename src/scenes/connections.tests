@@ -1,7 +1,7 @@
 // Which lines end a connection, and what the client is told.
 import server/scenarios { write_bytes }
 import ../main { with_broker }
-import ./steps { read_line, send, stat, subscribe_to_oak }
+import ./steps { oak, read_line, send, stat, subscribe_to_oak }
 
 with scenarios
 
@@ -11,6 +11,16 @@ test "a line that isn't a command closes the connection" {
     expect reply.bytes() == "BYE not_a_command\n" and reply.is_closed()
     expect send("flooder", "x".repeat(1_100_000)) == "BYE too_long\n"
     expect stat("received") == 0
+  })
+}
+
+test "a command may have any blanks around its words, but has to be in upper case" {
+  gap = each("\t", "  ")
+  with_broker(tag_length: 8, () => {
+    expect send("lab", "\t{"SUBSCRIBE {oak} 01".replace(" ", gap)} \n") == "OK\n"
+    expect send("lab", " SAMPLES\t\n") == "OK 1\nSAMPLE {oak} errors=1 reads=0 subscribers=1\n"
+    reply = write_bytes("lab", "stats\n", 1s)
+    expect reply.bytes() == "BYE not_a_command\n" and reply.is_closed()
   })
 }
 

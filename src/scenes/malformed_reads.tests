@@ -2,7 +2,9 @@
 // machine no other.
 import server/scenarios
 import ../main { with_broker }
-import ./steps { Spacing, delivery, read_line, receive, send, spaced, stat, subscribe_to_oak }
+import ./steps {
+  Spacing, delivery, oak_tags, read_line, receive, send, spaced, stat, subscribe_to_oak,
+}
 
 with scenarios
 
@@ -11,6 +13,16 @@ test "a read that's too long is counted as malformed, and the machine carries on
     long = "A".repeat(600_000)
     expect send("machine", "READ r1 {long} {long}\nREAD r2 A I\n") == ""
     expect stat("received") == 2 and stat("malformed") == 1
+  })
+}
+
+test "a read with the longest id reaches the longest name, and a longer id is malformed" {
+  (name, id) = ("n".repeat(64), "i".repeat(256))
+  with_broker(tag_length: 8, () => {
+    expect send("both", "SUBSCRIBE {name} {oak_tags} 0\n") == "OK\n"
+    expect send("both", read_line(id) + read_line("{id}i") + "STATS\n")
+      == delivery(id, name)
+        + "OK received=2 assigned=1 unassigned=1 unknown=0 short=0 malformed=1\n"
   })
 }
 

@@ -3,8 +3,8 @@ import tasks
 import server/scenarios { close }
 import ../main { with_broker }
 import ./steps {
-  confirm, delivery, elm, elm_tags, last_words, numbered, oak, oak_numbers, publish, publish_large,
-  read_line, receive, register, send, stall_in_replay, stat, subscribe_to_oak,
+  confirm, delivery, elm, elm_tags, last_words, numbered, oak, oak_numbers, oak_tags, publish,
+  publish_large, read_line, receive, register, send, stall_in_replay, stat, subscribe_to_oak,
 }
 
 with scenarios
@@ -124,6 +124,27 @@ test "a removed sample's reads are never replayed, and its name starts again fro
     expect receive("lab") == numbered("c", 1)
     expect send("late", "RESUME oak {elm_tags} 1 0\n")
       == numbered("c", 1) + "OK after=0 through=1\n"
+  })
+}
+
+test "a number from before a removal is taken for one of the new sample's" {
+  with_broker(tag_length: 8, keep_bytes: 1_000_000, () => {
+    register(oak)
+    confirm(read_line("a") + read_line("b"))
+    expect send("registrar", "REMOVE oak\n") == "OK\n"
+    register(oak)
+    expect send("registrar", "RESUME {oak} 1 2\n") == "ERR ahead 0\n"
+    confirm(read_line("c") + read_line("d") + read_line("e"))
+    expect send("registrar", "RESUME {oak} 1 2\n") == numbered("e", 3) + "OK after=2 through=3\n"
+  })
+}
+
+test "a sample may be named READ, and a read may have the id OK" {
+  with_broker(tag_length: 8, keep_bytes: 1_000_000, () => {
+    expect send("lab", "RESUME READ {oak_tags} 0 oldest\n") == "OK after=0 through=0\n"
+    confirm(read_line("OK"))
+    expect receive("lab") == "READ READ OK 0 0 GATTACA ABCDEFG 1\n"
+    expect send("lab", "UNSUBSCRIBE READ\nREMOVE READ\n") == "OK\nOK\n"
   })
 }
 

@@ -4,6 +4,7 @@ import exec
 import net
 import random
 import settings
+import unix
 import server/listener
 
 fn broker_port() -> net.Port { settings.port("PORT") else panic("PORT isn't set") }
@@ -53,8 +54,8 @@ fn memory_setting(memory: Str?) -> List<exec.Variable> {
   [exec.Variable { name: "STET_MEMORY", value: memory else return [] }]
 }
 
-pub fn stop_broker(server: exec.Child) {
-  if exec.stop(server, :term, 10s) is not :exited(0) { panic("the broker didn't stop cleanly") }
+pub fn stop_broker(server: exec.Child, signal: unix.SignalKind = :term) {
+  if exec.stop(server, signal, 10s) is not :exited(0) { panic("the broker didn't stop cleanly") }
 }
 
 pub unique type Client { socket: net.Conn, connection: listener.Connection }
@@ -81,6 +82,14 @@ pub fn Client.expect_line(edit self, wanted: Str) {
     panic("expected {wanted.first_bytes(200)}, got {line.first_bytes(200)}")
   }
 }
+
+// The broker has to close the connection, with nothing more sent.
+pub fn Client.expect_end(edit self) {
+  more = @next_bytes() catch :closed { return }
+  panic("expected the end, got {more.utf8_lossy().first_bytes(200)}")
+}
+
+pub fn Client.close_sending_side(self) { Net.shutdown(@socket) }
 
 // The command may have its newline or not.
 pub fn Client.ask(edit self, command: Str, wanted: Str) {
