@@ -12,6 +12,8 @@ import ./memory
 import ./state { Broker }
 import ./tags { TagLength }
 import ./talk
+import ./talk/endings
+import ./talk/listening
 import ./turns { Turns }
 
 data Options is cli.Cli {
@@ -24,7 +26,7 @@ data Options is cli.Cli {
 fn main() {
   Options { listen: address, tag_length, keep_bytes } = cli.read<Options>("broker")
   memory_limit = runtime.read(:memory_limit) else Int.max_value()
-  options = memory.leave_room(talk.options, keep_bytes, memory_limit)
+  options = memory.leave_room(listening.options, keep_bytes, memory_limit)
     else fail cli.invalid("broker", "--keep-bytes leaves memory for fewer than two connections")
 
   with Broker = state.new(tag_length, keep_bytes),
@@ -36,9 +38,9 @@ fn main() {
       options,
       port => Console.line("listening on {address.line_with_port(port)}"),
       connection => talk.handle_connection(edit connection),
-      talk.send_goodbye,
+      endings.send_goodbye,
       background: () => {
-        _ = tasks.all(departures.clean_up, talk.wake_everyone_at_shutdown)
+        _ = tasks.all(departures.clean_up, endings.wake_everyone_at_shutdown)
       },
     )
 

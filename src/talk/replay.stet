@@ -1,0 +1,64 @@
+// Sends a laboratory that has resumed the reads that it missed.
+import shared_state
+import tasks
+import server/listener
+import ../labs { LabId }
+import ../protocol
+import ../samples { Name }
+import ../state { Broker, Replayed }
+import ../turns { Work }
+import ./backlog { send_backlog }
+import ./endings { Farewell, fail_if_shutting_down }
+import ./queueing { wait_for_turn }
+
+// Sends the reads that the laboratory is owed, as fast as it takes them, and then the reply.
+pub fn send_replay(edit connection: listener.Connection, lab: LabId, name: Name, after: Size) {
+  // Each step's lines are sent as they are, once, before the next step or the reply.
+  claim before send_step(_, bytes) {
+    last catch_up returned some(replayed) and bytes == replayed.bytes
+  }
+
+  claim before catch_up(_, _) { send_step.calls.size == catch_up.calls.size }
+  claim before protocol.resume_reply(_, through) {
+    send_step.calls.size == catch_up.calls.size
+      and last catch_up returned some(replayed)
+      and replayed.through == through
+  }
+
+  // The stream ends unless it has caught up.
+  claim if succeeds { protocol.resume_reply called and send_step never failed }
+
+  var work: Work = :resuming
+  loop {
+    // Once it has caught up, the sample's new reads go to the outbox, and have to follow these. So
+    // there's no wait before send_backlog counts the other samples' reads.
+    step = turns.timed(work, () => catch_up(lab, name))
+    send_backlog(edit connection, lab)
+    replayed = step else fail Farewell.too_slow
+    send_step(edit connection, replayed.bytes)
+    if replayed.through is some(newest) {
+      return connection.send(protocol.resume_reply(after, newest))
+    }
+
+    if not tasks.yield_now() { fail listener.EndReason.draining }
+    work = :replaying
+    wait_for_turn(edit connection, lab, work)
+    fail_if_shutting_down()
+  }
+}
+
+// Nothing is held back, since the next step that has any lines may be a long way off.
+fn send_step(edit connection: listener.Connection, bytes: [u8]) {
+  claim if succeeds {
+    listener.Connection.send.calls.size == 1 and listener.Connection.send never failed
+  }
+
+  claim before listener.Connection.send(_, sent) { sent == bytes }
+
+  connection.send(bytes)
+  connection.flush()
+}
+
+fn catch_up(lab: LabId, name: Name) -> Replayed? {
+  shared_state.change(Broker, (state, _) => state.catch_up(lab, name))
+}
