@@ -7,7 +7,7 @@ import ./labs { LabId }
 import ./protocol
 import ./state { Broker, State }
 import ./talk/backlog { send_backlog }
-import ./talk/commands { publish, respond }
+import ./talk/commands { publish, reply_to_line }
 import ./talk/endings { Farewell, fail_if_shutting_down }
 import ./talk/input { next_line }
 import ./talk/replay { send_replay }
@@ -59,12 +59,12 @@ fn converse(edit connection: listener.Connection, lab: LabId) {
   }
 
   // A blank line never gets a reply, and is never taken for another protocol.
-  claim before respond(_, _, line) {
+  claim before reply_to_line(_, _, line) {
     line.any(byte => byte != ' ' and byte != '\t' and byte != '\r')
   }
 
   // The same goes for a read, however badly it's written.
-  claim before respond(_, _, line) {
+  claim before reply_to_line(_, _, line) {
     every start: Int { not protocol.has_read_at(line, start) }
   }
 
@@ -86,7 +86,7 @@ fn converse(edit connection: listener.Connection, lab: LabId) {
 
     // A reply comes after the reads that were published before its command, and before the rest.
     // A replay sends those itself, since its first reads could be dropped during a wait here.
-    reply = respond(edit connection, lab, line)
+    reply = reply_to_line(edit connection, lab, line)
     if reply is not some(:replay(_, _)) { send_backlog(edit connection, lab) }
 
     // After a line that isn't a command, the client may be speaking some other protocol.
