@@ -4,8 +4,9 @@ import server/listener
 import ../labs { LabId }
 import ../outbox { Backlog, Batch }
 import ../state { Broker }
-import ../turns { Turns }
+import ../turns { Work }
 import ./endings { Farewell }
+import ./queueing { wait_for_turn }
 
 pub fn backlog_of(lab: LabId) -> Backlog {
   shared_state.read(Broker, state => state.labs.backlog(lab))
@@ -28,7 +29,14 @@ pub fn send_backlog(edit connection: listener.Connection, lab: LabId) {
   backlog = backlog_of(lab)
   var left = backlog.reads
   while left > 0 {
-    batch = if backlog.is_cut_off { take_in_turn(lab, left) } else { take_batch(lab, left) }
+    // A laboratory that has been cut off can lose nothing more by waiting. One that hasn't could.
+    batch = if backlog.is_cut_off {
+      wait_for_turn(edit connection, lab, :leaving, is_called_away: () => false, errand: _ => {})
+      turns.timed(:leaving, () => take_batch(lab, left))
+    } else {
+      take_batch(lab, left)
+    }
+
     connection.send(batch.bytes)
     left -= batch.reads
   }
@@ -36,14 +44,15 @@ pub fn send_backlog(edit connection: listener.Connection, lab: LabId) {
   if backlog.is_cut_off { fail Farewell.too_slow }
 }
 
-// A laboratory that has been cut off can lose nothing more by waiting. One that hasn't could.
-fn take_in_turn(lab: LabId, max_reads: Size) -> Batch {
-  if Turns.is_over(:leaving) {
-    outcome = turns.wait(:leaving, Turns.take_ticket(), labs.notify_for(lab), () => false)
-    if outcome is not :my_turn { fail listener.EndReason.draining }
-  }
-
-  turns.timed(:leaving, () => take_batch(lab, max_reads))
+// Waits for the client's turn at `work`, and sends it its reads meanwhile.
+pub fn send_backlog_until_turn(edit connection: listener.Connection, lab: LabId, work: Work) {
+  wait_for_turn(
+    edit connection,
+    lab,
+    work,
+    is_called_away: () => not backlog_of(lab).is_empty(),
+    errand: waiting => send_backlog(edit waiting, lab),
+  )
 }
 
 fn take_batch(lab: LabId, max_reads: Size) -> Batch {

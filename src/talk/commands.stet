@@ -8,7 +8,8 @@ import ../refusal { Refusal }
 import ../samples { Name }
 import ../state { Broker, State }
 import ../turns
-import ./queueing { wait_for_turn, work_of }
+import ./backlog { send_backlog_until_turn }
+import ./queueing { work_of }
 
 // A list of unknown pairs and a replay take a while, so they're worked out as they're sent.
 pub type Reply = text(Text) | unknowns(UnknownReport) | replay(Name, after: Size)
@@ -18,7 +19,7 @@ pub type Reply = text(Text) | unknowns(UnknownReport) | replay(Name, after: Size
 pub fn reply_to_line(edit connection: listener.Connection, lab: LabId, line: [u8]) -> Reply? {
   command = try (protocol.parse_command(line) catch refusal { return refuse(refusal) })
   work = work_of(command, connection.buffered_size()) else return carry_out(lab, command)
-  wait_for_turn(edit connection, lab, work)
+  send_backlog_until_turn(edit connection, lab, work)
   turns.timed(work, () => carry_out(lab, command))
 }
 

@@ -3,7 +3,6 @@ import server/listener
 import ../labs { LabId }
 import ../protocol { Command }
 import ../turns { Turns, Work }
-import ./backlog { backlog_of, send_backlog }
 
 // A burst of this many bytes has few enough subscriptions or unsubscriptions to need no turn.
 const max_short_burst = 512
@@ -20,15 +19,22 @@ pub fn work_of(command: Command, bytes_behind: Int) -> Work? {
   }
 }
 
-// The client is sent its reads meanwhile. It steps out of line for that, since it may be slow.
-pub fn wait_for_turn(edit connection: listener.Connection, lab: LabId, work: Work) {
+// Returns at once unless the turn is over. Whenever `is_called_away`, the client steps out of line
+// to do `errand`, since that may be slow, and then comes back with the same ticket.
+pub fn wait_for_turn<E>(
+  edit connection: listener.Connection,
+  lab: LabId,
+  work: Work,
+  is_called_away: nonblocking fn() -> Bool,
+  errand: fn(edit listener.Connection) fails E,
+) {
   if not Turns.is_over(work) { return }
   ticket = Turns.take_ticket()
   loop {
     if Turns.has_line(work) { connection.flush() }
-    match turns.wait(work, ticket, labs.notify_for(lab), () => not backlog_of(lab).is_empty()) {
+    match turns.wait(work, ticket, labs.notify_for(lab), is_called_away) {
       :my_turn => return
-      :called_away => send_backlog(edit connection, lab)
+      :called_away => errand(edit connection)
       :canceled => fail listener.EndReason.draining
     }
   }

@@ -7,9 +7,8 @@ import ../protocol
 import ../samples { Name }
 import ../state { Broker, Replayed }
 import ../turns { Work }
-import ./backlog { send_backlog }
+import ./backlog { send_backlog, send_backlog_until_turn }
 import ./endings { Farewell, fail_if_shutting_down }
-import ./queueing { wait_for_turn }
 
 // Sends the reads that the laboratory is owed, as fast as it takes them, and then the reply.
 pub fn send_replay(edit connection: listener.Connection, lab: LabId, name: Name, after: Size) {
@@ -28,6 +27,8 @@ pub fn send_replay(edit connection: listener.Connection, lab: LabId, name: Name,
   // The stream ends unless it has caught up.
   claim if succeeds { protocol.resume_reply called and send_step never failed }
 
+  // The first step follows RESUME with no wait, in which its reads could be dropped, so it's part
+  // of that command's turn.
   var work: Work = :resuming
   loop {
     // Once it has caught up, the sample's new reads go to the outbox, and have to follow these. So
@@ -41,8 +42,10 @@ pub fn send_replay(edit connection: listener.Connection, lab: LabId, name: Name,
     }
 
     if not tasks.yield_now() { fail listener.EndReason.draining }
+
+    // The rest have turns of their own, so that another's RESUME doesn't wait behind long replays.
     work = :replaying
-    wait_for_turn(edit connection, lab, work)
+    send_backlog_until_turn(edit connection, lab, work)
     fail_if_shutting_down()
   }
 }
