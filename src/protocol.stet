@@ -38,23 +38,25 @@ pub spec fn has_read_at(line: [u8], start: Int) -> Bool {
 pub fn is_read(line: [u8]) -> Bool {
   claim result == any start: Int { has_read_at(line, start) }
 
-  // A read is never taken for a command.
-  claim if parse_read(line) is not none { result }
-
-  rest = after_read_word(line) else return false
-  rest.is_empty() or is_spacing(rest[0])
+  first_word(line) == "READ"
 }
 
-// Whether a line that begins like this is a read, however it goes on.
-pub fn begins_read(start: [u8]) -> Bool {
+// This takes the place of `is_read` for a line that's too long to be read whole. `start` is what
+// has arrived of it. If that stops just after READ, the word may go on, so it doesn't count.
+pub fn is_start_of_long_read(start: [u8]) -> Bool {
   claim if any at in 0..start.size - 4 { has_read_at(start, at) } { result }
 
-  after_read_word(start)?.first() is some(next) and (next == '\n' or is_spacing(next))
+  next = unindented(start).strip_prefix("READ")?.first() else return false
+  next == '\n' or is_spacing(next)
 }
 
-fn after_read_word(line: [u8]) -> [u8]? {
-  indent = try line.find_where(byte => not is_spacing(byte))
-  line[indent..].strip_prefix("READ")
+fn first_word(line: [u8]) -> [u8] {
+  rest = unindented(line)
+  rest[..rest.find_where(is_spacing) else rest.size]
+}
+
+fn unindented(line: [u8]) -> [u8] {
+  line[line.find_where(byte => not is_spacing(byte)) else line.size..]
 }
 
 fn is_spacing(byte: u8) -> Bool { byte is ' ' | '\t' | '\r' }
@@ -63,6 +65,16 @@ pub fn is_blank(line: [u8]) -> Bool { line.all(is_spacing) }
 
 // Whether the line is like "POST /path HTTP/1.1".
 pub fn is_http_request(line: [u8]) -> Bool {
+  // Neither a blank line nor a read, however badly it's written, is taken for one.
+  claim if result {
+    line.any(byte => byte != ' ' and byte != '\t' and byte != '\r')
+  }
+
+  claim if result {
+    every start: Int { not has_read_at(line, start) }
+  }
+
+  if first_word(line) == "READ" { return false }
   (method, rest) = line.cut(' ')
   (path, version) = (rest else return false).cut(' ')
   number = version?.strip_prefix("HTTP/") else return false

@@ -51,11 +51,12 @@ fn converse_until_shutdown(edit connection: listener.Connection, lab: LabId) {
 }
 
 fn converse(edit connection: listener.Connection, lab: LabId) {
-  // Each line that's seen to be a read is published once, before the next line is read.
-  claim before next_line(_, _) {
+  // Each line that's seen to be a read is published once, before the next line is read. There are
+  // two ways to see that, since only the start of a line that's too long is looked at.
+  claim before input.try_next_line(_, _) {
     publish.calls.size
       == protocol.is_read.calls.count(call => call.result == true)
-        + protocol.begins_read.calls.count(call => call.result == true)
+        + protocol.is_start_of_long_read.calls.count(call => call.result == true)
   }
 
   // A blank line never gets a reply, and is never taken for another protocol.
@@ -68,32 +69,36 @@ fn converse(edit connection: listener.Connection, lab: LabId) {
     every start: Int { not protocol.has_read_at(line, start) }
   }
 
-  var has_spoken = false
+  handle_first_line(edit connection, lab)
   loop {
-    send_backlog(edit connection, lab)
-    line = next_line(edit connection, lab) else continue
-    is_first = not replace(edit has_spoken, true)
-    if protocol.is_read(line) {
-      fail_if_shutting_down()
-      publish(protocol.parse_read(line))
-      continue
-    }
+    handle_line(edit connection, lab, next_line(edit connection, lab))
+  }
+}
 
-    if protocol.is_blank(line) { continue }
+// A web page can make a browser send a request here, with lines of its own choosing after it.
+fn handle_first_line(edit connection: listener.Connection, lab: LabId) {
+  line = next_line(edit connection, lab)
+  if protocol.is_http_request(line) { fail listener.EndReason.closed }
+  handle_line(edit connection, lab, line)
+}
 
-    // A web page can make a browser send a request here, with lines of its own choosing after it.
-    if is_first and protocol.is_http_request(line) { fail listener.EndReason.closed }
+fn handle_line(edit connection: listener.Connection, lab: LabId, line: [u8]) {
+  if protocol.is_read(line) {
+    fail_if_shutting_down()
+    return publish(protocol.parse_read(line))
+  }
 
-    // A reply comes after the reads that were published before its command, and before the rest.
-    // A replay sends those itself, since its first reads could be dropped during a wait here.
-    reply = reply_to_line(edit connection, lab, line)
-    if reply is not some(:replay(_, _)) { send_backlog(edit connection, lab) }
+  if protocol.is_blank(line) { return }
 
-    // After a line that isn't a command, the client may be speaking some other protocol.
-    match reply else fail Farewell.not_a_command {
-      :text(text) => connection.send(text)
-      :unknowns(report) => send_unknowns(edit connection, lab, report)
-      :replay(name, after) => send_replay(edit connection, lab, name, after)
-    }
+  // A reply comes after the reads that were published before its command, and before the rest. A
+  // replay sends those itself, since its first reads could be dropped during a wait here.
+  reply = reply_to_line(edit connection, lab, line)
+  if reply is not some(:replay(_, _)) { send_backlog(edit connection, lab) }
+
+  // After a line that isn't a command, the client may be speaking some other protocol.
+  match reply else fail Farewell.not_a_command {
+    :text(text) => connection.send(text)
+    :unknowns(report) => send_unknowns(edit connection, lab, report)
+    :replay(name, after) => send_replay(edit connection, lab, name, after)
   }
 }

@@ -8,8 +8,16 @@ import ./endings { fail_if_shutting_down }
 
 pub const max_line_size = 1 << 20
 
+// Waits for the next line that isn't too long, and sends the client its reads meanwhile.
+pub fn next_line(edit connection: listener.Connection, lab: LabId) -> List<u8> {
+  loop {
+    send_backlog(edit connection, lab)
+    if try_next_line(edit connection, lab) is some(line) { return line }
+  }
+}
+
 // Returns none if there's no line to carry out yet, and there may be reads to send.
-pub fn next_line(edit connection: listener.Connection, lab: LabId) -> List<u8>? {
+fn try_next_line(edit connection: listener.Connection, lab: LabId) -> List<u8>? {
   read_line_or_backlog(edit connection, lab) catch :too_long {
     skip_long_read(edit connection, lab)
     none
@@ -33,7 +41,7 @@ fn read_line_or_backlog(edit connection: listener.Connection, lab: LabId) -> Lis
 
 // One oversized read mustn't cost the machine its connection. Any other long line does.
 fn skip_long_read(edit connection: listener.Connection, lab: LabId) {
-  if not protocol.begins_read(connection.buffered()) { fail listener.EndReason.too_long }
+  if not protocol.is_start_of_long_read(connection.buffered()) { fail listener.EndReason.too_long }
   skip_line(edit connection, lab)
   fail_if_shutting_down()
   publish(none)

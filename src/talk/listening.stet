@@ -4,6 +4,10 @@ import server/listener
 import ../outbox { max_waiting_bytes, max_waiting_reads }
 import ./input { max_line_size }
 
+// The broker doesn't speak HTTP. But the listener's own check for browsers would take a badly
+// written read for one, so `http` turns that off, and `talk.handle_first_line` checks instead.
+const skips_browser_check = true
+
 pub const options: listener.Options = listener.Options {
   // A machine may pause for hours, before its first line or partway through any, and a laboratory
   // may only listen. Neither loses its place for that. TCP keepalive drops a dead one.
@@ -11,8 +15,7 @@ pub const options: listener.Options = listener.Options {
   evict_when_full: :never,
   // By default, a newcomer would wait for up to 5 s while an earlier one is busy.
   queues_new_callers: false,
-  // The listener's own check would take a badly written read for HTTP, so `converse` does that.
-  http: true,
+  http: skips_browser_check,
   shutdown_timeout: 4s,
   files_per_connection: 0,
   // A waiting read takes about 100 bytes besides its line.
