@@ -42,7 +42,7 @@ pub spec fn Index.mentions(self, name: Name) -> Bool {
 }
 
 // Whether this has all that `earlier` had for the sample.
-pub spec fn Index.keeps(self, earlier: Index, name: Name) -> Bool {
+pub spec fn Index.has_keys_of(self, earlier: Index, name: Name) -> Bool {
   every key: u64 {
     if earlier.has(key, name) { @has(key, name) }
   }
@@ -50,7 +50,7 @@ pub spec fn Index.keeps(self, earlier: Index, name: Name) -> Bool {
 
 pub fn Index.add(edit self, name: Name, wanted: Pair, errors: Errors) {
   claim @covers(name, wanted, errors)
-  claim every other: Name { @keeps(old self, other) }
+  claim every other: Name { @has_keys_of(old self, other) }
   claim every other: Name {
     other == name or @mentions(other) == (old self).mentions(other)
   }
@@ -66,7 +66,7 @@ pub fn Index.add(edit self, name: Name, wanted: Pair, errors: Errors) {
 
 fn Index.file(edit self, key: u64, name: Name) {
   claim @has(key, name)
-  claim every other: Name { @keeps(old self, other) }
+  claim every other: Name { @has_keys_of(old self, other) }
   claim every other: Name {
     other == name or @mentions(other) == (old self).mentions(other)
   }
@@ -75,8 +75,8 @@ fn Index.file(edit self, key: u64, name: Name) {
 }
 
 pub fn Index.remove(edit self, name: Name) {
-  claim every other: Name { other == name or @keeps(old self, other) }
-  claim every other: Name { (old self).keeps(self, other) }
+  claim every other: Name { other == name or @has_keys_of(old self, other) }
+  claim every other: Name { (old self).has_keys_of(self, other) }
   claim not @mentions(name)
 
   for at in 0..bucket_count {

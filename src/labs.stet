@@ -50,23 +50,28 @@ pub spec fn Labs.allowance(self, lab: LabId, name: Name) -> Errors? {
 pub spec fn Labs.outbox(self, lab: LabId) -> Outbox? { @outboxes.get(lab) }
 
 // Whether the laboratory has the same reads as it had, or else is still not connected.
-pub spec fn Labs.keeps_outbox(self, earlier: Labs, lab: LabId) -> Bool {
+pub spec fn Labs.has_same_outbox(self, earlier: Labs, lab: LabId) -> Bool {
   was = earlier.outbox(lab) else return @outbox(lab) is none
   @outbox(lab) is some(now) and now.is_like(was)
 }
 
-pub spec fn Labs.keeps_outboxes(self, earlier: Labs) -> Bool {
-  every lab: LabId { @keeps_outbox(earlier, lab) }
+pub spec fn Labs.has_same_outboxes(self, earlier: Labs) -> Bool {
+  every lab: LabId { @has_same_outbox(earlier, lab) }
 }
 
-pub spec fn Labs.keeps_subscriptions(self, earlier: Labs) -> Bool {
+pub spec fn Labs.has_same_subscriptions(self, earlier: Labs) -> Bool {
   every lab: LabId {
     every name: Name { @subscription(lab, name) == earlier.subscription(lab, name) }
   }
 }
 
 // Whether no subscription but this one has changed.
-pub spec fn Labs.keeps_others(self, earlier: Labs, lab: LabId, name: Name) -> Bool {
+pub spec fn Labs.has_same_subscriptions_except(
+  self,
+  earlier: Labs,
+  lab: LabId,
+  name: Name,
+) -> Bool {
   every other_lab: LabId {
     every other_name: Name {
       (other_lab == lab and other_name == name)
@@ -105,7 +110,7 @@ pub fn Labs.new() -> Labs {
 }
 
 pub fn Labs.visit_tables(edit self, edit visitor: Visitor) {
-  claim @keeps_outboxes(old self) and @keeps_subscriptions(old self)
+  claim @has_same_outboxes(old self) and @has_same_subscriptions(old self)
 
   @outboxes.visit_with_rows(edit visitor, Outbox.visit_tables)
   @subscribers.visit(edit visitor)
@@ -118,8 +123,8 @@ pub fn Labs.join(edit self) -> LabId {
   claim (old self).outbox(result) is none
   claim @outbox(result) is some(outbox) and outbox.offered.is_empty()
   claim every name: Name { @allowance(result, name) is none }
-  claim every other: LabId { other == result or @keeps_outbox(old self, other) }
-  claim @keeps_subscriptions(old self)
+  claim every other: LabId { other == result or @has_same_outbox(old self, other) }
+  claim @has_same_subscriptions(old self)
 
   @last_id += 1
   @outboxes.put(LabId(@last_id), Outbox())
@@ -129,10 +134,10 @@ pub fn Labs.join(edit self) -> LabId {
 pub fn Labs.leave(edit self, leavers: Set<LabId>) {
   require @samples_of(leavers).is_empty()
   claim every lab: LabId {
-    if leavers.has(lab) { @outbox(lab) is none } else { @keeps_outbox(old self, lab) }
+    if leavers.has(lab) { @outbox(lab) is none } else { @has_same_outbox(old self, lab) }
   }
 
-  claim @keeps_subscriptions(old self)
+  claim @has_same_subscriptions(old self)
 
   for lab in leavers { @outboxes.remove(lab) }
 }
@@ -161,7 +166,7 @@ pub fn Labs.samples_of(self, group: Set<LabId>) -> List<Name> {
 pub fn Labs.subscribe(edit self, lab: LabId, name: Name, subscription: Subscription) {
   require @outboxes.has(lab)
   claim @subscription(lab, name) == subscription
-  claim @keeps_others(old self, lab, name) and @keeps_outboxes(old self)
+  claim @has_same_subscriptions_except(old self, lab, name) and @has_same_outboxes(old self)
 
   @subscribers.get_or_insert(name, Map())[lab] = subscription
 }
@@ -169,7 +174,7 @@ pub fn Labs.subscribe(edit self, lab: LabId, name: Name, subscription: Subscript
 pub fn Labs.unsubscribe(edit self, lab: LabId, name: Name) {
   claim succeeds == ((old self).allowance(lab, name) is not none)
   claim @allowance(lab, name) is none
-  claim @keeps_others(old self, lab, name) and @keeps_outboxes(old self)
+  claim @has_same_subscriptions_except(old self, lab, name) and @has_same_outboxes(old self)
 
   if @subscribers.get(name)?.has(lab) != true { fail Refusal.not_subscribed }
   edit subscribers = @subscribers.at_to_edit(name)
@@ -178,7 +183,7 @@ pub fn Labs.unsubscribe(edit self, lab: LabId, name: Name) {
 }
 
 pub fn Labs.unsubscribe_all(edit self, leavers: Set<LabId>, name: Name) {
-  claim @has_unsubscribed(old self, leavers, name) and @keeps_outboxes(old self)
+  claim @has_unsubscribed(old self, leavers, name) and @has_same_outboxes(old self)
 
   edit subscribers = @subscribers.get_to_edit(name) else return
   subscribers.retain((lab, _) => not leavers.has(lab))
@@ -203,11 +208,11 @@ pub fn Labs.deliver(edit self, edit tx: Tx, name: Name, delivery: Delivery, numb
     if (old self).wants(lab, name, delivery.errors) {
       @has_added(old self, lab, (old self).as_sent(lab, name, delivery.line.value, number))
     } else {
-      @keeps_outbox(old self, lab)
+      @has_same_outbox(old self, lab)
     }
   }
 
-  claim @keeps_subscriptions(old self)
+  claim @has_same_subscriptions(old self)
 
   subscribers = @subscribers.get(name) else return
   var numbered: Frozen<List<u8>>? = none  // This is made once, if anyone needs it.
@@ -216,7 +221,7 @@ pub fn Labs.deliver(edit self, edit tx: Tx, name: Name, delivery: Delivery, numb
       if (old self).wants(each, name, delivery.errors) and not _rest.has(each) {
         @has_added(old self, each, (old self).as_sent(each, name, delivery.line.value, number))
       } else {
-        @keeps_outbox(old self, each)
+        @has_same_outbox(old self, each)
       }
     }
 
@@ -254,8 +259,8 @@ pub fn Labs.backlog(self, lab: LabId) -> Backlog { @outboxes.at(lab).backlog() }
 
 pub fn Labs.take_batch(edit self, lab: LabId, max_reads: Size) -> Batch {
   claim @has_taken(old self, lab, result)
-  claim every other: LabId { other == lab or @keeps_outbox(old self, other) }
-  claim @keeps_subscriptions(old self)
+  claim every other: LabId { other == lab or @has_same_outbox(old self, other) }
+  claim @has_same_subscriptions(old self)
 
   @outboxes.at_to_edit(lab).take_batch(max_reads)
 }

@@ -56,9 +56,11 @@ pub type State {
   claim every method except [publish] {
     @tally == old @tally and @unknowns.history == old @unknowns.history
   }
-  claim every method except [publish, take_batch, join, leave] { @labs.keeps_outboxes(old @labs) }
+  claim every method except [publish, take_batch, join, leave] {
+    @labs.has_same_outboxes(old @labs)
+  }
   claim every method except [subscribe, resume, catch_up, unsubscribe, unsubscribe_all] {
-    @labs.keeps_subscriptions(old @labs)
+    @labs.has_same_subscriptions(old @labs)
   }
   claim every method except [subscribe, resume, retag, remove_sample] {
     identical(@registry, old @registry)
@@ -109,7 +111,7 @@ pub fn State.publish(edit self, edit tx: Tx, parsed: Read?) {
 
   // No other laboratory gets anything.
   claim every lab: LabId {
-    @labs.keeps_outbox(old @labs, lab)
+    @labs.has_same_outbox(old @labs, lab)
       or (parsed is some(whole)
         and any _, sample in @registry.samples { @asked_for(lab, sample, whole) })
   }
@@ -194,7 +196,7 @@ spec fn State.has_archived(self, earlier: State, whole: Read, sample: Sample) ->
 
 pub fn State.take_batch(edit self, lab: LabId, max_reads: Size) -> Batch {
   claim @labs.has_taken(old @labs, lab, result)
-  claim every other: LabId { other == lab or @labs.keeps_outbox(old @labs, other) }
+  claim every other: LabId { other == lab or @labs.has_same_outbox(old @labs, other) }
 
   @labs.take_batch(lab, max_reads)
 }
@@ -204,7 +206,7 @@ pub fn State.take_batch(edit self, lab: LabId, max_reads: Size) -> Batch {
 pub fn State.join(edit self) -> LabId {
   claim (old @labs).outbox(result) is none
   claim @labs.outbox(result) is some(outbox) and outbox.offered.is_empty()
-  claim every other: LabId { other == result or @labs.keeps_outbox(old @labs, other) }
+  claim every other: LabId { other == result or @labs.has_same_outbox(old @labs, other) }
 
   @labs.join()
 }
@@ -212,7 +214,7 @@ pub fn State.join(edit self) -> LabId {
 // Unsubscribe the laboratories from all their samples first.
 pub fn State.leave(edit self, leavers: Set<LabId>) {
   claim every lab: LabId {
-    if leavers.has(lab) { @labs.outbox(lab) is none } else { @labs.keeps_outbox(old @labs, lab) }
+    if leavers.has(lab) { @labs.outbox(lab) is none } else { @labs.has_same_outbox(old @labs, lab) }
   }
 
   @labs.leave(leavers)
@@ -229,8 +231,8 @@ pub fn State.subscribe(edit self, lab: LabId, wanted: Sample) fails Refusal {
       == ((old @labs).subscription(lab, wanted.name)?.feed else :plain)
   }
 
-  claim @labs.keeps_others(old @labs, lab, wanted.name)
-  claim @keeps_other_samples(old self, wanted.name)
+  claim @labs.has_same_subscriptions_except(old @labs, lab, wanted.name)
+  claim @has_same_samples_except(old self, wanted.name)
 
   @registry = registry_with(@registry, wanted)
   feed = @labs.subscription(lab, wanted.name)?.feed else :plain
@@ -254,7 +256,8 @@ fn registry_with(take registry: Frozen<Registry>, wanted: Sample) -> Frozen<Regi
 
 pub fn State.unsubscribe(edit self, lab: LabId, name: Name) fails Refusal {
   claim succeeds == ((old @labs).allowance(lab, name) is not none)
-  claim @labs.allowance(lab, name) is none and @labs.keeps_others(old @labs, lab, name)
+  claim @labs.allowance(lab, name) is none
+    and @labs.has_same_subscriptions_except(old @labs, lab, name)
 
   @labs.unsubscribe(lab, name)
 }
@@ -276,7 +279,7 @@ pub fn State.retag(edit self, name: Name, corrected: Pair) fails Refusal {
     @registry.value.has_retagged((old @registry).value, name, corrected)
   }
 
-  claim @keeps_other_samples(old self, name)
+  claim @has_same_samples_except(old self, name)
   claim @registry.samples.keys() == (old @registry).samples.keys()
 
   // No subscription or replay is disturbed, and no count or read, whether it's waiting or kept.
@@ -292,7 +295,7 @@ pub fn State.remove_sample(edit self, name: Name) fails Refusal {
       and every lab: LabId { (old @labs).allowance(lab, name) is none })
   claim if fails { identical(self, old self) }
   claim if succeeds { not @registry.samples.has(name) and @read_count(name) == 0 }
-  claim @keeps_other_samples(old self, name)
+  claim @has_same_samples_except(old self, name)
 
   // Its subscribers would otherwise get the reads of the next sample to have that name.
   if @labs.subscriber_count(name) > 0 { fail :has_subscribers }
@@ -300,7 +303,7 @@ pub fn State.remove_sample(edit self, name: Name) fails Refusal {
   @archive.forget(name)
 }
 
-spec fn State.keeps_other_samples(self, earlier: State, name: Name) -> Bool {
+spec fn State.has_same_samples_except(self, earlier: State, name: Name) -> Bool {
   every other: Name {
     other == name
       or (@registry.samples.get(other) == earlier.registry.samples.get(other)
@@ -332,8 +335,8 @@ pub fn State.resume(edit self, lab: LabId, wanted: Sample, from: After) -> Size 
       and if from is :number(number) { result == number } else { @is_oldest(wanted.name, result) }
   }
 
-  claim @labs.keeps_others(old @labs, lab, wanted.name)
-  claim @keeps_other_samples(old self, wanted.name)
+  claim @labs.has_same_subscriptions_except(old @labs, lab, wanted.name)
+  claim @has_same_samples_except(old self, wanted.name)
 
   registry = registry_with(@registry, wanted)
   if @labs.subscription(lab, wanted.name) is not none { fail :already_subscribed }
@@ -394,7 +397,8 @@ pub fn State.catch_up(edit self, lab: LabId, name: Name) -> Replayed? {
     @replayed_through(lab, name) is not none
   }
 
-  claim @labs.allowance(lab, name) == allowed and @labs.keeps_others(old @labs, lab, name)
+  claim @labs.allowance(lab, name) == allowed
+    and @labs.has_same_subscriptions_except(old @labs, lab, name)
 
   some(Subscription { errors, feed: :catching_up(from) }) = @labs.subscription(lab, name)
     else panic("only the laboratory's own task changes its subscriptions")
