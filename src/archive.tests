@@ -75,20 +75,20 @@ test "a stretch looks through only so many pages, though it finds nothing" {
   expect first.bytes.is_empty() and archive.replay("oak", 0, first.cursor)?.numbers() == [1]
 }
 
-type Turn = oak(is_large: Bool, has_error: Bool) | elm(is_large: Bool) | replay
-type Turns = List<Turn> where it.size <= 40
+type Event = oak(is_large: Bool, has_error: Bool) | elm(is_large: Bool) | replay
+type Events = List<Event> where it.size <= 40
 type Pages = Int where 1 <= it <= 6
 
 // The slow model keeps every read, and adds up the later ones to tell whether one counts as kept.
 test "a replay that reads overtake has no gap or repeat, and fails just when it's lost one" (
-  turns: Turns,
+  events: Events,
   pages: Pages,
 ) {
   keep_bytes = pages * 70_000
   var archive = Archive(keep_bytes), cursor = Cursor { after: 0 }
   var sizes = List<Int>(), owed = List<(Int, Size)>()  // Each has its number and its position.
-  for turn in turns + List.filled(8, Turn.replay) {
-    match turn {
+  for event in events + List.filled(8, Event.replay) {
+    match event {
       :oak(is_large, has_error) => {
         size = if is_large { 40_000 } else { 31 }
         number = archive.add_read("oak", size, Int(has_error))

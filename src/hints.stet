@@ -2,20 +2,20 @@
 import ./samples { Name, Registry, Sample }
 import ./tags { Pair }
 
-// How one tag may have been turned around. To flip one is to take its reverse complement.
-type Turn = kept | reversed | flipped
+// Which way around one tag may be. To flip one is to take its reverse complement.
+type Orientation = forward | reversed | flipped
 
 // Each of these undoes itself, so applying it to the tags that were seen gives the sample's.
-pub table Reversal          | swaps: Bool | first: Turn | second: Turn {
-  second_reverse_complement | false       | :kept       | :flipped
-  first_reverse_complement  | false       | :flipped    | :kept
-  both_reverse_complement   | false       | :flipped    | :flipped
-  other_strand              | true        | :flipped    | :flipped
-  swapped                   | true        | :kept       | :kept
-  second_reversed           | false       | :kept       | :reversed
-  first_reversed            | false       | :reversed   | :kept
-  both_reversed             | false       | :reversed   | :reversed
-  read_backward             | true        | :reversed   | :reversed
+pub table Reversal          | swaps: Bool | first: Orientation | second: Orientation {
+  second_reverse_complement | false       | :forward           | :flipped
+  first_reverse_complement  | false       | :flipped           | :forward
+  both_reverse_complement   | false       | :flipped           | :flipped
+  other_strand              | true        | :flipped           | :flipped
+  swapped                   | true        | :forward           | :forward
+  second_reversed           | false       | :forward           | :reversed
+  first_reversed            | false       | :reversed          | :forward
+  both_reversed             | false       | :reversed          | :reversed
+  read_backward             | true        | :reversed          | :reversed
 }
 
 pub type Hint =
@@ -37,9 +37,9 @@ pub fn explain(registry: Registry, seen: Pair) -> Hint? {
 }
 
 fn guess_reversed(registry: Registry, seen: Pair, reversal: Reversal) -> Guess? {
-  turned = reversal.apply(seen)
-  sample = try registry.find(turned)
-  Guess { hint: :reversed(reversal, sample.name), errors: total_errors(turned, sample, sample) }
+  undone = reversal.apply(seen)
+  sample = try registry.find(undone)
+  Guess { hint: :reversed(reversal, sample.name), errors: total_errors(undone, sample, sample) }
 }
 
 fn guess_mispaired(registry: Registry, seen: Pair) -> Guess? {
@@ -73,9 +73,9 @@ fn Reversal.apply(self, pair: Pair) -> Pair {
   }
 }
 
-fn Turn.apply(self, tag: [u8]) -> List<u8> {
+fn Orientation.apply(self, tag: [u8]) -> List<u8> {
   match self {
-    :kept => copy tag
+    :forward => copy tag
     :reversed => tag.reversed()
     :flipped => tag.reversed().map(complement)
   }

@@ -13,7 +13,7 @@ test "a turn is over once its own kind of work adds up to it" {
   expect not Turns.is_over(:replaying) and Turns.is_over(:resuming)
 }
 
-test "a client that steps out of line comes back ahead of later tickets, but not of the first" {
+test "a client that steps out of the queue comes back ahead of later tickets, but not of the first" {
   tickets = List.filled_by(4, _ => Turns.take_ticket())
   for ticket in tickets[..3] { Turns.stand(:resuming, ticket, woken) }
   Turns.step_out(:resuming, tickets[0])
@@ -23,14 +23,14 @@ test "a client that steps out of line comes back ahead of later tickets, but not
     Turns.step_out(:resuming, tickets[at])
   }
 
-  expect not Turns.has_line(:resuming)
+  expect not Turns.has_queue(:resuming)
 }
 
-// How a client in line behaves. One that's called away stays away for an hour.
+// How a client in the queue behaves. One that's called away stays away for an hour.
 type Habit = patient | called_away | canceled
 type Habits = List<Habit> where it.size <= 6
 
-test "whoever leaves the line, those who stay each get a turn without waiting for them" (
+test "whoever leaves the queue, those who stay each get a turn without waiting for them" (
   habits: Habits,
 ) {
   simulate(only: [], () => tasks.each_index(habits.size, client => {
@@ -50,5 +50,5 @@ test "whoever leaves the line, those who stay each get a turn without waiting fo
     }
   }))
 
-  expect not Turns.has_line(:resuming)
+  expect not Turns.has_queue(:resuming)
 }

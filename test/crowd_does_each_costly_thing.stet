@@ -84,7 +84,7 @@ fn Run.expect_reply(self, edit client: Client, request: Request, at: Size) {
 }
 
 // Two of the sample's subscribers ask for a list behind the crowd. One goes on getting its reads,
-// and the other stops reading, which mustn't stop the line.
+// and the other stops reading, which mustn't stop the queue.
 fn ask_behind_crowd(sample: Sample) {
   var askers = crowd.connect(crowd_size), lab = Client(), stalled = Client()
   lab.ask(sample.resumption(0), "OK after=0 through=0")

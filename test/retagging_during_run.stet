@@ -27,13 +27,13 @@ fn expect_every_read(edit lab: Client) {
 fn publish_and_retag() {
   var machine = Client(), corrector = Client()
   share = read_count / retag_count
-  for turn in 0..retag_count {
+  for round in 0..retag_count {
     lines = List.filled_by(share, at => {
-      "READ {turn * share + at + 1} ACGTACGAGATTACAGTGGCCAC IIIIIIIIABCDEFGIIIIIIII\n"
+      "READ {round * share + at + 1} ACGTACGAGATTACAGTGGCCAC IIIIIIIIABCDEFGIIIIIIII\n"
     })
 
     machine.send(lines.join(""))
-    corrector.ask("RETAG oak {if turn % 2 == 0 { new_tags } else { old_tags }}", "OK")
+    corrector.ask("RETAG oak {if round % 2 == 0 { new_tags } else { old_tags }}", "OK")
   }
 
   machine.expect_stats(assigned: read_count)

@@ -31,8 +31,14 @@ pub fn send_backlog(edit connection: listener.Connection, lab: LabId) {
   while left > 0 {
     // A laboratory that has been cut off can lose nothing more by waiting. One that hasn't could.
     batch = if backlog.is_cut_off {
-      wait_for_turn(edit connection, lab, :leaving, is_called_away: () => false, errand: _ => {})
-      turns.timed(:leaving, () => take_batch(lab, left))
+      wait_for_turn(
+        edit connection,
+        lab,
+        :taking_last_reads,
+        is_called_away: () => false,
+        errand: _ => {},
+      )
+      turns.timed(:taking_last_reads, () => take_batch(lab, left))
     } else {
       take_batch(lab, left)
     }
