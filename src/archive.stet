@@ -339,8 +339,9 @@ proof fn nothing_owed(reads: [Past], errors: Int, after: Int, through: Int) {
   if through > max(after, 0) { nothing_owed(reads, errors, after, through - 1) }
 }
 
-// The lines for some of a replay, and where it has got to with those.
-pub data Stretch { bytes: List<u8> = [], cursor: Cursor }
+// The lines for some of a replay, and where it has got to with those. The last stretch is the one
+// that reaches the sample's newest number.
+pub data Stretch { bytes: List<u8> = [], cursor: Cursor, is_last: Bool }
 
 // Takes a replay a little further. It returns none if a read that's owed is no longer kept.
 pub fn Archive.replay(self, name: Name, errors: Errors, from: Cursor) -> Stretch? {
@@ -350,6 +351,7 @@ pub fn Archive.replay(self, name: Name, errors: Errors, from: Cursor) -> Stretch
     stretch.bytes == owed(@reads(name), errors, from.after, stretch.cursor.after)
       and stretch.cursor.after >= from.after
       and stretch.cursor.is_within(@reads(name), @end())
+      and stretch.is_last == (stretch.cursor.after == @reads(name).size)
   }
 
   if @newest_dropped(name, errors) > from.after { return none }
@@ -359,7 +361,7 @@ pub fn Archive.replay(self, name: Name, errors: Errors, from: Cursor) -> Stretch
   proof kept_from_start(self, name)
   proof nothing_owed(@reads(name), errors, from.after, after)
 
-  var stretch = Stretch { cursor: Cursor { ..from, after } }
+  var stretch = Stretch { cursor: Cursor { ..from, after }, is_last: after == @newest(name) }
   series = @series.get(name) else return stretch
   store = @store else return stretch
   for _ in 0..max_stretch_pages {
@@ -367,7 +369,7 @@ pub fn Archive.replay(self, name: Name, errors: Errors, from: Cursor) -> Stretch
       and stretch.cursor.is_within(series.reads, store.tape.end)
     invariant stretch.bytes == owed(series.reads, errors, from.after, stretch.cursor.after)
 
-    if stretch.cursor.after == series.count or stretch.bytes.size >= stretch_size { break }
+    if stretch.is_last or stretch.bytes.size >= stretch_size { break }
     page = store.tape.page_from(stretch.cursor.position)
     stretch.add_page(
       page.value,
@@ -396,6 +398,7 @@ fn Stretch.add_page(
   proved require @bytes == owed(series.reads, errors, first, @cursor.after)
   claim @bytes == owed(series.reads, errors, first, @cursor.after)
   claim @cursor.after >= old @cursor.after and @cursor.is_within(series.reads, history.size)
+  claim @is_last == (@cursor.after == series.count)
 
   for at, entry in page.entries {
     invariant old @cursor.after <= @cursor.after <= series.reads.size
@@ -411,4 +414,5 @@ fn Stretch.add_page(
   }
 
   @cursor.position = page.end()
+  @is_last = @cursor.after == series.count
 }

@@ -374,25 +374,23 @@ spec fn State.replayed_through(self, lab: LabId, name: Name) -> Size? {
   }
 }
 
-// The next lines of a replay. If they're its last, `through` is the sample's newest number.
-pub data Replayed { bytes: List<u8>, through: Size? }
-
-// Returns none if a read that the laboratory is owed is no longer kept. The step that catches up
+// Returns none if a read that the laboratory is owed is no longer kept. The stretch that catches up
 // also makes the subscription live, so that no read can come between the two.
-pub fn State.catch_up(edit self, lab: LabId, name: Name) -> Replayed? {
+pub fn State.catch_up(edit self, lab: LabId, name: Name) -> Stretch? {
   spec after = (old self).replayed_through(lab, name) else 0
   spec allowed = (old @labs).allowance(lab, name) else 0
   claim (result is not none) == @archive.keeps_after(name, allowed, after)
 
   // It's sent just what it's owed from where it was to where it now is.
-  claim if result is some(replayed) {
+  claim if result is some(stretch) {
     through = @replayed_through(lab, name) else @read_count(name)
-    after <= through and replayed.bytes == owed(@archive.reads(name), allowed, after, through)
+    after <= through and stretch.bytes == owed(@archive.reads(name), allowed, after, through)
   }
 
   // It's told that it has caught up exactly when its reads begin to come live, with their numbers.
-  claim if result?.through is some(newest) {
-    newest == @read_count(name) and @labs.subscription(lab, name)?.feed is some(:numbered)
+  claim if result is some(stretch) and stretch.is_last {
+    stretch.cursor.after == @read_count(name)
+      and @labs.subscription(lab, name)?.feed is some(:numbered)
   } else {
     @replayed_through(lab, name) is not none
   }
@@ -403,9 +401,8 @@ pub fn State.catch_up(edit self, lab: LabId, name: Name) -> Replayed? {
   some(Subscription { errors, feed: :catching_up(from) }) = @labs.subscription(lab, name)
     else panic("only the laboratory's own task changes its subscriptions")
 
-  Stretch { bytes, cursor } = try @archive.replay(name, errors, from)
-  has_caught_up = cursor.after == @archive.newest(name)
-  feed: Feed = if has_caught_up { :numbered } else { :catching_up(cursor) }
+  next = try @archive.replay(name, errors, from)
+  feed: Feed = if next.is_last { :numbered } else { :catching_up(next.cursor) }
   @labs.subscribe(lab, name, Subscription { errors, feed })
-  Replayed { bytes, through: if has_caught_up { cursor.after } else { none } }
+  next
 }

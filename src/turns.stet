@@ -9,7 +9,7 @@ pub table Work      | turn: Duration {
   subscribing       | 1ms
   unsubscribing     | 1ms
   taking_last_reads | 1ms  // This is for a laboratory that's been cut off.
-  resuming          | 1ms  // This includes a replay's first step.
+  resuming          | 1ms  // This includes a replay's first stretch.
   replaying         | 5ms  // It's longer so that dozens of replays can outrun the machine.
   listing_samples   | 1ms
   listing_unknowns  | 1ms

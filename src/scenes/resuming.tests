@@ -205,7 +205,7 @@ test "laboratories that resume while the machine publishes get each read once" {
 }
 
 // This takes longer, so it's tried in fewer orders.
-test "laboratories whose replays take several steps during a run get each read once" {
+test "laboratories whose replays take several stretches during a run get each read once" {
   set_time_limit(120s)
   race_resumes_with_reads(20_000)
 }
