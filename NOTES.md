@@ -18,18 +18,21 @@
 - Names and ids are printable ASCII with no spaces. Commands and letters are upper case, and a sample's tags have no N.
 - Reads with the same id are separate reads.
 - A read that matches a sample is assigned even if no subscriber is there to take it. It's numbered and kept like any other.
-- A sample allows the most errors that any subscription to it has been granted, until it's removed. That decides which reads count as assigned, and which other samples and retags are refused.
 - Subscribing to a sample again on the same connection replaces that connection's errors. It still gets each read once.
-- A sample's new tags may be as near its old ones as you like.
-- Removing a sample forgets its own count, but its reads stay in the totals.
-- The machine isn't slowed to let a crowd catch up. So a `RESUME` that waits its turn can lose reads that it's owed, and be refused or cut off.
-- `--keep-bytes 0` is never a bad option, even where there's memory for only one connection.
-- A `READ` line over 1 MiB counts as malformed, and the connection carries on, unless it begins with about 1 MiB of blanks. Any other line that long ends the connection. A last line with no newline isn't received at all.
+- A sample's new tags are kept apart from the other samples' by its own errors, but may be as near its old ones as you like. Giving it the tags that it has is `OK`. It keeps its errors, its numbering and its place in `SAMPLES`.
+- `RETAG` is refused for the first of these that applies: a badly written argument, `no_such_sample`, `tag_length` and `confusable`.
+- Removing a sample forgets its own count, but its reads stay in the totals. They're never replayed, though they go on counting toward `--keep-bytes`.
+- `RESUME` is refused for the first of these that applies: a badly written argument, the other refusals of `SUBSCRIBE`, `already_subscribed`, `ahead` and `gone`. An `after` that's neither `oldest` nor 1 to 18 digits is `bad_number`.
+- A laboratory that has resumed gets numbers until it unsubscribes, even if it subscribes again.
+- A laboratory that's catching up counts as a subscriber. Its later lines wait, but its other samples' reads keep coming. The reads that it's owed don't count toward the limit on falling behind.
+- A reply comes after the reads that were published before its command, and before the rest. But `RESUME` replies once it has caught up, and if 50,000 reads or 8 MiB pile up while a long `UNKNOWN` list is being made, they're sent ahead of it.
+- A client that waits for its turn goes on getting its reads, and its command counts as made when its turn comes. So a list's counts and hints all describe that moment, and a `RESUME` goes by what's kept then. The machine isn't slowed to let a crowd catch up, so one that waits can be refused or cut off.
+- Long bursts of `UNSUBSCRIBE` take turns too, and so do laboratories that have been cut off, at their last reads.
+- A `READ` line over 1 MiB counts as malformed, and the connection carries on, unless it begins with about 1 MiB of blanks. Any other line that long ends the connection.
 - If a connection's first line is an HTTP request and not a `READ`, it's closed with no `BYE`.
-- A client that publishes without reading its own subscriptions stalls after a few megabytes, and is dropped a minute later.
+- A full broker turns the newcomer away, however long the others have been silent.
 - A connection's place is free as soon as it ends. Its subscriptions end within 30 seconds, however many leave.
-- Closing just the sending side of a connection ends it, so a laboratory has to keep both sides open.
 - Once a shutdown begins, no more reads are taken or counted, and a machine's next one gets `BYE shutdown`. It doesn't wait for a silent client, even one that's partway through a line.
-- A shutdown abandons a list of over 50 pairs that isn't ready. The asker gets its waiting reads, and then `BYE shutdown`.
+- A shutdown abandons a replay, or a list of over 50 pairs that isn't ready. The client gets its waiting reads, and then `BYE shutdown`, with no `OK`.
 - `SAMPLES` lists samples in the order they were registered. `UNKNOWN` breaks ties alphabetically.
 - Hints go by the samples that are registered at the list's moment, with the tags that they have then, and allow each sample's own errors. The one that needs the fewest wrong letters is given. A tie goes to a reversal before a mispairing, and a tag that several samples share is put down to the earliest. Reversals tie in the order of the table in src/hints.stet, which has complements first.
